@@ -1,0 +1,71 @@
+// What a slot holds, and which serial numbers that matches.
+//
+// Each serial number has four fingerprints of 14 bits. A slot holds a tag, which is one of those
+// fingerprints, below two selector bits that say which one it is.
+
+import ./hashing { fold }
+
+pub type Tag = u16
+pub type Selector = Int where 0 <= it < 4
+
+// Four slots, with the first in the lowest 16 bits.
+pub type Bucket = u64
+pub type Lane = Int where 0 <= it < 4
+
+// What an empty slot holds. No serial number has this tag.
+pub const vacant: Tag = 0
+
+const fingerprint_bits: u64 = 0x3fff_3fff_3fff_3fff
+const selector_bits: u64 = 0xc000_8000_4000_0000
+const lowest_bits: u64 = 0x0001_0001_0001_0001
+const highest_bits: u64 = 0x8000_8000_8000_8000
+
+// A serial number's four tags, packed like a bucket in the order of their selectors.
+pub type Fingerprints { tags: u64 }
+  claim (@tags & ~fingerprint_bits) == selector_bits and tag_in(@tags, 0) != vacant
+
+pub fn Fingerprints.of(hash: u64) -> Fingerprints {
+  tags = (fold(hash, 0xd6e8_feb8_6659_fd93) & fingerprint_bits) | selector_bits
+  Fingerprints { tags: tags | u64(tag_in(tags, 0) == vacant) }
+}
+
+pub fn Fingerprints.tag(self, selector: Selector) -> Tag {
+  claim selector_of(result) == selector and result != vacant
+
+  tag_in(@tags, selector)
+}
+
+// Whether a slot with this tag could be this serial number's.
+pub fn Fingerprints.matches(self, tag: Tag) -> Bool { @tag(selector_of(tag)) == tag }
+
+// Whether any slot of two buckets matches, with no branches. A tag includes its selector, so
+// there's no need to decode a slot: four rotations compare each slot with each of the number's
+// tags.
+pub inline fn Fingerprints.matches_in(self, first: Bucket, second: Bucket) -> Bool {
+  tested claim result == any lane in 0..4 {
+    @matches(tag_in(first, lane)) or @matches(tag_in(second, lane))
+  }
+
+  var borrows: u64 = 0
+  for turn in 0..4 {
+    tags = @tags.rotate_left(16 * turn)
+    borrows |= zero_lane_borrows(first ^ tags) | zero_lane_borrows(second ^ tags)
+  }
+
+  (borrows & highest_bits) != 0
+}
+
+// The result has the highest bit of some lane set exactly when the word has a lane of zeros.
+inline fn zero_lane_borrows(word: u64) -> u64 { (word -% lowest_bits) & ~word }
+
+pub fn selector_of(tag: Tag) -> Selector { Int(tag >> 14) }
+
+pub fn tag_in(bucket: Bucket, lane: Lane) -> Tag { u16.wrap(bucket >> (16 * lane)) }
+
+pub fn with_tag(bucket: Bucket, lane: Lane, tag: Tag) -> Bucket {
+  claim every other in 0..4 {
+    tag_in(result, other) == if other == lane { tag } else { tag_in(bucket, other) }
+  }
+
+  (bucket & ~(u64(0xffff) << (16 * lane))) | (u64(tag) << (16 * lane))
+}
