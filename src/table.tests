@@ -1,0 +1,59 @@
+import ./fingerprints { vacant }
+import ./hashing { Hasher }
+
+// A table, with the hash that's in each of its slots.
+type Tracked { table: Table, hashes: List<u64?> }
+
+fn Tracked.new(bucket_count: Size) -> Tracked {
+  Tracked { table: Table.new(bucket_count), hashes: List.filled(bucket_count * 4, none) }
+}
+
+fn Tracked.insert(edit self, hash: u64) -> Bool {
+  var asked = Set<Size>()
+  found = @table.insert(hash, slot => {
+    expect not asked.has(slot)  // Each of these would be a slow read.
+    asked.add(slot)
+    @hashes[slot] else panic("only full slots are asked about")
+  })
+
+  path = found else return false
+  follow_insert(edit @hashes, path, hash)
+  true
+}
+
+fn Tracked.expect_to_hold(self, hashes: [u64]) {
+  expect @hashes.filter_map(hash => hash).sorted() == hashes.sorted()
+  for slot, held in @hashes {
+    if held is some(hash) {
+      expect @table.may_hold(hash) and Fingerprints.of(hash).matches(@table.tag(slot))
+    } else {
+      expect @table.tag(slot) == vacant
+    }
+  }
+}
+
+test "inserting loses no number, and a refusal changes nothing" (seed: u64, size: u8) {
+  hasher = Hasher.new(seed)
+  var tracked = Tracked.new(size % 8 + 1), inserted = List<u64>()
+  for n in 0..tracked.table.slot_count() + 2 {
+    hash = hasher.hash("{n}")
+    before = tracked
+    if tracked.insert(hash) { inserted.push(hash) } else { expect tracked == before }
+    tracked.expect_to_hold(inserted)
+  }
+}
+
+test "a large table fills to 96% before it refuses a number" {
+  hasher = Hasher.new(0)
+  hashes = List.filled_by(9600, n => hasher.hash("{n}"))
+  var tracked = Tracked.new(2500)
+  for hash in hashes { expect tracked.insert(hash) }
+  tracked.expect_to_hold(hashes)
+}
+
+test "a ninth number with the same two homes is refused" {
+  first_and_last_buckets: u64 = 0xffff_ffff
+  var tracked = Tracked.new(100)
+  for _ in 0..8 { expect tracked.insert(first_and_last_buckets) }
+  expect not tracked.insert(first_and_last_buckets)
+}
