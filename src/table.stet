@@ -12,6 +12,9 @@ const max_searched = 256
 // A bucket's slots are filled in order, and never emptied.
 pub type Table { buckets: List<Bucket> } where buckets.size > 0
 
+// The buckets that a number can be in. The two may be the same.
+pub type Homes { first: Size, second: Size }
+
 // A full bucket that a search has reached. `link` says how, unless it's a home of the new number.
 data Visit { bucket: Size, link: Link? }
 
@@ -35,16 +38,28 @@ fn Table.set_tag(edit self, slot: Size, tag: Tag) {
   bucket = with_tag(bucket, slot % slots_per_bucket, tag)
 }
 
-// The two may be the same. Multiplying scales a hash to any size of table, so that the size needn't
-// be a power of two, which would waste up to half of the memory.
-fn Table.homes(self, hash: u64) -> (Size, Size) {
+// Multiplying scales a hash to any size of table, so that the size needn't be a power of two, which
+// would waste up to half of the memory.
+pub fn Table.homes(self, hash: u64) -> Homes {
   count = u64(@buckets.size)
-  (Int(hash.mul_high(count)), Int(hash.rotate_left(32).mul_high(count)))
+  Homes { first: Int(hash.mul_high(count)), second: Int(hash.rotate_left(32).mul_high(count)) }
+}
+
+// How many different slots the two buckets have.
+pub fn Homes.slot_count(self) -> Int {
+  slots_per_bucket * if @first == @second { 1 } else { 2 }
+}
+
+pub fn Homes.slot(self, position: Size) -> Size {
+  require position < @slot_count()
+
+  bucket = if position < slots_per_bucket { @first } else { @second }
+  bucket * slots_per_bucket + position % slots_per_bucket
 }
 
 // If this is false, no number with this hash has been inserted.
 pub inline fn Table.may_hold(self, hash: u64) -> Bool {
-  (first, second) = @homes(hash)
+  Homes { first, second } = @homes(hash)
   Fingerprints.of(hash).matches_in(@buckets[first], @buckets[second])
 }
 
@@ -68,7 +83,7 @@ pub fn follow_insert<T: Owned>(edit items: [T], path: [Size], take item: T) {
 
 // The search is breadth first, so it moves as few numbers as it can.
 fn Table.path_from_vacancy(self, hash: u64, hash_in: fn(Size) -> u64) -> List<Size>? {
-  (first, second) = @homes(hash)
+  Homes { first, second } = @homes(hash)
   emptier = if @used_slots(second) < @used_slots(first) { second } else { first }
   if @vacancy(emptier) is some(slot) { return [slot] }
 
@@ -104,7 +119,7 @@ fn trace_back(visits: [Visit], vacancy: Size, last: Link) -> List<Size> {
 }
 
 fn Table.other_home(self, hash: u64, bucket: Size) -> Size {
-  (first, second) = @homes(hash)
+  Homes { first, second } = @homes(hash)
   if bucket == first { second } else { first }
 }
 
