@@ -1,4 +1,5 @@
 // Says whether a serial number has been recalled, and seldom reads the slow master list to do it.
+// After a false alarm it changes the fingerprint that caused it, so asking again costs nothing.
 //
 //     var filter = Filter.of(["KT-1001", "KT-1002"])
 //     expect filter.check("KT-1001") == :recalled
@@ -6,7 +7,7 @@
 
 pub module
 
-import ./src/fingerprints { Fingerprints }
+import ./src/fingerprints { Fingerprints, selector_of }
 import ./src/hashing { Hasher }
 import ./src/layout { Layout, lay_out }
 import ./src/master_list { MasterList }
@@ -20,6 +21,7 @@ pub data Counts {
   slow_reads: Size = 0,     // Reads of the master list that were made to answer questions.
   reads_avoided: Size = 0,  // Questions that were answered with no slow read.
   false_alarms: Size = 0,   // Slow reads that found some other serial number.
+  adaptations: Size = 0,    // False alarms after which the slot took another fingerprint.
 }
 
 // The recalled numbers: their fingerprints in memory, and the simulated master list behind them.
@@ -64,7 +66,16 @@ fn Filter.ask_master_list(edit self, serial: Str, hash: u64) -> Answer {
     owner = @master.read(slot)
     if owner == serial { return :recalled }
     @counts.false_alarms += 1
+    @adapt(slot, owner, fingerprints)
   }
 
   :safe
+}
+
+// Gives a slot another of its owner's fingerprints, unless they all match the mistaken number too.
+fn Filter.adapt(edit self, slot: Size, owner: Str, mistaken: Fingerprints) {
+  choices = Fingerprints.of(@hasher.hash(owner))
+  tag = choices.tag_rejecting(mistaken, selector_of(@table.tag(slot))) else return
+  @table.set_tag(slot, tag)
+  @counts.adaptations += 1
 }

@@ -50,3 +50,50 @@ test "about one new innocent number in 2,000 raises a false alarm, and is still 
   expect filter.counts.slow_reads == filter.master.reads
   expect filter.memory_bytes() == 21_056
 }
+
+// Returns a number that isn't recalled, but that the filter would read the master list for.
+fn Filter.find_mistaken(self) -> Text {
+  var n = 0
+  while not @table.may_hold(@hasher.hash("innocent {n}")) { n += 1 }
+  "innocent {n}"
+}
+
+test "an innocent number costs one slow read, however often it's asked about" {
+  var filter = Filter.of(numbered("R", 100))
+  mistaken = filter.find_mistaken()
+  for _ in 0..10 { expect filter.check(mistaken) == :safe }
+  expect filter.counts
+    == Counts { questions: 10, slow_reads: 1, reads_avoided: 9, false_alarms: 1, adaptations: 1 }
+}
+
+test "recalled numbers are still found after their slots have been through every selector" {
+  recalled = ["R0", "R1", "R2"]
+  var filter = Filter.of(recalled)
+  for _ in 0..30 {
+    mistaken = filter.find_mistaken()
+    expect filter.check(mistaken) == :safe
+    expect not filter.table.may_hold(filter.hasher.hash(mistaken))
+    for serial in recalled { expect filter.check(serial) == :recalled }
+  }
+
+  expect filter.counts.adaptations >= 30
+}
+
+// Under this seed, the prefix cancels the hasher's key. So numbers that have it, and are of the
+// same size up to 16 bytes, get the same hash, and with it the same homes and fingerprints.
+const weak_seed: u64 = 139_792
+const colliding_prefix = "iFNC9zDi"
+
+test "when no fingerprint rejects the mistaken number, the slot stays and the answers are right" {
+  var filter = Filter.of(["{colliding_prefix}1"], weak_seed)
+  before = filter.table
+  for _ in 0..3 { expect filter.check("{colliding_prefix}2") == :safe }
+  expect filter.counts == Counts { questions: 3, slow_reads: 3, false_alarms: 3 }
+  expect filter.table == before and filter.check("{colliding_prefix}1") == :recalled
+}
+
+test "recalled numbers with the same hash are all found, even more than two buckets can hold" {
+  recalled = numbered(colliding_prefix, each(2, 10, 100))
+  var filter = Filter.of(recalled, weak_seed)
+  for serial in recalled { expect filter.check(serial) == :recalled }
+}

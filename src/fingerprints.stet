@@ -38,6 +38,22 @@ pub fn Fingerprints.tag(self, selector: Selector) -> Tag {
 // Whether a slot with this tag could be this serial number's.
 pub fn Fingerprints.matches(self, tag: Tag) -> Bool { @tag(selector_of(tag)) == tag }
 
+// Returns one of this number's tags that the mistaken number doesn't match, if it has one.
+//
+// It tries the selectors in turn from the one after `current`. The one that was given up most
+// recently comes last, so two mistaken numbers don't pass a slot back and forth between them.
+pub fn Fingerprints.tag_rejecting(self, mistaken: Fingerprints, current: Selector) -> Tag? {
+  claim (result is not none) == any selector in 0..4 { not mistaken.matches(@tag(selector)) }
+  claim if result is some(tag) { @matches(tag) and not mistaken.matches(tag) }
+
+  for step in 1..=4 {
+    tag = @tag((current + step) % 4)
+    if not mistaken.matches(tag) { return tag }
+  }
+
+  none
+}
+
 // Whether any slot of two buckets matches, with no branches. A tag includes its selector, so
 // there's no need to decode a slot: four rotations compare each slot with each of the number's
 // tags.

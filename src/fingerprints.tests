@@ -23,3 +23,15 @@ test "a tag that's one bit off isn't found, even if that bit is a selector's" {
   bucket = with_tag(0, each(0..4), fingerprints.tag(each(0..4)) ^ (u16(1) << each(0..16)))
   expect not fingerprints.matches_in(bucket, bucket)
 }
+
+test "adapting takes the next selector that rejects the mistaken number" {
+  owner = Fingerprints.of(12_345)
+  current = each(0..4)
+  differs = [each(false, true), each(false, true), each(false, true), each(false, true)]
+  var tags = owner.tags
+  for lane in 0..4 { tags ^= u64(differs[lane]) << (16 * lane) }
+
+  in_turn = [0, 1, 2, 3, 0, 1, 2, 3][current + 1..current + 5].filter(selector => differs[selector])
+  expected = in_turn.first().map(selector => owner.tag(selector))
+  expect owner.tag_rejecting(Fingerprints { tags }, current) == expected
+}

@@ -33,7 +33,7 @@ pub fn Table.tag(self, slot: Size) -> Tag {
   tag_in(@buckets[slot / slots_per_bucket], slot % slots_per_bucket)
 }
 
-fn Table.set_tag(edit self, slot: Size, tag: Tag) {
+pub fn Table.set_tag(edit self, slot: Size, tag: Tag) {
   edit bucket = @buckets[slot / slots_per_bucket]
   bucket = with_tag(bucket, slot % slots_per_bucket, tag)
 }
