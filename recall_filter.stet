@@ -13,6 +13,9 @@ import ./src/layout { Layout, lay_out }
 import ./src/master_list { MasterList }
 import ./src/table { Table }
 
+// Past this load, a search for room takes too many slow reads, so the table grows instead.
+const max_load_percent = 96
+
 pub type Answer = safe | recalled
 
 // What a filter has done since it was made.
@@ -22,6 +25,7 @@ pub data Counts {
   reads_avoided: Size = 0,  // Questions that were answered with no slow read.
   false_alarms: Size = 0,   // Slow reads that found some other serial number.
   adaptations: Size = 0,    // False alarms after which the slot took another fingerprint.
+  upkeep_reads: Size = 0,   // Reads of the master list that `add` made.
 }
 
 // The recalled numbers: their fingerprints in memory, and the simulated master list behind them.
@@ -38,7 +42,7 @@ pub type Filter {
 pub fn Filter.of(recalled: [Str], seed: u64 = 0) -> Filter {
   serials: List<Text> = Set.of(recalled).map(serial => copy serial)
   size = serials.size
-  Layout { hasher, table, records } = take lay_out(serials, Hasher.new(seed))
+  Layout { hasher, table, records } = take lay_out(serials, 0, Hasher.new(seed))
   Filter { hasher, table, master: MasterList.new(records), size }
 }
 
@@ -51,22 +55,34 @@ pub fn Filter.check(edit self, serial: Str) -> Answer {
   :safe
 }
 
+// Recalls another number. Returns false if it was recalled already.
+//
+// Now and then this rebuilds the filter, which reads the whole master list and starts every slot on
+// its first fingerprint again. So give `Filter.of` all the numbers that you have at the start.
+pub fn Filter.add(edit self, serial: Str) -> Bool {
+  reads_before = @master.reads
+  hash = @hasher.hash(serial)
+  is_new = not @is_listed(serial, hash)
+  if is_new {
+    if not @insert(serial, hash) { @rebuild_with(serial) }
+    @size += 1
+  }
+
+  @counts.upkeep_reads += @master.reads - reads_before
+  is_new
+}
+
 // The memory that the fingerprints and selectors take. It leaves out the simulated master list.
 pub fn Filter.memory_bytes(self) -> Int { @table.slot_count() * 2 }
 
 // Reads the record of each slot that matches, until one has this number.
 fn Filter.ask_master_list(edit self, serial: Str, hash: u64) -> Answer {
-  fingerprints = Fingerprints.of(hash)
-  homes = @table.homes(hash)
-  for position in 0..homes.slot_count() {
-    slot = homes.slot(position)
-    if not fingerprints.matches(@table.tag(slot)) { continue }
-
+  for slot in @table.matching_slots(hash) {
     @counts.slow_reads += 1
     owner = @master.read(slot)
     if owner == serial { return :recalled }
     @counts.false_alarms += 1
-    @adapt(slot, owner, fingerprints)
+    @adapt(slot, owner, Fingerprints.of(hash))
   }
 
   :safe
@@ -78,4 +94,30 @@ fn Filter.adapt(edit self, slot: Size, owner: Str, mistaken: Fingerprints) {
   tag = choices.tag_rejecting(mistaken, selector_of(@table.tag(slot))) else return
   @table.set_tag(slot, tag)
   @counts.adaptations += 1
+}
+
+fn Filter.is_listed(edit self, serial: Str, hash: u64) -> Bool {
+  for slot in @table.matching_slots(hash) {
+    if @master.read(slot) == serial { return true }
+  }
+
+  false
+}
+
+// Returns false if the table has no room.
+fn Filter.insert(edit self, serial: Str, hash: u64) -> Bool {
+  if (@size + 1) * 100 > @table.slot_count() * max_load_percent { return false }
+  path = @table.insert(hash, slot => @hasher.hash(@master.read(slot))) else return false
+  @master.insert(path, serial)
+  true
+}
+
+// Grows by an eighth. Doubling would rebuild less often, but leave over four bytes for each number.
+fn Filter.rebuild_with(edit self, serial: Str) {
+  var serials = @master.read_all()
+  serials.push(serial)
+  Layout { hasher, table, records } = take lay_out(serials, @size / 8, @hasher)
+  @hasher = hasher
+  @table = table
+  @master.replace_all(records)
 }

@@ -97,3 +97,33 @@ test "recalled numbers with the same hash are all found, even more than two buck
   var filter = Filter.of(recalled, weak_seed)
   for serial in recalled { expect filter.check(serial) == :recalled }
 }
+
+test "a number that was called safe is recalled once it's added, even after a slot adapted to it" {
+  var filter = Filter.of(numbered("R", each(1, 100)))
+  mistaken = filter.find_mistaken()
+  if each(false, true) { expect filter.check(mistaken) == :safe }
+  expect filter.add(mistaken) and filter.check(mistaken) == :recalled
+  expect not filter.add(mistaken)
+}
+
+test "a filter that grows from nothing loses no number, and stays under 2.4 bytes for each" {
+  recalled = numbered("R", 5000)
+  var filter = Filter.of([])
+  for serial in recalled {
+    expect filter.add(serial)
+    expect filter.memory_bytes() <= filter.size * 24 / 10 + 32
+  }
+
+  expect filter.size == 5000 and filter.counts == Counts { upkeep_reads: filter.master.reads }
+  expect filter.counts.upkeep_reads < 20 * filter.size
+  for serial in recalled { expect filter.check(serial) == :recalled }
+}
+
+test "adding a number whose homes are crowded rebuilds the filter with another hasher" {
+  crowd = numbered(colliding_prefix, 10)
+  var filter = Filter.of(numbered("R", 1000), weak_seed)
+  expect filter.hasher == Hasher.new(weak_seed)
+  for serial in crowd { expect filter.add(serial) }
+  expect filter.hasher != Hasher.new(weak_seed)
+  for serial in crowd + numbered("R", 1000) { expect filter.check(serial) == :recalled }
+}

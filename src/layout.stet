@@ -13,9 +13,10 @@ pub data Layout { hasher: Hasher, table: Table, records: List<Text?> }
 // The index is a position in the list of serial numbers.
 data Entry { hash: u64, index: Size }
 
-// Lays out serial numbers that are all different.
-pub fn lay_out(take serials: List<Text>, first_hasher: Hasher) -> Layout {
-  var bucket_count = max((serials.size * 100).ceil_div(load_percent * slots_per_bucket), 1)
+// Lays out serial numbers that are all different, with room for `spare` more.
+pub fn lay_out(take serials: List<Text>, spare: Size, first_hasher: Hasher) -> Layout {
+  capacity = serials.size + spare
+  var bucket_count = max((capacity * 100).ceil_div(load_percent * slots_per_bucket), 1)
   var hasher = first_hasher
   loop {
     var table = Table.new(bucket_count)

@@ -2,6 +2,8 @@
 // has a record for each slot of the filter's table. Reading one takes no real time, but there's no
 // way to do it without being counted.
 
+import ./table { follow_insert }
+
 pub type MasterList { records: List<Text?>, pub readonly reads: Size = 0 }
 
 pub fn MasterList.new(take records: List<Text?>) -> MasterList { MasterList { records } }
@@ -11,3 +13,17 @@ pub fn MasterList.read(edit self, slot: Size) -> Text {
   @reads += 1
   @records[slot] else panic("a slot with a tag has a record")
 }
+
+// Returns every serial number, at one slow read each.
+pub fn MasterList.read_all(edit self) -> List<Text> {
+  serials = @records.filter_map(record => record)
+  @reads += serials.size
+  serials
+}
+
+// Stores a new number, and moves the records whose tags moved to make room for it.
+pub fn MasterList.insert(edit self, path: [Size], serial: Str) {
+  follow_insert(edit @records, path, copy serial)
+}
+
+pub fn MasterList.replace_all(edit self, take records: List<Text?>) { @records = records }

@@ -13,7 +13,7 @@ const max_searched = 256
 pub type Table { buckets: List<Bucket> } where buckets.size > 0
 
 // The buckets that a number can be in. The two may be the same.
-pub type Homes { first: Size, second: Size }
+type Homes { first: Size, second: Size }
 
 // A full bucket that a search has reached. `link` says how, unless it's a home of the new number.
 data Visit { bucket: Size, link: Link? }
@@ -40,27 +40,31 @@ pub fn Table.set_tag(edit self, slot: Size, tag: Tag) {
 
 // Multiplying scales a hash to any size of table, so that the size needn't be a power of two, which
 // would waste up to half of the memory.
-pub fn Table.homes(self, hash: u64) -> Homes {
+fn Table.homes(self, hash: u64) -> Homes {
   count = u64(@buckets.size)
   Homes { first: Int(hash.mul_high(count)), second: Int(hash.rotate_left(32).mul_high(count)) }
-}
-
-// How many different slots the two buckets have.
-pub fn Homes.slot_count(self) -> Int {
-  slots_per_bucket * if @first == @second { 1 } else { 2 }
-}
-
-pub fn Homes.slot(self, position: Size) -> Size {
-  require position < @slot_count()
-
-  bucket = if position < slots_per_bucket { @first } else { @second }
-  bucket * slots_per_bucket + position % slots_per_bucket
 }
 
 // If this is false, no number with this hash has been inserted.
 pub inline fn Table.may_hold(self, hash: u64) -> Bool {
   Homes { first, second } = @homes(hash)
   Fingerprints.of(hash).matches_in(@buckets[first], @buckets[second])
+}
+
+// The slots that could hold a number with this hash, each listed once.
+pub fn Table.matching_slots(self, hash: u64) -> List<Size> {
+  Homes { first, second } = @homes(hash)
+  fingerprints = Fingerprints.of(hash)
+  var slots = List<Size>()
+  @find_matches(first, fingerprints, edit slots)
+  if second != first { @find_matches(second, fingerprints, edit slots) }
+  slots
+}
+
+fn Table.find_matches(self, bucket: Size, fingerprints: Fingerprints, edit slots: List<Size>) {
+  for slot in bucket * slots_per_bucket..(bucket + 1) * slots_per_bucket {
+    if fingerprints.matches(@tag(slot)) { slots.push(slot) }
+  }
 }
 
 // Inserts a number's tag, moving others to their other homes if it has to. A tag doesn't say where
