@@ -54,8 +54,12 @@ test "about one new innocent number in 2,000 raises a false alarm, and is still 
 // Returns a number that isn't recalled, but that the filter would read the master list for.
 fn Filter.find_mistaken(self) -> Text {
   var n = 0
-  while not @table.may_hold(@hasher.hash("innocent {n}")) { n += 1 }
-  "innocent {n}"
+  loop {
+    // The size is in the name, so that a number that's then added won't be found again.
+    serial = "innocent {@size}/{n}"
+    if @table.may_hold(@hasher.hash(serial)) { return serial }
+    n += 1
+  }
 }
 
 test "an innocent number costs one slow read, however often it's asked about" {
@@ -126,4 +130,56 @@ test "adding a number whose homes are crowded rebuilds the filter with another h
   for serial in crowd { expect filter.add(serial) }
   expect filter.hasher != Hasher.new(weak_seed)
   for serial in crowd + numbered("R", 1000) { expect filter.check(serial) == :recalled }
+}
+
+// The plain version is a list that's searched from the start, and a tally of the questions.
+type PlainHotline { recalled: List<Text>, questions: Size = 0, unread: Size = 0, reads: Size = 0 }
+
+fn PlainHotline.add(edit self, edit filter: Filter, serial: Str) {
+  expect filter.add(serial) == not @recalled.has(serial)
+  @recalled.push_unique(serial)
+  expect filter.size == @recalled.size
+}
+
+// Asks both. What a question cost is taken from the master list, and not from the filter's counts.
+fn PlainHotline.compare(edit self, edit filter: Filter, serial: Str) {
+  reads_before = filter.master.reads
+  answer = filter.check(serial)
+  reads = filter.master.reads - reads_before
+  expect answer == if @recalled.has(serial) { :recalled } else { :safe }
+  expect answer == :safe or reads > 0
+
+  @questions += 1
+  @unread += Int(reads == 0)
+  @reads += reads
+  expect filter.counts.questions == @questions and filter.counts.reads_avoided == @unread
+  expect filter.counts.slow_reads == @reads
+  expect filter.counts.upkeep_reads == filter.master.reads - @reads
+}
+
+// Random numbers would almost never raise a false alarm, so two of the steps look for one that
+// does.
+type Step = add(u8) | add_lot(u8) | add_mistaken | ask(u8) | ask_mistaken_twice
+type Steps = List<Step> where it.size <= 24
+
+test "a filter agrees with a plain list" (size: u8, seed: u64, steps: Steps) {
+  var plain = PlainHotline { recalled: numbered("", size % 32 + 1) }
+  var filter = Filter.of(plain.recalled, seed)
+  for step in steps {
+    match step {
+      :add(n) => plain.add(edit filter, "{n}")
+      :add_lot(lot) => for serial in numbered("lot {lot}/", 9) { plain.add(edit filter, serial) }
+      :add_mistaken => plain.add(edit filter, filter.find_mistaken())
+      :ask(n) => plain.compare(edit filter, "{n}")
+      :ask_mistaken_twice => {
+        mistaken = filter.find_mistaken()
+        plain.compare(edit filter, mistaken)
+        reads_before = filter.master.reads
+        plain.compare(edit filter, mistaken)
+        expect filter.master.reads == reads_before
+      }
+    }
+
+    for serial in copy plain.recalled { plain.compare(edit filter, serial) }
+  }
 }
