@@ -16,6 +16,9 @@ import ./src/table { Table }
 // Past this load, a search for room takes too many slow reads, so the table grows instead.
 const max_load_percent = 96
 
+// How many questions `check_all` fetches buckets for at once.
+const batch_size = 32
+
 pub type Answer = safe | recalled
 
 // What a filter has done since it was made.
@@ -47,12 +50,23 @@ pub fn Filter.of(recalled: [Str], seed: u64 = 0) -> Filter {
 }
 
 // Answers a question. Numbers are compared byte for byte, so case and spaces matter.
-pub fn Filter.check(edit self, serial: Str) -> Answer {
-  hash = @hasher.hash(serial)
-  @counts.questions += 1
-  if @table.may_hold(hash) { return @ask_master_list(serial, hash) }
-  @counts.reads_avoided += 1
-  :safe
+pub fn Filter.check(edit self, serial: Str) -> Answer { @answer(serial, @hasher.hash(serial)) }
+
+// Does what `check` would do for each number in turn. It's faster on a large filter, since it waits
+// for memory once for a whole batch.
+pub fn Filter.check_all(edit self, serials: [Str]) -> List<Answer> {
+  var answers = List<Answer>(), hashes = [u64(0); batch_size]
+  answers.reserve(serials.size)
+  for batch in serials.chunks(batch_size) {
+    for at, serial in batch {
+      hashes[at] = @hasher.hash(serial)
+      @table.prefetch(hashes[at])
+    }
+
+    for at, serial in batch { answers.push(@answer(serial, hashes[at])) }
+  }
+
+  answers
 }
 
 // Recalls another number. Returns false if it was recalled already.
@@ -74,6 +88,13 @@ pub fn Filter.add(edit self, serial: Str) -> Bool {
 
 // The memory that the fingerprints and selectors take. It leaves out the simulated master list.
 pub fn Filter.memory_bytes(self) -> Int { @table.slot_count() * 2 }
+
+inline fn Filter.answer(edit self, serial: Str, hash: u64) -> Answer {
+  @counts.questions += 1
+  if @table.may_hold(hash) { return @ask_master_list(serial, hash) }
+  @counts.reads_avoided += 1
+  :safe
+}
 
 // Reads the record of each slot that matches, until one has this number.
 fn Filter.ask_master_list(edit self, serial: Str, hash: u64) -> Answer {

@@ -132,6 +132,17 @@ test "adding a number whose homes are crowded rebuilds the filter with another h
   for serial in crowd + numbered("R", 1000) { expect filter.check(serial) == :recalled }
 }
 
+test "check_all gives the answers, counts and adaptations that check does" {
+  var one_by_one = Filter.of(numbered("", 20))
+  var batched = copy one_by_one
+
+  // The repeat is in the same batch, so it has to see the slot that the first question adapted.
+  mistaken = one_by_one.find_mistaken()
+  serials = ([mistaken, mistaken] + numbered("", 100))[..each(0, 1, 31, 32, 33, 64, 102)]
+  expect batched.check_all(serials) == serials.map(serial => one_by_one.check(serial))
+  expect batched == one_by_one
+}
+
 // The plain version is a list that's searched from the start, and a tally of the questions.
 type PlainHotline { recalled: List<Text>, questions: Size = 0, unread: Size = 0, reads: Size = 0 }
 

@@ -45,6 +45,13 @@ fn Table.homes(self, hash: u64) -> Homes {
   Homes { first: Int(hash.mul_high(count)), second: Int(hash.rotate_left(32).mul_high(count)) }
 }
 
+// Starts to load a number's buckets into the cache.
+pub inline fn Table.prefetch(self, hash: u64) {
+  Homes { first, second } = @homes(hash)
+  @buckets.prefetch(first)
+  @buckets.prefetch(second)
+}
+
 // If this is false, no number with this hash has been inserted.
 pub inline fn Table.may_hold(self, hash: u64) -> Bool {
   Homes { first, second } = @homes(hash)

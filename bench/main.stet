@@ -1,0 +1,54 @@
+// Times a filter at several sizes, beside a Set of the whole numbers, and checks every answer.
+import recall_filter { Filter }
+
+const question_count = 2_000_000
+
+fn serials(from: Size, count: Size) -> List<Text> {
+  List.filled_by(count, n => "KT-{(from + n).zero_pad(9)}")
+}
+
+// `work` returns how many of its `count` results were right.
+fn time(name: Str, count: Size, work: fn() -> Int) {
+  start = Clock.monotonic()
+  right = work()
+  nanoseconds = (Clock.monotonic() - start).float_seconds() * 1e9 / F64(count)
+  if right != count { panic("{name} was wrong {count - right} times") }
+  Console.print("  {name.pad_end(22)}{nanoseconds.to_fixed(1).pad_start(8)} ns each")
+}
+
+fn print_memory(filter: Filter) {
+  bytes = F64(filter.memory_bytes()) / F64(filter.size)
+  Console.print("  {bytes.to_fixed(2)} bytes each, {filter.counts.upkeep_reads} reads for upkeep")
+}
+
+fn measure(size: Size) {
+  Console.print("{size.with_commas()} recalled numbers")
+  recalled_texts = serials(0, size)
+  innocent_texts = serials(size, question_count)
+  recalled = recalled_texts.map(serial => serial[..])
+  innocent = innocent_texts.map(serial => serial[..])
+
+  var filter = Filter.of([])
+  time("add", size, () => recalled.count(serial => filter.add(serial)))
+  print_memory(filter)
+
+  filter = Filter.of([])
+  time("Filter.of", size, () => {
+    filter = Filter.of(recalled)
+    filter.size
+  })
+
+  print_memory(filter)
+  time("check, safe", innocent.size, () => innocent.count(serial => filter.check(serial) == :safe))
+  first_reads = filter.counts.slow_reads
+  time("check_all, safe", innocent.size, () => filter.check_all(innocent).count(a => a == :safe))
+  Console.print("  {first_reads} slow reads, then {filter.counts.slow_reads - first_reads}")
+  time("check, recalled", size, () => recalled.count(serial => filter.check(serial) == :recalled))
+
+  set = Set.of(recalled)
+  time("a Set, safe", innocent.size, () => innocent.count(serial => not set.has(serial)))
+}
+
+fn main() {
+  for size in [10_000, 1_000_000, 10_000_000] { measure(size) }
+}
