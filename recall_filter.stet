@@ -135,7 +135,7 @@ fn Filter.insert(edit self, serial: Str, hash: u64) -> Bool {
 
 // Grows by an eighth. Doubling would rebuild less often, but leave over four bytes for each number.
 fn Filter.rebuild_with(edit self, serial: Str) {
-  var serials = @master.read_all()
+  var serials = @master.take_all()
   serials.push(serial)
   Layout { hasher, table, records } = take lay_out(serials, @size / 8, @hasher)
   @hasher = hasher

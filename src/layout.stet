@@ -7,6 +7,9 @@ import ./table { Table, follow_insert, slots_per_bucket }
 // At 16 bits a slot, this comes to 2.1 bytes for each number.
 const load_percent = 95
 
+// How many numbers ahead the buckets are fetched.
+const prefetch_distance = 16
+
 // `records` has the serial number that's in each of the table's slots.
 pub data Layout { hasher: Hasher, table: Table, records: List<Text?> }
 
@@ -36,6 +39,7 @@ pub fn lay_out(take serials: List<Text>, spare: Size, first_hasher: Hasher) -> L
 fn place_all(edit table: Table, hashes: [u64]) -> List<Entry?>? {
   var entries: List<Entry?> = List.filled(table.slot_count(), none)
   for index, hash in hashes {
+    if hashes.get(index + prefetch_distance) is some(later) { table.prefetch(later) }
     path = try table.insert(hash, slot => entries[slot]?.hash else panic("a tag has an entry"))
     follow_insert(edit entries, path, Entry { hash, index })
   }

@@ -14,9 +14,14 @@ pub fn MasterList.read(edit self, slot: Size) -> Text {
   @records[slot] else panic("a slot with a tag has a record")
 }
 
-// Returns every serial number, at one slow read each.
-pub fn MasterList.read_all(edit self) -> List<Text> {
-  serials = @records.filter_map(record => record)
+// Removes and returns every serial number, at one slow read each.
+pub fn MasterList.take_all(edit self) -> List<Text> {
+  var serials = List<Text>()
+  serials.reserve(@records.size)
+  for record in take replace(edit @records, []) {
+    if take record is some(serial) { serials.push(serial) }
+  }
+
   @reads += serials.size
   serials
 }
