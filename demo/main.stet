@@ -11,7 +11,7 @@ fn main() {
 
   for day in 1..=3 {
     reads_before = filter.counts.slow_reads
-    safe = filter.check_all(callers).count(answer => answer == :safe)
+    safe = callers.count(serial => filter.check(serial) == :safe)
     Console.print("Day {day}: {safe} safe, {filter.counts.slow_reads - reads_before} slow reads")
   }
 
