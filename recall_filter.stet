@@ -50,7 +50,29 @@ pub fn Filter.of(recalled: [Str], seed: u64 = 0) -> Filter {
 }
 
 // Answers a question. Numbers are compared byte for byte, so case and spaces matter.
-pub fn Filter.check(edit self, serial: Str) -> Answer { @answer(serial, @hasher.hash(serial)) }
+pub fn Filter.check(edit self, serial: Str) -> Answer {
+  // No recall is missed, now or after whatever this call adapts.
+  claim @keeps_recalls(old self)
+  claim if (old self).is_sound() and @is_recalled(serial) { result == :recalled }
+
+  // A recall is announced only after a read of the master list, which has that number.
+  claim if result == :recalled { @is_recalled(serial) and @master.reads > old @master.reads }
+
+  // After a safe answer, a slot still matches the number only if all of its choices would.
+  claim if result == :safe {
+    every slot in 0..@table.slot_count() { @has_learned(slot, @hasher.hash(serial)) }
+  }
+
+  // The master list is read only if some slot matches.
+  claim (@master.reads > old @master.reads) == (old @table).has_match(@hasher.hash(serial))
+
+  // The counts say what the master list saw.
+  claim @counts.questions == old @counts.questions + 1
+  claim @counts.slow_reads - old @counts.slow_reads == @master.reads - old @master.reads
+  claim @counts.reads_avoided == old @counts.reads_avoided + Int(@master.reads == old @master.reads)
+
+  @answer(serial, @hasher.hash(serial))
+}
 
 // Does what `check` would do for each number in turn. It's faster on a large filter, since it waits
 // for memory once for a whole batch.
@@ -98,21 +120,55 @@ inline fn Filter.answer(edit self, serial: Str, hash: u64) -> Answer {
 
 // Reads the record of each slot that matches, until one has this number.
 fn Filter.ask_master_list(edit self, serial: Str, hash: u64) -> Answer {
-  for slot in @table.matching_slots(hash) {
+  claim @keeps_recalls(old self)
+  claim if result == :recalled { @is_recalled(serial) }
+  claim if result == :safe {
+    every slot in 0..@table.slot_count() {
+      @has_learned(slot, hash)
+        and if (old @table).matches_at(slot, hash) { not @master.has_at(slot, serial) }
+    }
+  }
+
+  claim @master.reads >= old @master.reads + Int((old @table).has_match(hash))
+  claim @counts.slow_reads - old @counts.slow_reads == @master.reads - old @master.reads
+  claim @counts.questions == old @counts.questions
+    and @counts.reads_avoided == old @counts.reads_avoided
+
+  slots = @table.matching_slots(hash)
+  for done, slot in slots {
+    invariant @keeps_recalls(old self)
+    invariant @master.reads == old @master.reads + done
+    invariant @counts.slow_reads == old @counts.slow_reads + done
+    invariant @counts.questions == old @counts.questions
+      and @counts.reads_avoided == old @counts.reads_avoided
+    invariant every at in 0..done {
+      @has_learned(slots[at], hash) and not @master.has_at(slots[at], serial)
+    }
+
+    invariant every other in 0..@table.slot_count() {
+      slots.has(other) or @table.tag(other) == (old @table).tag(other)
+    }
+
     @counts.slow_reads += 1
     owner = @master.read(slot)
     if owner == serial { return :recalled }
     @counts.false_alarms += 1
-    @adapt(slot, owner, Fingerprints.of(hash))
+    @adapt(slot, owner, hash)
   }
 
   :safe
 }
 
 // Gives a slot another of its owner's fingerprints, unless they all match the mistaken number too.
-fn Filter.adapt(edit self, slot: Size, owner: Str, mistaken: Fingerprints) {
+fn Filter.adapt(edit self, slot: Size, owner: Str, mistaken: u64) {
+  proved require slot < @table.slot_count() and @master.has_at(slot, owner)
+  claim @keeps_recalls(old self) and @has_learned(slot, mistaken)
+  claim every other in 0..@table.slot_count() {
+    other == slot or @table.tag(other) == (old @table).tag(other)
+  }
+
   choices = Fingerprints.of(@hasher.hash(owner))
-  tag = choices.tag_rejecting(mistaken, selector_of(@table.tag(slot))) else return
+  tag = choices.tag_rejecting(Fingerprints.of(mistaken), selector_of(@table.tag(slot))) else return
   @table.set_tag(slot, tag)
   @counts.adaptations += 1
 }
@@ -141,4 +197,32 @@ fn Filter.rebuild_with(edit self, serial: Str) {
   @hasher = hasher
   @table = table
   @master.replace_all(records)
+}
+
+// The claims above are written in these terms, which are never compiled.
+
+pub spec fn Filter.is_recalled(self, serial: Str) -> Bool { @master.has(serial) }
+
+// Each number on the master list has one of its tags in its slot, and that's in one of its homes.
+pub spec fn Filter.is_sound(self) -> Bool {
+  every slot in 0..@master.slot_count() {
+    if @master.record(slot) is some(serial) { @table.matches_at(slot, @hasher.hash(serial)) }
+  }
+}
+
+// Nothing that an answer depends on has changed but tags, and those have kept the filter sound.
+spec fn Filter.keeps_recalls(self, before: Filter) -> Bool {
+  @hasher == before.hasher
+    and @table.slot_count() == before.table.slot_count()
+    and @master.has_same_records(before.master)
+    and if before.is_sound() { @is_sound() }
+}
+
+// A slot doesn't match a hash, unless all four of its owner's fingerprints would.
+spec fn Filter.has_learned(self, slot: Int, hash: u64) -> Bool {
+  if @table.matches_at(slot, hash) {
+    @master.record(slot) is some(owner) and every selector in 0..4 {
+      Fingerprints.of(hash).matches(Fingerprints.of(@hasher.hash(owner)).tag(selector))
+    }
+  }
 }

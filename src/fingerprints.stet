@@ -58,21 +58,32 @@ pub fn Fingerprints.tag_rejecting(self, mistaken: Fingerprints, current: Selecto
 // there's no need to decode a slot: four rotations compare each slot with each of the number's
 // tags.
 pub inline fn Fingerprints.matches_in(self, first: Bucket, second: Bucket) -> Bool {
-  tested claim result == any lane in 0..4 {
+  claim result == any lane in 0..4 {
     @matches(tag_in(first, lane)) or @matches(tag_in(second, lane))
   }
 
-  var borrows: u64 = 0
+  var found: u64 = 0
   for turn in 0..4 {
+    invariant (found != 0)
+      == any done in 0..turn { @meets_after(first, done) or @meets_after(second, done) }
+
+    proof turn_finds(self, first, turn)
+    proof turn_finds(self, second, turn)
     tags = @tags.rotate_left(16 * turn)
-    borrows |= zero_lane_borrows(first ^ tags) | zero_lane_borrows(second ^ tags)
+    found |= zero_lanes(first ^ tags) | zero_lanes(second ^ tags)
   }
 
-  (borrows & highest_bits) != 0
+  proof turns_cover(self, first)
+  proof turns_cover(self, second)
+  found != 0
 }
 
-// The result has the highest bit of some lane set exactly when the word has a lane of zeros.
-inline fn zero_lane_borrows(word: u64) -> u64 { (word -% lowest_bits) & ~word }
+// Only says whether there's a lane of zeros, and not which, since a borrow can mark the next too.
+inline fn zero_lanes(word: u64) -> u64 {
+  claim (result != 0) == any lane in 0..4 { tag_in(word, lane) == 0 } by bits
+
+  (word -% lowest_bits) & ~word & highest_bits
+}
 
 pub fn selector_of(tag: Tag) -> Selector { Int(tag >> 14) }
 
@@ -84,4 +95,48 @@ pub fn with_tag(bucket: Bucket, lane: Lane, tag: Tag) -> Bucket {
   }
 
   (bucket & ~(u64(0xffff) << (16 * lane))) | (u64(tag) << (16 * lane))
+}
+
+// The rest is the proof of `matches_in`, and is never compiled.
+
+// Whether some slot equals the tag that's beside it after this many turns.
+spec fn Fingerprints.meets_after(self, bucket: Bucket, turn: Int) -> Bool {
+  any lane in 0..4 {
+    tag_in(bucket, lane) == tag_in(@tags, (lane - turn).floor_mod(4))
+  }
+}
+
+proof fn turn_finds(fingerprints: Fingerprints, bucket: Bucket, turn: Lane) {
+  spec difference = bucket ^ fingerprints.tags.rotate_left(16 * turn)
+  claim (zero_lanes(difference) != 0) == fingerprints.meets_after(bucket, turn)
+
+  prove every lane in 0..4 {
+    (tag_in(difference, lane) == 0)
+      == (tag_in(bucket, lane) == tag_in(fingerprints.tags, (lane - turn).floor_mod(4)))
+  } by {
+    lanes_rotate(fingerprints.tags, turn, lane)
+    lanes_cancel(bucket, fingerprints.tags.rotate_left(16 * turn), lane)
+  }
+}
+
+proof fn lanes_rotate(word: u64, turn: Lane, lane: Lane) {
+  claim tag_in(word.rotate_left(16 * turn), lane) == tag_in(word, (lane - turn).floor_mod(4)) by {
+    cases turn
+  }
+}
+
+proof fn lanes_cancel(a: u64, b: u64, lane: Lane) {
+  claim (tag_in(a ^ b, lane) == 0) == (tag_in(a, lane) == tag_in(b, lane))
+}
+
+proof fn turns_cover(fingerprints: Fingerprints, bucket: Bucket) {
+  claim (any turn in 0..4 { fingerprints.meets_after(bucket, turn) })
+    == any lane in 0..4 { fingerprints.matches(tag_in(bucket, lane)) }
+
+  prove every selector in 0..4 { selector_of(fingerprints.tag(selector)) == selector }
+  prove every lane in 0..4 {
+    if fingerprints.matches(tag_in(bucket, lane)) {
+      fingerprints.meets_after(bucket, (lane - selector_of(tag_in(bucket, lane))).floor_mod(4))
+    }
+  }
 }

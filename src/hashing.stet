@@ -16,6 +16,9 @@ pub fn Hasher.new(seed: u64) -> Hasher {
 pub fn Hasher.next(self) -> Hasher { Hasher.new(@right_key) }
 
 pub fn Hasher.hash(self, serial: [u8]) -> u64 {
+  claim never panics
+  claim terminates
+
   var state = @right_key, at = 0
   while serial.size - at > 16 {
     state = fold(serial.load_le64(at) ^ @left_key, serial.load_le64(at + 8) ^ state)

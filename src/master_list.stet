@@ -10,6 +10,9 @@ pub fn MasterList.new(take records: List<Text?>) -> MasterList { MasterList { re
 
 // One slow read.
 pub fn MasterList.read(edit self, slot: Size) -> Text {
+  claim @has_at(slot, result) and @reads == old @reads + 1
+  claim @has_same_records(old self)
+
   @reads += 1
   @records[slot] else panic("a slot with a tag has a record")
 }
@@ -32,3 +35,23 @@ pub fn MasterList.insert(edit self, path: [Size], serial: Str) {
 }
 
 pub fn MasterList.replace_all(edit self, take records: List<Text?>) { @records = records }
+
+// These are only for claims, and are never compiled.
+
+pub spec fn MasterList.record(self, slot: Int) -> Text? {
+  if 0 <= slot < @records.size { @records[slot] } else { none }
+}
+
+pub spec fn MasterList.slot_count(self) -> Int { @records.size }
+
+pub spec fn MasterList.has_at(self, slot: Int, serial: Str) -> Bool {
+  @record(slot) is some(record) and record == serial
+}
+
+pub spec fn MasterList.has(self, serial: Str) -> Bool {
+  any slot in 0..@records.size { @has_at(slot, serial) }
+}
+
+pub spec fn MasterList.has_same_records(self, other: MasterList) -> Bool {
+  identical(@records, other.records)
+}

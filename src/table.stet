@@ -34,6 +34,11 @@ pub fn Table.tag(self, slot: Size) -> Tag {
 }
 
 pub fn Table.set_tag(edit self, slot: Size, tag: Tag) {
+  claim @buckets.size == old @buckets.size
+  claim every other in 0..@slot_count() {
+    @tag(other) == if other == slot { tag } else { (old self).tag(other) }
+  }
+
   edit bucket = @buckets[slot / slots_per_bucket]
   bucket = with_tag(bucket, slot % slots_per_bucket, tag)
 }
@@ -41,6 +46,8 @@ pub fn Table.set_tag(edit self, slot: Size, tag: Tag) {
 // Multiplying scales a hash to any size of table, so that the size needn't be a power of two, which
 // would waste up to half of the memory.
 fn Table.homes(self, hash: u64) -> Homes {
+  claim result.first < @buckets.size and result.second < @buckets.size
+
   count = u64(@buckets.size)
   Homes { first: Int(hash.mul_high(count)), second: Int(hash.rotate_left(32).mul_high(count)) }
 }
@@ -54,12 +61,30 @@ pub inline fn Table.prefetch(self, hash: u64) {
 
 // If this is false, no number with this hash has been inserted.
 pub inline fn Table.may_hold(self, hash: u64) -> Bool {
+  claim result == @has_match(hash)
+
   Homes { first, second } = @homes(hash)
+  prove every lane in 0..4 {
+    @matches_at(first * 4 + lane, hash)
+      == Fingerprints.of(hash).matches(tag_in(@buckets[first], lane))
+  }
+
+  prove every lane in 0..4 {
+    @matches_at(second * 4 + lane, hash)
+      == Fingerprints.of(hash).matches(tag_in(@buckets[second], lane))
+  }
+
   Fingerprints.of(hash).matches_in(@buckets[first], @buckets[second])
 }
 
 // The slots that could hold a number with this hash, each listed once.
 pub fn Table.matching_slots(self, hash: u64) -> List<Size> {
+  claim every slot in 0..@slot_count() {
+    if @matches_at(slot, hash) { result.has(slot) }
+  }
+
+  claim every slot in result { @matches_at(slot, hash) }
+
   Homes { first, second } = @homes(hash)
   fingerprints = Fingerprints.of(hash)
   var slots = List<Size>()
@@ -139,4 +164,16 @@ fn Table.used_slots(self, bucket: Size) -> Int { @buckets[bucket].bit_width().ce
 fn Table.vacancy(self, bucket: Size) -> Size? {
   used = @used_slots(bucket)
   if used < slots_per_bucket { bucket * slots_per_bucket + used } else { none }
+}
+
+// Whether a slot is in one of a hash's homes, and has one of its tags. This is only for claims.
+pub spec fn Table.matches_at(self, slot: Int, hash: u64) -> Bool {
+  homes = @homes(hash)
+  0 <= slot < @slot_count()
+    and (slot / slots_per_bucket == homes.first or slot / slots_per_bucket == homes.second)
+    and Fingerprints.of(hash).matches(@tag(slot))
+}
+
+pub spec fn Table.has_match(self, hash: u64) -> Bool {
+  any slot in 0..@slot_count() { @matches_at(slot, hash) }
 }
