@@ -43,6 +43,8 @@ pub type Filter {
 // Makes a filter of the recalled numbers, which may have repeats. The seed changes which numbers
 // raise false alarms, but never an answer.
 pub fn Filter.of(recalled: [Str], seed: u64 = 0) -> Filter {
+  tested claim result.is_sound() and every serial in recalled { result.is_recalled(serial) }
+
   serials: List<Text> = Set.of(recalled).map(serial => copy serial)
   size = serials.size
   Layout { hasher, table, records } = take lay_out(serials, 0, Hasher.new(seed))
@@ -96,6 +98,8 @@ pub fn Filter.check_all(edit self, serials: [Str]) -> List<Answer> {
 // Now and then this rebuilds the filter, which reads the whole master list and starts every slot on
 // its first fingerprint again. So give `Filter.of` all the numbers that you have at the start.
 pub fn Filter.add(edit self, serial: Str) -> Bool {
+  tested claim if (old self).is_sound() { @is_sound() and @is_recalled(serial) }
+
   reads_before = @master.reads
   hash = @hasher.hash(serial)
   is_new = not @is_listed(serial, hash)
