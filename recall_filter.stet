@@ -79,6 +79,11 @@ pub fn Filter.check(edit self, serial: Str) -> Answer {
 // Does what `check` would do for each number in turn. It's faster on a large filter, since it waits
 // for memory once for a whole batch.
 pub fn Filter.check_all(edit self, serials: [Str]) -> List<Answer> {
+  tested claim @keeps_recalls(old self) and result.size == serials.size
+  tested claim if (old self).is_sound() {
+    every at, serial in serials { (result[at] == :recalled) == @is_recalled(serial) }
+  }
+
   var answers = List<Answer>(), hashes = [u64(0); batch_size]
   answers.reserve(serials.size)
   for batch in serials.chunks(batch_size) {
