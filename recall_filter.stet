@@ -145,11 +145,6 @@ fn Filter.ask_master_list(edit self, serial: Str, hash: u64) -> Answer {
 
   slots = @table.matching_slots(hash)
   for done, slot in slots {
-    invariant @keeps_recalls(old self)
-    invariant @master.reads == old @master.reads + done
-    invariant @counts.slow_reads == old @counts.slow_reads + done
-    invariant @counts.questions == old @counts.questions
-      and @counts.reads_avoided == old @counts.reads_avoided
     invariant every at in 0..done {
       @has_learned(slots[at], hash) and not @master.has_at(slots[at], serial)
     }

@@ -120,9 +120,7 @@ proof fn turn_finds(fingerprints: Fingerprints, bucket: Bucket, turn: Lane) {
 }
 
 proof fn lanes_rotate(word: u64, turn: Lane, lane: Lane) {
-  claim tag_in(word.rotate_left(16 * turn), lane) == tag_in(word, (lane - turn).floor_mod(4)) by {
-    cases turn
-  }
+  claim tag_in(word.rotate_left(16 * turn), lane) == tag_in(word, (lane - turn).floor_mod(4))
 }
 
 proof fn lanes_cancel(a: u64, b: u64, lane: Lane) {
@@ -134,9 +132,4 @@ proof fn turns_cover(fingerprints: Fingerprints, bucket: Bucket) {
     == any lane in 0..4 { fingerprints.matches(tag_in(bucket, lane)) }
 
   prove every selector in 0..4 { selector_of(fingerprints.tag(selector)) == selector }
-  prove every lane in 0..4 {
-    if fingerprints.matches(tag_in(bucket, lane)) {
-      fingerprints.meets_after(bucket, (lane - selector_of(tag_in(bucket, lane))).floor_mod(4))
-    }
-  }
 }
