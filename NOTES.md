@@ -7,6 +7,13 @@
 ## Rules that must always hold
 1. A recalled number is never reported as safe, however many slots have adapted.
 2. A recall is announced only after the master list confirms it.
-3. After a false alarm, the slot takes a fingerprint that rejects the mistaken number, whenever one of its choices does. So asking again costs no slow read.
+3. After a false alarm, the slot takes a fingerprint that rejects the mistaken number, whenever one of its choices does. So asking again right away costs no slow read.
 4. The counts are honest: every read of the master list is counted, and a read is called avoided only if the question made none.
 5. The filter takes about two bytes for each recalled number.
+
+## Other rules
+- A slot tries its selectors in a circle, starting after its current one. If none of them rejects the mistaken number, the slot stays as it is, and that number costs a slow read each time.
+- A question about a recalled number can raise a false alarm at another slot first. That slot adapts too.
+- Any text is a serial number, even an empty one.
+- A recall can't be withdrawn.
+- `add` doesn't count as a question, and a repeat that it finds adapts no slot.

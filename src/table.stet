@@ -6,7 +6,7 @@ import ./fingerprints { Bucket, Fingerprints, Tag, tag_in, with_tag }
 pub const slots_per_bucket = 4
 
 // A search for room gives up after this many buckets, since each can cost four slow reads. That's
-// enough to fill a large table to about 97%.
+// enough for the 96% load at which the filter grows.
 const max_searched = 256
 
 // A bucket's slots are filled in order, and never emptied.
