@@ -40,7 +40,7 @@ It's an adaptive cuckoo filter. A number has two home buckets of four slots, and
 
 A new filter takes 2.11 bytes for each number, and one that has grown takes up to 2.4, plus a few bytes in all. To grow, `add` reads the whole master list and rebuilds the table, which forgets what the slots had learned. That averages about 14 slow reads for each number added, so give `Filter.of` as many as you can.
 
-A slot remembers only its selector. So a later false alarm can bring back a fingerprint that matches an earlier mistaken number, which then costs one more read. With a million recalls and a million callers, the first round of calls made 457 slow reads and the next six made none. With hundreds of callers for each recall, the slots take longer to settle, and some never do.
+A slot remembers only its selector. So a later false alarm can bring back a fingerprint that matches an earlier mistaken number, which then costs one more read. With a million recalls and a million callers, the first round of calls made 457 slow reads and the next six made none. With hundreds of callers for each recall, the slots take longer to settle, and a few may never settle, since each of their four choices matches some caller.
 
 These times are from bench/main.stet, on one core of a shared 2.7 GHz Xeon, where they vary by up to 2x. A slow read takes no time in them.
 
