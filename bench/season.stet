@@ -1,5 +1,8 @@
 // Times a hotline's heavy season, and checks that each kind of call found the recalls it should.
-// Only the calls to the filter are timed. An argument divides the load, as in `season 1000`.
+// Only the calls to the filter are timed.
+//
+// In `season [TURN [DIVISOR]]`, the hotline takes turns at asking TURN questions one at a time and
+// as many in lists. DIVISOR makes the whole load that much smaller.
 import random
 import recall_filter { Filter }
 
@@ -78,7 +81,8 @@ fn time(expected: Int, work: fn() -> Int) -> Duration {
 }
 
 fn main() {
-  divisor = Env.args().first()?.to_int() else 1
+  turn = Env.args().get(0)?.to_int() else list_size
+  divisor = Env.args().get(1)?.to_int() else 1
   size = 5_000_000 / divisor
   var factory = Factory { rng: random.new(1) }, rng = random.new(2)
   var recalled = factory.runs(size)
@@ -94,20 +98,25 @@ fn main() {
   })
 
   for lot, serials in later.chunks(later.size / lot_count).list() {
-    singly = owners.ask(size / 10, lot, edit rng)
-    checking += time(singly.recalls, () => {
-      singly.serials.count(serial => filter.check(serial) == :recalled)
+    turns = List.filled_by((size / 10).ceil_div(turn), done => {
+      count = min(turn, size / 10 - done * turn)
+      (owners.ask(count, lot, edit rng), owners.ask(count, lot, edit rng))
     })
 
-    in_lists = owners.ask(size / 10, lot, edit rng)
-    listing += time(in_lists.recalls, () => {
-      var recalls = 0
-      for list in in_lists.serials.chunks(list_size) {
-        recalls += filter.check_all(list).count(answer => answer == :recalled)
-      }
+    for (singly, in_lists) in turns {
+      checking += time(singly.recalls, () => {
+        singly.serials.count(serial => filter.check(serial) == :recalled)
+      })
 
-      recalls
-    })
+      listing += time(in_lists.recalls, () => {
+        var recalls = 0
+        for list in in_lists.serials.chunks(list_size) {
+          recalls += filter.check_all(list).count(answer => answer == :recalled)
+        }
+
+        recalls
+      })
+    }
 
     adding += time(serials.size, () => serials.count(serial => filter.add(serial)))
   }
