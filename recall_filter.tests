@@ -29,7 +29,8 @@ test "repeats take no room" {
 test "small lists fit, even those that need another hasher" {
   var reseeded = 0
   for size in 0..200 {
-    recalled = numbered("R", size)
+    // Lists that shared their numbers would all be lucky or unlucky together.
+    recalled = numbered("R{size}-", size)
     var filter = Filter.of(recalled)
     for serial in recalled { expect filter.check(serial) == :recalled }
     expect filter.memory_bytes() <= size * 211 / 100 + 32
@@ -83,21 +84,22 @@ test "recalled numbers are still found after their slots have been through every
   expect filter.counts.adaptations >= 30
 }
 
-// Under this seed, the prefix cancels the hasher's key. So numbers that have it, and are of the
-// same size up to 16 bytes, get the same hash, and with it the same homes and fingerprints.
+// Under this seed, the prefix cancels the hasher's key. So numbers of up to 23 bytes that have it,
+// and end in the same eight, get the same hash, and with it the same homes and fingerprints.
 const weak_seed: u64 = 139_792
-const colliding_prefix = "iFNC9zDi"
+
+fn colliding(n: Int) -> Text { "iFNC9zDi{n}-kettles" }
 
 test "when no fingerprint rejects the mistaken number, the slot stays and the answers are right" {
-  var filter = Filter.of(["{colliding_prefix}1"], weak_seed)
+  var filter = Filter.of([colliding(1)], weak_seed)
   before = filter.table
-  for _ in 0..3 { expect filter.check("{colliding_prefix}2") == :safe }
+  for _ in 0..3 { expect filter.check(colliding(2)) == :safe }
   expect filter.counts == Counts { questions: 3, slow_reads: 3, false_alarms: 3 }
-  expect filter.table == before and filter.check("{colliding_prefix}1") == :recalled
+  expect filter.table == before and filter.check(colliding(1)) == :recalled
 }
 
 test "recalled numbers with the same hash are all found, even more than two buckets can hold" {
-  recalled = numbered(colliding_prefix, each(2, 10, 100))
+  recalled = List.filled_by(each(2, 10, 100), colliding)
   var filter = Filter.of(recalled, weak_seed)
   for serial in recalled { expect filter.check(serial) == :recalled }
 }
@@ -124,7 +126,7 @@ test "a filter that grows from nothing loses no number, and stays under 2.4 byte
 }
 
 test "adding a number whose homes are crowded rebuilds the filter with another hasher" {
-  crowd = numbered(colliding_prefix, 10)
+  crowd = List.filled_by(10, colliding)
   var filter = Filter.of(numbered("R", 1000), weak_seed)
   expect filter.hasher == Hasher.new(weak_seed)
   for serial in crowd { expect filter.add(serial) }

@@ -15,37 +15,44 @@ pub fn Hasher.new(seed: u64) -> Hasher {
 // Returns a hasher with other keys, for when this one crowds too many numbers together.
 pub fn Hasher.next(self) -> Hasher { Hasher.new(@right_key) }
 
-pub fn Hasher.hash(self, serial: [u8]) -> u64 {
+pub inline fn Hasher.hash(self, serial: [u8]) -> u64 {
   claim never panics
   claim terminates
 
-  var state = @right_key, at = 0
-  while serial.size - at > 16 {
-    state = fold(serial.load_le64(at) ^ @left_key, serial.load_le64(at + 8) ^ state)
-    at += 16
-  }
-
-  (left, right) = last_block(serial)
-
-  // The size goes in after the keys. Any earlier, and it could cancel a difference in the bytes,
-  // which would make two numbers collide under every seed.
-  fold(fold(left ^ @left_key, right ^ state) +% u64(serial.size), golden_ratio)
+  finish(@digest(serial))
 }
 
-// Returns two words that cover the last 16 bytes, and that overlap if there are fewer.
-inline fn last_block(serial: [u8]) -> (u64, u64) {
+// A hash before its last step. The number's last eight bytes are only XORed into it.
+inline fn Hasher.digest(self, serial: [u8]) -> u64 {
   size = serial.size
-  if size >= 8 {
-    return (serial.load_le64(max(size - 16, 0)), serial.load_le64(size - 8))
-  }
+  if not (9 <= size <= 23) { return @unusual_digest(serial) }
 
-  if size >= 4 {
-    return (u64(serial.load_le32(0)), u64(serial.load_le32(size - 4)))
-  }
-
-  if size == 0 { return (0, 0) }
-  (u64(serial[0]), (u64(serial[size / 2]) << 8) | u64(serial[size - 1]))
+  // Three words cover any of these sizes, so a mix of them leaves no branch to mispredict. The size
+  // is multiplied by a key, or it could cancel a difference in the bytes.
+  middle = serial.load_le64((size - 9) / 2) ^ (@right_key *% u64(size))
+  fold(serial.load_le64(0) ^ @left_key, middle) ^ serial.load_le64(size - 8)
 }
+
+fn Hasher.unusual_digest(self, serial: [u8]) -> u64 {
+  require serial.size < 9 or serial.size > 23
+
+  size = serial.size
+  if size < 9 {
+    return fold(@left_key ^ u64(size), @right_key)
+      ^ serial.load_le64_padded().rotate_right(8 * size % 64)
+  }
+
+  var state = @right_key *% u64(size)
+  for next in 0..size - 8 by 16 {
+    at = min(next, size - 24)
+    state = fold(serial.load_le64(at) ^ @left_key, serial.load_le64(at + 8) ^ state)
+  }
+
+  state ^ serial.load_le64(size - 8)
+}
+
+// After only one fold, consecutive numbers would still be spread unevenly.
+fn finish(digest: u64) -> u64 { fold(fold(digest, golden_ratio), golden_ratio) }
 
 // Mixes two words, by combining the halves of their 128-bit product.
 pub fn fold(a: u64, b: u64) -> u64 { (a *% b) ^ a.mul_high(b) }
