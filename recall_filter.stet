@@ -7,6 +7,7 @@
 
 pub module
 
+import hint
 import ./src/fingerprints { Fingerprints, selector_of }
 import ./src/hashing { Hasher }
 import ./src/layout { Layout, lay_out }
@@ -38,7 +39,7 @@ pub type Filter {
   master: MasterList,
   pub readonly size: Size,  // How many different numbers are recalled.
   pub readonly counts: Counts = Counts {},
-}
+} where counts.reads_avoided <= counts.questions
 
 // Makes a filter of the recalled numbers, which may have repeats. The seed changes which numbers
 // raise false alarms, but never an answer.
@@ -52,7 +53,7 @@ pub fn Filter.of(recalled: [Str], seed: u64 = 0) -> Filter {
 }
 
 // Answers a question. Numbers are compared byte for byte, so case and spaces matter.
-pub fn Filter.check(edit self, serial: Str) -> Answer {
+pub inline fn Filter.check(edit self, serial: Str) -> Answer {
   // No recall is missed, now or after whatever this call adapts.
   claim @keeps_recalls(old self)
   claim if (old self).is_sound() and @is_recalled(serial) { result == :recalled }
@@ -121,10 +122,30 @@ pub fn Filter.add(edit self, serial: Str) -> Bool {
 pub fn Filter.memory_bytes(self) -> Int { @table.slot_count() * 2 }
 
 inline fn Filter.answer(edit self, serial: Str, hash: u64) -> Answer {
-  @counts.questions += 1
-  if @table.may_hold(hash) { return @ask_master_list(serial, hash) }
-  @counts.reads_avoided += 1
+  if not @table.rules_out(hash) {
+    hint.cold_path()
+    return @look_closely(serial, hash)
+  }
+
+  @count_unread(1)
   :safe
+}
+
+fn Filter.look_closely(edit self, serial: Str, hash: u64) -> Answer {
+  hint.no_inline()
+  if @table.may_hold(hash) {
+    @counts.questions += 1
+    return @ask_master_list(serial, hash)
+  }
+
+  @count_unread(1)
+  :safe
+}
+
+// Counts questions that were answered with no slow read.
+inline fn Filter.count_unread(edit self, questions: Size) {
+  @counts.questions += questions
+  @counts.reads_avoided += questions
 }
 
 // Reads the record of each slot that matches, until one has this number.
@@ -173,7 +194,7 @@ fn Filter.adapt(edit self, slot: Size, owner: Str, mistaken: u64) {
 
   choices = Fingerprints.of(@hasher.hash(owner))
   tag = choices.tag_rejecting(Fingerprints.of(mistaken), selector_of(@table.tag(slot))) else return
-  @table.set_tag(slot, tag)
+  @table.adapt(slot, tag)
   @counts.adaptations += 1
 }
 
@@ -188,7 +209,9 @@ fn Filter.is_listed(edit self, serial: Str, hash: u64) -> Bool {
 // Returns false if the table has no room.
 fn Filter.insert(edit self, serial: Str, hash: u64) -> Bool {
   if (@size + 1) * 100 > @table.slot_count() * max_load_percent { return false }
-  path = @table.insert(hash, slot => @hasher.hash(@master.read(slot))) else return false
+  hasher = @hasher
+  edit master = @master
+  path = @table.insert(hash, slot => hasher.hash(master.read(slot))) else return false
   @master.insert(path, serial)
   true
 }

@@ -15,18 +15,23 @@ pub type Lane = Int where 0 <= it < 4
 // What an empty slot holds. No serial number has this tag.
 pub const vacant: Tag = 0
 
+const first_fingerprint_bits: u64 = 0x3fff
 const fingerprint_bits: u64 = 0x3fff_3fff_3fff_3fff
 const selector_bits: u64 = 0xc000_8000_4000_0000
 const lowest_bits: u64 = 0x0001_0001_0001_0001
 const highest_bits: u64 = 0x8000_8000_8000_8000
 
-// A serial number's four tags, packed like a bucket in the order of their selectors.
+// A serial number's four tags, packed like a bucket in the order of their selectors. Its first two
+// fingerprints differ, which `Glance` relies on.
 pub type Fingerprints { tags: u64 }
   claim (@tags & ~fingerprint_bits) == selector_bits and tag_in(@tags, 0) != vacant
+  claim (tag_in(@tags, 0) ^ tag_in(@tags, 1)) != 0x4000
 
 pub fn Fingerprints.of(hash: u64) -> Fingerprints {
-  tags = (fold(hash, 0xd6e8_feb8_6659_fd93) & fingerprint_bits) | selector_bits
-  Fingerprints { tags: tags | u64(tag_in(tags, 0) == vacant) }
+  first = max(hash & first_fingerprint_bits, 1)
+  others = fold(hash, 0xd6e8_feb8_6659_fd93) & (fingerprint_bits ^ first_fingerprint_bits)
+  is_repeated = ((others >> 16) & first_fingerprint_bits) == first
+  Fingerprints { tags: first | (others ^ (u64(is_repeated) << 16)) | selector_bits }
 }
 
 pub fn Fingerprints.tag(self, selector: Selector) -> Tag {
@@ -76,6 +81,29 @@ pub inline fn Fingerprints.matches_in(self, first: Bucket, second: Bucket) -> Bo
   proof turns_cover(self, first)
   proof turns_cover(self, second)
   found != 0
+}
+
+// A shortcut for a table in which few slots have adapted. It looks only for a number's first tag,
+// and for any slot that has another selector. A question mostly waits for memory, and the fewer
+// instructions it takes, the more of them the processor can wait for at once.
+pub type Glance { mask: u64 } where mask == first_fingerprint_bits or mask == 0
+
+pub fn Glance.on() -> Glance { Glance { mask: first_fingerprint_bits } }
+
+// This one rules nothing out.
+pub fn Glance.off() -> Glance { Glance { mask: 0 } }
+
+pub inline fn Glance.rules_out(self, hash: u64, first: Bucket, second: Bucket) -> Bool {
+  tested claim if result { not Fingerprints.of(hash).matches_in(first, second) }
+
+  tag = hash & @mask
+  if tag == 0 { return false }
+
+  // A slot that equals the tag borrows from its selector bits. One that has adapted keeps a bit
+  // there, unless its second fingerprint is this number's first, and then it doesn't match.
+  tags = tag *% lowest_bits
+  lanes = ((first ^ tags) -% lowest_bits) | ((second ^ tags) -% lowest_bits)
+  (lanes & 0xc000_c000_c000_c000) == 0
 }
 
 // Only says whether there's a lane of zeros, and not which, since a borrow can mark the next too.

@@ -35,3 +35,22 @@ test "adapting takes the next selector that rejects the mistaken number" {
   expected = in_turn.first().map(selector => owner.tag(selector))
   expect owner.tag_rejecting(Fingerprints { tags }, current) == expected
 }
+
+test "a glance never rules out a tag that matches" (hash: u64, others: Bucket) {
+  // The second hash has a first fingerprint of zeros.
+  asked = each(hash, hash & ~first_fingerprint_bits)
+  bucket = with_tag(others & fingerprint_bits, each(0..4), Fingerprints.of(asked).tag(each(0..4)))
+  expect not Glance.on().rules_out(asked, bucket, 0) and not Glance.on().rules_out(asked, 0, bucket)
+}
+
+test "a glance finds every number's second tag, even one that would have repeated its first" {
+  for n in 0..100_000 {
+    hash = fold(u64(n), 0x9e37_79b9_7f4a_7c15)
+    expect not Glance.on().rules_out(hash, u64(Fingerprints.of(hash).tag(1)), 0)
+  }
+}
+
+test "a glance rules out empty slots and other first tags, unless it's off" {
+  expect Glance.on().rules_out(7, 0x0000_3fff_0006_0001, 0)
+  expect not Glance.off().rules_out(7, 0, 0)
+}

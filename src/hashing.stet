@@ -3,6 +3,8 @@
 // This isn't a cryptographic hash, which would double the time that a question takes. No answer
 // depends on its strength: two numbers that collide only cost a slow read.
 
+import hint
+
 const golden_ratio: u64 = 0x9e37_79b9_7f4a_7c15
 
 pub type Hasher { left_key: u64, right_key: u64 }
@@ -36,6 +38,7 @@ inline fn Hasher.digest(self, serial: [u8]) -> u64 {
 fn Hasher.unusual_digest(self, serial: [u8]) -> u64 {
   require serial.size < 9 or serial.size > 23
 
+  hint.no_inline()
   size = serial.size
   if size < 9 {
     return fold(@left_key ^ u64(size), @right_key)

@@ -1,7 +1,7 @@
 // The part of the filter that's in memory: a cuckoo table of tags. Each serial number has two home
 // buckets, and its tag is in one of their eight slots.
 
-import ./fingerprints { Bucket, Fingerprints, Tag, tag_in, with_tag }
+import ./fingerprints { Bucket, Fingerprints, Glance, Tag, tag_in, with_tag }
 
 pub const slots_per_bucket = 4
 
@@ -9,8 +9,12 @@ pub const slots_per_bucket = 4
 // enough for the 96% load at which the filter grows.
 const max_searched = 256
 
+// Once one slot in this many has adapted, a glance fails too often to be worth its branch.
+const slots_per_adaptation = 64
+
 // A bucket's slots are filled in order, and never emptied.
-pub type Table { buckets: List<Bucket> } where buckets.size > 0
+pub type Table { buckets: List<Bucket>, adaptations: Size = 0, glance: Glance = Glance.on() }
+  where buckets.size > 0
 
 // The buckets that a number can be in. The two may be the same.
 type Homes { first: Size, second: Size }
@@ -43,13 +47,23 @@ pub fn Table.set_tag(edit self, slot: Size, tag: Tag) {
   bucket = with_tag(bucket, slot % slots_per_bucket, tag)
 }
 
+// Gives a slot another of its number's tags.
+pub fn Table.adapt(edit self, slot: Size, tag: Tag) {
+  @set_tag(slot, tag)
+  @adaptations += 1
+  if @adaptations > @slot_count() / slots_per_adaptation { @glance = Glance.off() }
+}
+
 // Multiplying scales a hash to any size of table, so that the size needn't be a power of two, which
 // would waste up to half of the memory.
 fn Table.homes(self, hash: u64) -> Homes {
   claim result.first < @buckets.size and result.second < @buckets.size
 
   count = u64(@buckets.size)
-  Homes { first: Int(hash.mul_high(count)), second: Int(hash.rotate_left(32).mul_high(count)) }
+
+  // The low half alone would do in a small table, but a large one would use the fingerprint's bits.
+  other = hash ^ hash.rotate_left(32)
+  Homes { first: Int(hash.mul_high(count)), second: Int(other.mul_high(count)) }
 }
 
 // Starts to load a number's buckets into the cache.
@@ -57,6 +71,12 @@ pub inline fn Table.prefetch(self, hash: u64) {
   Homes { first, second } = @homes(hash)
   @buckets.prefetch(first)
   @buckets.prefetch(second)
+}
+
+// Usually true if no slot matches a hash, and never otherwise.
+pub inline fn Table.rules_out(self, hash: u64) -> Bool {
+  Homes { first, second } = @homes(hash)
+  @glance.rules_out(hash, @buckets[first], @buckets[second])
 }
 
 // If this is false, no number with this hash has been inserted.

@@ -32,4 +32,12 @@ fn main() {
   insist(300 < daily_reads[0] < 600, "about one new number in 2,000 raises a false alarm")
   insist(daily_reads[3..].sum() == 0, "repeated questions stop costing slow reads")
   insist(recalled.all(serial => filter.check(serial) == :recalled), "no recall is lost")
+
+  // This many buckets use bits of the hash that a smaller table leaves to the fingerprints.
+  var large = Filter.of(serials(2_000_000, 5_000_000))
+  insist(
+    large.check_all(questions).all(answer => answer == :safe),
+    "they're safe in a large filter",
+  )
+  insist(300 < large.counts.slow_reads < 600, "a large filter raises no more false alarms")
 }
