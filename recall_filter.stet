@@ -12,6 +12,7 @@ import ./src/fingerprints { Fingerprints, selector_of }
 import ./src/hashing { Hasher }
 import ./src/layout { Layout, lay_out }
 import ./src/master_list { MasterList }
+import ./src/stems { Record, Stems }
 import ./src/table { Table }
 
 // Past this load, a search for room takes too many slow reads, so the table grows instead.
@@ -46,33 +47,36 @@ pub type Filter {
 pub fn Filter.of(recalled: [Str], seed: u64 = 0) -> Filter {
   tested claim result.is_sound() and every serial in recalled { result.is_recalled(serial) }
 
-  serials: List<Text> = Set.of(recalled).map(serial => copy serial)
-  size = serials.size
-  Layout { hasher, table, records } = take lay_out(serials, 0, Hasher.new(seed))
-  Filter { hasher, table, master: MasterList.new(records), size }
+  first_hasher = Hasher.new(seed)
+  var packed = Stems.new()
+  numbers = Set.of(recalled).map(serial => packed.pack(serial, first_hasher.digest(serial)))
+  size = numbers.size
+  Layout { hasher, table, records, stems } = take lay_out(numbers, packed, 0, first_hasher)
+  Filter { hasher, table, master: MasterList.new(records, stems, 0), size }
 }
 
 // Answers a question. Numbers are compared byte for byte, so case and spaces matter.
 pub inline fn Filter.check(edit self, serial: Str) -> Answer {
   // No recall is missed, now or after whatever this call adapts.
-  claim @keeps_recalls(old self)
-  claim if (old self).is_sound() and @is_recalled(serial) { result == :recalled }
+  tested claim @keeps_recalls(old self)
+  tested claim if (old self).is_sound() and @is_recalled(serial) { result == :recalled }
 
   // A recall is announced only after a read of the master list, which has that number.
-  claim if result == :recalled { @is_recalled(serial) and @master.reads > old @master.reads }
+  tested claim if result == :recalled { @is_recalled(serial) and @master.reads > old @master.reads }
 
   // After a safe answer, a slot still matches the number only if all of its choices would.
-  claim if result == :safe {
+  tested claim if result == :safe {
     every slot in 0..@table.slot_count() { @has_learned(slot, @hasher.hash(serial)) }
   }
 
   // The master list is read only if some slot matches.
-  claim (@master.reads > old @master.reads) == (old @table).has_match(@hasher.hash(serial))
+  tested claim (@master.reads > old @master.reads) == (old @table).has_match(@hasher.hash(serial))
 
   // The counts say what the master list saw.
-  claim @counts.questions == old @counts.questions + 1
-  claim @counts.slow_reads - old @counts.slow_reads == @master.reads - old @master.reads
-  claim @counts.reads_avoided == old @counts.reads_avoided + Int(@master.reads == old @master.reads)
+  tested claim @counts.questions == old @counts.questions + 1
+  tested claim @counts.slow_reads - old @counts.slow_reads == @master.reads - old @master.reads
+  tested claim @counts.reads_avoided
+    == old @counts.reads_avoided + Int(@master.reads == old @master.reads)
 
   @answer(serial, @hasher.hash(serial))
 }
@@ -150,18 +154,18 @@ inline fn Filter.count_unread(edit self, questions: Size) {
 
 // Reads the record of each slot that matches, until one has this number.
 fn Filter.ask_master_list(edit self, serial: Str, hash: u64) -> Answer {
-  claim @keeps_recalls(old self)
-  claim if result == :recalled { @is_recalled(serial) }
-  claim if result == :safe {
+  tested claim @keeps_recalls(old self)
+  tested claim if result == :recalled { @is_recalled(serial) }
+  tested claim if result == :safe {
     every slot in 0..@table.slot_count() {
       @has_learned(slot, hash)
         and if (old @table).matches_at(slot, hash) { not @master.has_at(slot, serial) }
     }
   }
 
-  claim @master.reads >= old @master.reads + Int((old @table).has_match(hash))
-  claim @counts.slow_reads - old @counts.slow_reads == @master.reads - old @master.reads
-  claim @counts.questions == old @counts.questions
+  tested claim @master.reads >= old @master.reads + Int((old @table).has_match(hash))
+  tested claim @counts.slow_reads - old @counts.slow_reads == @master.reads - old @master.reads
+  tested claim @counts.questions == old @counts.questions
     and @counts.reads_avoided == old @counts.reads_avoided
 
   slots = @table.matching_slots(hash)
@@ -176,7 +180,7 @@ fn Filter.ask_master_list(edit self, serial: Str, hash: u64) -> Answer {
 
     @counts.slow_reads += 1
     owner = @master.read(slot)
-    if owner == serial { return :recalled }
+    if @master.stems.is_same(owner, serial) { return :recalled }
     @counts.false_alarms += 1
     @adapt(slot, owner, hash)
   }
@@ -185,14 +189,14 @@ fn Filter.ask_master_list(edit self, serial: Str, hash: u64) -> Answer {
 }
 
 // Gives a slot another of its owner's fingerprints, unless they all match the mistaken number too.
-fn Filter.adapt(edit self, slot: Size, owner: Str, mistaken: u64) {
-  proved require slot < @table.slot_count() and @master.has_at(slot, owner)
-  claim @keeps_recalls(old self) and @has_learned(slot, mistaken)
-  claim every other in 0..@table.slot_count() {
+fn Filter.adapt(edit self, slot: Size, owner: Record, mistaken: u64) {
+  proved require slot < @table.slot_count() and @master.record(slot) == owner
+  tested claim @keeps_recalls(old self) and @has_learned(slot, mistaken)
+  tested claim every other in 0..@table.slot_count() {
     other == slot or @table.tag(other) == (old @table).tag(other)
   }
 
-  choices = Fingerprints.of(@hasher.hash(owner))
+  choices = Fingerprints.of(@master.stems.hash(owner))
   tag = choices.tag_rejecting(Fingerprints.of(mistaken), selector_of(@table.tag(slot))) else return
   @table.adapt(slot, tag)
   @counts.adaptations += 1
@@ -200,7 +204,8 @@ fn Filter.adapt(edit self, slot: Size, owner: Str, mistaken: u64) {
 
 fn Filter.is_listed(edit self, serial: Str, hash: u64) -> Bool {
   for slot in @table.matching_slots(hash) {
-    if @master.read(slot) == serial { return true }
+    record = @master.read(slot)
+    if @master.stems.is_same(record, serial) { return true }
   }
 
   false
@@ -209,21 +214,24 @@ fn Filter.is_listed(edit self, serial: Str, hash: u64) -> Bool {
 // Returns false if the table has no room.
 fn Filter.insert(edit self, serial: Str, hash: u64) -> Bool {
   if (@size + 1) * 100 > @table.slot_count() * max_load_percent { return false }
-  hasher = @hasher
   edit master = @master
-  path = @table.insert(hash, slot => hasher.hash(master.read(slot))) else return false
-  @master.insert(path, serial)
+  path = @table.insert(hash, slot => {
+    record = master.read(slot)
+    master.stems.hash(record)
+  }) else return false
+
+  @master.insert(path, serial, @hasher.digest(serial))
   true
 }
 
 // Grows by an eighth. Doubling would rebuild less often, but leave over four bytes for each number.
 fn Filter.rebuild_with(edit self, serial: Str) {
-  var serials = @master.take_all()
-  serials.push(serial)
-  Layout { hasher, table, records } = take lay_out(serials, @size / 8, @hasher)
+  var (numbers, packed) = @master.take_all()
+  numbers.push(packed.pack(serial, @hasher.digest(serial)))
+  Layout { hasher, table, records, stems } = take lay_out(numbers, packed, @size / 8, @hasher)
   @hasher = hasher
   @table = table
-  @master.replace_all(records)
+  @master = MasterList.new(records, stems, @master.reads)
 }
 
 // The claims above are written in these terms, which are never compiled.
@@ -233,7 +241,10 @@ pub spec fn Filter.is_recalled(self, serial: Str) -> Bool { @master.has(serial) 
 // Each number on the master list has one of its tags in its slot, and that's in one of its homes.
 pub spec fn Filter.is_sound(self) -> Bool {
   every slot in 0..@master.slot_count() {
-    if @master.record(slot) is some(serial) { @table.matches_at(slot, @hasher.hash(serial)) }
+    if @master.record(slot) is some(record) {
+      @master.stems.hash(record) == @hasher.hash(@master.stems.unpack(record))
+        and @table.matches_at(slot, @master.stems.hash(record))
+    }
   }
 }
 
@@ -249,7 +260,7 @@ spec fn Filter.keeps_recalls(self, before: Filter) -> Bool {
 spec fn Filter.has_learned(self, slot: Int, hash: u64) -> Bool {
   if @table.matches_at(slot, hash) {
     @master.record(slot) is some(owner) and every selector in 0..4 {
-      Fingerprints.of(hash).matches(Fingerprints.of(@hasher.hash(owner)).tag(selector))
+      Fingerprints.of(hash).matches(Fingerprints.of(@master.stems.hash(owner)).tag(selector))
     }
   }
 }

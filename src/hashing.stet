@@ -25,7 +25,7 @@ pub inline fn Hasher.hash(self, serial: [u8]) -> u64 {
 }
 
 // A hash before its last step. The number's last eight bytes are only XORed into it.
-inline fn Hasher.digest(self, serial: [u8]) -> u64 {
+pub inline fn Hasher.digest(self, serial: [u8]) -> u64 {
   size = serial.size
   if not (9 <= size <= 23) { return @unusual_digest(serial) }
 
@@ -55,7 +55,7 @@ fn Hasher.unusual_digest(self, serial: [u8]) -> u64 {
 }
 
 // After only one fold, consecutive numbers would still be spread unevenly.
-fn finish(digest: u64) -> u64 { fold(fold(digest, golden_ratio), golden_ratio) }
+pub fn finish(digest: u64) -> u64 { fold(fold(digest, golden_ratio), golden_ratio) }
 
 // Mixes two words, by combining the halves of their 128-bit product.
 pub fn fold(a: u64, b: u64) -> u64 { (a *% b) ^ a.mul_high(b) }

@@ -2,6 +2,7 @@
 // them one by one, it needs no slow reads.
 
 import ./hashing { Hasher }
+import ./stems { Record, Stems, no_record }
 import ./table { Table, follow_insert, slots_per_bucket }
 
 // At 16 bits a slot, this comes to 2.1 bytes for each number.
@@ -10,39 +11,44 @@ const load_percent = 95
 // How many numbers ahead the buckets are fetched.
 const prefetch_distance = 16
 
-// `records` has the serial number that's in each of the table's slots.
-pub data Layout { hasher: Hasher, table: Table, records: List<Text?> }
+// `records` has the number that's in each of the table's slots.
+pub data Layout { hasher: Hasher, table: Table, records: List<Record>, stems: Stems }
 
-// The index is a position in the list of serial numbers.
-data Entry { hash: u64, index: Size }
-
-// Lays out serial numbers that are all different, with room for `spare` more.
-pub fn lay_out(take serials: List<Text>, spare: Size, first_hasher: Hasher) -> Layout {
-  capacity = serials.size + spare
+// Lays out numbers that are all different, with room for `spare` more.
+pub fn lay_out(
+  take numbers: List<Record>,
+  take stems: Stems,
+  spare: Size,
+  take hasher: Hasher,
+) -> Layout {
+  capacity = numbers.size + spare
   var bucket_count = max((capacity * 100).ceil_div(load_percent * slots_per_bucket), 1)
-  var hasher = first_hasher
   loop {
     var table = Table.new(bucket_count)
-    if place_all(edit table, serials.map(serial => hasher.hash(serial))) is some(entries) {
-      records = entries.map(entry => entry.map(it => replace(edit serials[it.index], "")))
-      return Layout { hasher, table, records }
+    if place_all(edit table, numbers, stems) is some(records) {
+      return Layout { hasher, table, records, stems }
     }
 
     // Small tables are sometimes unlucky. Another hasher is a fresh chance, and a larger table
     // makes it a better one.
     hasher = hasher.next()
     bucket_count += 1
+    stale = replace(edit stems, Stems.new())
+    for edit record in numbers {
+      serial = stale.unpack(record)
+      record = stems.pack(serial, hasher.digest(serial))
+    }
   }
 }
 
-// Returns what's in each slot, or none if some hash found no room.
-fn place_all(edit table: Table, hashes: [u64]) -> List<Entry?>? {
-  var entries: List<Entry?> = List.filled(table.slot_count(), none)
-  for index, hash in hashes {
-    if hashes.get(index + prefetch_distance) is some(later) { table.prefetch(later) }
-    path = try table.insert(hash, slot => entries[slot]?.hash else panic("a tag has an entry"))
-    follow_insert(edit entries, path, Entry { hash, index })
+// Returns what's in each slot, or none if some number found no room.
+fn place_all(edit table: Table, numbers: [Record], stems: Stems) -> List<Record>? {
+  var records = List.filled(table.slot_count(), no_record)
+  for at, record in numbers {
+    if numbers.get(at + prefetch_distance) is some(later) { table.prefetch(stems.hash(later)) }
+    path = try table.insert(stems.hash(record), slot => stems.hash(records[slot]))
+    follow_insert(edit records, path, record)
   }
 
-  entries
+  records
 }

@@ -1,0 +1,95 @@
+// Packs a serial number of any size into one word. Recalls come in runs that differ only in their
+// last few bytes, the tail. The bytes before those are a stem, which a whole run can share.
+
+import leb128
+import ./hashing { finish }
+
+// Where a number's stem starts, above the bytes of its tail.
+pub type Record = u64
+
+// No stem starts at 0, so no number has this record.
+pub const no_record: Record = 0
+
+const tail_size = 3
+const tail_bits = 8 * tail_size
+
+// Remembering more would slow down numbers that share nothing. A stem that's forgotten is stored
+// again, so equal numbers needn't have equal records.
+const max_remembered = 1 << 15
+
+// In `bytes`, each stem is a key, the size of its numbers, and then its own bytes. The key is those
+// numbers' digest without their tails, so a record is hashed without being unpacked.
+pub type Stems { bytes: List<u8> = [0], remembered: Map<u64, Size> = Map(), latest: Latest? = none }
+
+data Latest { key: u64, start: Size }
+
+pub fn Stems.new() -> Stems { Stems {} }
+
+pub inline fn Stems.pack(edit self, serial: [u8], digest: u64) -> Record {
+  tail = tail_of(serial)
+  key = toggle_tail(digest, tail)
+  start = if @latest is some(latest) and latest.key == key and fits(@bytes, latest.start, serial) {
+    latest.start
+  } else {
+    @find_or_store(serial, key)
+  }
+
+  (u64(start) << tail_bits) | tail
+}
+
+// The hash that the number had when it was packed.
+pub fn Stems.hash(self, record: Record) -> u64 {
+  finish(toggle_tail(@bytes.load_le64(start_of(record)), record))
+}
+
+pub fn Stems.is_same(self, record: Record, serial: [u8]) -> Bool {
+  tested claim result == (@unpack(record) == serial)
+
+  tail_of(serial) == (record & 0xff_ffff) and fits(@bytes, start_of(record), serial)
+}
+
+pub fn Stems.unpack(self, record: Record) -> List<u8> {
+  (size, stem) = stem_at(@bytes, start_of(record))
+  tail = [u8.wrap(record), u8.wrap(record >> 8), u8.wrap(record >> 16)]
+  stem + tail.last_items(size)
+}
+
+fn Stems.find_or_store(edit self, serial: [u8], key: u64) -> Size {
+  if @remembered.size == max_remembered { @remembered.clear() }
+  edit start = @remembered.get_or_insert(key, 0)
+  if start == 0 or not fits(@bytes, start, serial) {
+    start = @bytes.size
+    @bytes.put_le64(key)
+    leb128.put(edit @bytes, u64(serial.size))
+    @bytes.extend(serial[..stem_size(serial.size)])
+  }
+
+  @latest = Latest { key, start }
+  start
+}
+
+// Whether a number has the stem at `start`.
+inline fn fits(bytes: [u8], start: Size, serial: [u8]) -> Bool {
+  (size, stem) = stem_at(bytes, start)
+  size == serial.size and stem == serial[..stem.size]
+}
+
+// Returns the size of a stem's numbers, and the stem.
+inline fn stem_at(bytes: [u8], start: Size) -> (Size, [u8]) {
+  var at = start + 8
+  size = Size(leb128.read(bytes, edit at) else panic("a stem has a size"))
+  (size, bytes[at..at + stem_size(size)])
+}
+
+fn start_of(record: Record) -> Size { Int(record >> tail_bits) }
+
+fn stem_size(size: Size) -> Size { max(size - tail_size, 0) }
+
+// A number's last bytes, after zeros if it has too few.
+inline fn tail_of(serial: [u8]) -> u64 {
+  if serial.size > tail_size { return u64(serial.load_le32(serial.size - 4) >> 8) }
+  serial.load_le64_padded() << (8 * (tail_size - serial.size))
+}
+
+// A digest has the tail XORed into its top bytes. This takes it out, or puts it back.
+fn toggle_tail(digest: u64, record: Record) -> u64 { digest ^ (record <<% (64 - tail_bits)) }

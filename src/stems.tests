@@ -1,0 +1,47 @@
+import ./hashing { Hasher }
+
+fn Stems.pack_all(edit self, serials: [Str]) -> List<Record> {
+  serials.map(serial => @pack(serial, Hasher.new(0).digest(serial)))
+}
+
+test "a record gives back its number and its hash, and is no other number's" (serials: List<Text>) {
+  var stems = Stems.new()
+  for at, record in stems.pack_all(serials) {
+    expect record != no_record and stems.unpack(record) == serials[at].bytes
+    expect stems.hash(record) == Hasher.new(0).hash(serials[at])
+    for other in serials {
+      expect stems.is_same(record, other) == (other == serials[at])
+    }
+  }
+}
+
+test "numbers with one digest are told apart, by any byte or by their size" {
+  var serials = List<List<u8>>(), stems = Stems.new()
+  for size in [0, 1, 2, 3, 4, 5, 11, 12, 20, 28] {
+    for one_at in 0..=size { serials.push(List.filled_by(size, at => u8(at == one_at))) }
+  }
+
+  serials.push(List.filled(300, u8(0)))
+  for serial in serials {
+    record = stems.pack(serial, 7)
+    expect stems.unpack(record) == serial and stems.hash(record) == finish(7)
+    expect serials.count(other => stems.is_same(record, other)) == 1
+  }
+}
+
+test "a run of numbers shares its stems, in any order" {
+  prefix = each("", "KT-", "KT-1", "KT-27", "KT-2027-", "a rather long model name, and then ")
+  stride = each(1, 617)
+  var stems = Stems.new()
+  serials = List.filled_by(2000, n => "{prefix}{(n * stride % 2000).zero_pad(7)}")
+  _ = stems.pack_all(serials)
+  expect stems.bytes.size < 400
+}
+
+test "a stem that was forgotten is stored again" {
+  var stems = Stems.new()
+  first = stems.pack("KT-1001", 0)
+  for key in 1..=max_remembered { _ = stems.pack("KT-1001", u64(key)) }
+  again = stems.pack("KT-1001", 0)
+  expect again != first and stems.unpack(again) == stems.unpack(first)
+}
