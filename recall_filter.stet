@@ -8,6 +8,7 @@
 pub module
 
 import hint
+import ./src/cuckoo { Search }
 import ./src/fingerprints { Fingerprints, selector_of }
 import ./src/hashing { Hasher }
 import ./src/layout { Layout, lay_out }
@@ -38,6 +39,7 @@ pub type Filter {
   hasher: Hasher,
   table: Table,
   master: MasterList,
+  search: Search = Search.new(),
   pub readonly size: Size,  // How many different numbers are recalled.
   pub readonly counts: Counts = Counts {},
 } where counts.reads_avoided <= counts.questions
@@ -215,13 +217,13 @@ fn Filter.is_listed(edit self, serial: Str, hash: u64) -> Bool {
 fn Filter.insert(edit self, serial: Str, hash: u64) -> Bool {
   if (@size + 1) * 100 > @table.slot_count() * max_load_percent { return false }
   edit master = @master
-  path = @table.insert(hash, slot => {
+  has_room = @table.insert(hash, edit @search, slot => {
     record = master.read(slot)
     master.stems.hash(record)
-  }) else return false
+  })
 
-  @master.insert(path, serial, @hasher.digest(serial))
-  true
+  if has_room { @master.insert(@search.path, serial, @hasher.digest(serial)) }
+  has_room
 }
 
 // Grows by an eighth. Doubling would rebuild less often, but leave over four bytes for each number.

@@ -28,11 +28,14 @@ pub type Fingerprints { tags: u64 }
   claim (tag_in(@tags, 0) ^ tag_in(@tags, 1)) != 0x4000
 
 pub fn Fingerprints.of(hash: u64) -> Fingerprints {
-  first = max(hash & first_fingerprint_bits, 1)
+  first = u64(first_tag(hash))
   others = fold(hash, 0xd6e8_feb8_6659_fd93) & (fingerprint_bits ^ first_fingerprint_bits)
   is_repeated = ((others >> 16) & first_fingerprint_bits) == first
   Fingerprints { tags: first | (others ^ (u64(is_repeated) << 16)) | selector_bits }
 }
+
+// The tag that a number starts with.
+pub fn first_tag(hash: u64) -> Tag { max(u16(hash & first_fingerprint_bits), 1) }
 
 pub fn Fingerprints.tag(self, selector: Selector) -> Tag {
   claim selector_of(result) == selector and result != vacant

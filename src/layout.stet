@@ -1,9 +1,10 @@
 // Builds a table for a whole list of serial numbers. It has their hashes at hand, so unlike adding
 // them one by one, it needs no slow reads.
 
+import ./cuckoo { Search, slots_per_bucket }
 import ./hashing { Hasher }
 import ./stems { Record, Stems, no_record }
-import ./table { Table, follow_insert, slots_per_bucket }
+import ./table { Table }
 
 // At 16 bits a slot, this comes to 2.1 bytes for each number.
 const load_percent = 95
@@ -43,11 +44,14 @@ pub fn lay_out(
 
 // Returns what's in each slot, or none if some number found no room.
 fn place_all(edit table: Table, numbers: [Record], stems: Stems) -> List<Record>? {
-  var records = List.filled(table.slot_count(), no_record)
+  var records = List.filled(table.slot_count(), no_record), search = Search.new()
   for at, record in numbers {
     if numbers.get(at + prefetch_distance) is some(later) { table.prefetch(stems.hash(later)) }
-    path = try table.insert(stems.hash(record), slot => stems.hash(records[slot]))
-    follow_insert(edit records, path, record)
+    if not table.insert(stems.hash(record), edit search, slot => stems.hash(records[slot])) {
+      return none
+    }
+
+    search.follow(edit records, record)
   }
 
   records

@@ -3,7 +3,6 @@
 // way to do it without being counted.
 
 import ./stems { Record, Stems, no_record }
-import ./table { follow_insert }
 
 pub type MasterList {
   records: List<Record>,
@@ -35,8 +34,8 @@ pub fn MasterList.take_all(edit self) -> (List<Record>, Stems) {
 
 // Stores a new number, and moves the records whose tags moved to make room for it.
 pub fn MasterList.insert(edit self, path: [Size], serial: Str, digest: u64) {
-  record = @stems.pack(serial, digest)
-  follow_insert(edit @records, path, record)
+  var moving = @stems.pack(serial, digest)
+  for slot in reverse path { swap(edit @records[slot], edit moving) }
 }
 
 // These are only for claims, and are never compiled.

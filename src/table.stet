@@ -1,29 +1,14 @@
 // The part of the filter that's in memory: a cuckoo table of tags. Each serial number has two home
 // buckets, and its tag is in one of their eight slots.
 
-import ./fingerprints { Bucket, Fingerprints, Glance, Tag, tag_in, with_tag }
-
-pub const slots_per_bucket = 4
-
-// A search for room gives up after this many buckets, since each can cost four slow reads. That's
-// enough for the 96% load at which the filter grows.
-const max_searched = 256
+import ./cuckoo { Homes, Search, slots_per_bucket }
+import ./fingerprints { Bucket, Fingerprints, Glance, Tag, first_tag, tag_in, with_tag }
 
 // Once one slot in this many has adapted, a glance fails too often to be worth its branch.
 const slots_per_adaptation = 64
 
-// A bucket's slots are filled in order, and never emptied.
 pub type Table { buckets: List<Bucket>, adaptations: Size = 0, glance: Glance = Glance.on() }
   where buckets.size > 0
-
-// The buckets that a number can be in. The two may be the same.
-type Homes { first: Size, second: Size }
-
-// A full bucket that a search has reached. `link` says how, unless it's a home of the new number.
-data Visit { bucket: Size, link: Link? }
-
-// The number in `slot`, which belongs to an earlier visit, can move to the bucket that's linked.
-data Link { visit: Size, slot: Size }
 
 pub fn Table.new(bucket_count: Size) -> Table {
   require bucket_count > 0
@@ -54,12 +39,15 @@ pub fn Table.adapt(edit self, slot: Size, tag: Tag) {
   if @adaptations > @slot_count() / slots_per_adaptation { @glance = Glance.off() }
 }
 
+fn Table.homes(self, hash: u64) -> Homes { homes_of(hash, @buckets.size) }
+
 // Multiplying scales a hash to any size of table, so that the size needn't be a power of two, which
 // would waste up to half of the memory.
-fn Table.homes(self, hash: u64) -> Homes {
-  claim result.first < @buckets.size and result.second < @buckets.size
+fn homes_of(hash: u64, bucket_count: Size) -> Homes {
+  require bucket_count > 0
+  claim result.first < bucket_count and result.second < bucket_count
 
-  count = u64(@buckets.size)
+  count = u64(bucket_count)
 
   // The low half alone would do in a small table, but a large one would use the fingerprint's bits.
   other = hash ^ hash.rotate_left(32)
@@ -119,71 +107,12 @@ fn Table.find_matches(self, bucket: Size, fingerprints: Fingerprints, edit slots
   }
 }
 
-// Inserts a number's tag, moving others to their other homes if it has to. A tag doesn't say where
-// that home is, so `hash_in` has to give the hash of the number in a slot.
-//
-// Returns the slots that changed. The first was empty, each took the tag of the one after it, and
-// the last has the new tag. Returns none, and changes nothing, if it finds no room.
-pub fn Table.insert(edit self, hash: u64, hash_in: fn(Size) -> u64) -> List<Size>? {
-  path = try @path_from_vacancy(hash, hash_in)
-  for at in 1..path.size { @set_tag(path[at - 1], @tag(path[at])) }
-  @set_tag(path[path.size - 1], Fingerprints.of(hash).tag(0))
-  path
-}
-
-// Makes the moves that `insert` made, in a list that has an item for each slot.
-pub fn follow_insert<T: Owned>(edit items: [T], path: [Size], take item: T) {
-  for at in 1..path.size { items.swap(path[at - 1], path[at]) }
-  items[path[path.size - 1]] = item
-}
-
-// The search is breadth first, so it moves as few numbers as it can.
-fn Table.path_from_vacancy(self, hash: u64, hash_in: fn(Size) -> u64) -> List<Size>? {
-  Homes { first, second } = @homes(hash)
-  emptier = if @used_slots(second) < @used_slots(first) { second } else { first }
-  if @vacancy(emptier) is some(slot) { return [slot] }
-
-  var visits: List<Visit> = [Visit { bucket: first, link: none }], visit = 0
-  if second != first { visits.push(Visit { bucket: second, link: none }) }
-  while visit < visits.size {
-    decreases max_searched - visit
-
-    bucket = visits[visit].bucket
-    for slot in bucket * slots_per_bucket..(bucket + 1) * slots_per_bucket {
-      other = @other_home(hash_in(slot), bucket)
-      link = Link { visit, slot }
-      if @vacancy(other) is some(vacancy) { return trace_back(visits, vacancy, link) }
-      if visits.size < max_searched and not visits.any(seen => seen.bucket == other) {
-        visits.push(Visit { bucket: other, link })
-      }
-    }
-
-    visit += 1
-  }
-
-  none
-}
-
-fn trace_back(visits: [Visit], vacancy: Size, last: Link) -> List<Size> {
-  var path: List<Size> = [vacancy, last.slot], visit = last.visit
-  while visits[visit].link is some(link) {
-    path.push(link.slot)
-    visit = link.visit
-  }
-
-  path
-}
-
-fn Table.other_home(self, hash: u64, bucket: Size) -> Size {
-  Homes { first, second } = @homes(hash)
-  if bucket == first { second } else { first }
-}
-
-fn Table.used_slots(self, bucket: Size) -> Int { @buckets[bucket].bit_width().ceil_div(16) }
-
-fn Table.vacancy(self, bucket: Size) -> Size? {
-  used = @used_slots(bucket)
-  if used < slots_per_bucket { bucket * slots_per_bucket + used } else { none }
+// Inserts a number's tag, and leaves the slots that changed in `search`. `hash_in` has to give the
+// hash of the number in a slot. Returns false, and changes nothing, if it finds no room.
+pub fn Table.insert(edit self, hash: u64, edit search: Search, hash_in: fn(Size) -> u64) -> Bool {
+  count = @buckets.size
+  homes = @homes(hash)
+  search.insert(edit @buckets, homes, first_tag(hash), slot => homes_of(hash_in(slot), count))
 }
 
 // Whether a slot is in one of a hash's homes, and has one of its tags. This is only for claims.

@@ -10,15 +10,15 @@ fn Tracked.new(bucket_count: Size) -> Tracked {
 
 fn Tracked.insert(edit self, hash: u64) -> Bool {
   var asked = Set<Size>()
-  found = @table.insert(hash, slot => {
+  var search = Search.new()
+  found = @table.insert(hash, edit search, slot => {
     expect not asked.has(slot)  // Each of these would be a slow read.
     asked.add(slot)
     @hashes[slot] else panic("only full slots are asked about")
   })
 
-  path = found else return false
-  follow_insert(edit @hashes, path, hash)
-  true
+  if found { search.follow(edit @hashes, hash) }
+  found
 }
 
 fn Tracked.expect_to_hold(self, hashes: [u64]) {
