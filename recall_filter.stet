@@ -11,9 +11,10 @@ import hint
 import ./src/cuckoo { Search }
 import ./src/fingerprints { Fingerprints, selector_of }
 import ./src/hashing { Hasher }
-import ./src/layout { Layout, lay_out }
+import ./src/layout { lay_out }
 import ./src/master_list { MasterList }
-import ./src/stems { Record, Stems }
+import ./src/numbers { Numbers, segment_count_for }
+import ./src/stems { Record }
 import ./src/table { Table }
 
 // Past this load, a search for room takes too many slow reads, so the table grows instead.
@@ -49,12 +50,12 @@ pub type Filter {
 pub fn Filter.of(recalled: [Str], seed: u64 = 0) -> Filter {
   tested claim result.is_sound() and every serial in recalled { result.is_recalled(serial) }
 
-  first_hasher = Hasher.new(seed)
-  var packed = Stems.new()
-  numbers = Set.of(recalled).map(serial => packed.pack(serial, first_hasher.digest(serial)))
-  size = numbers.size
-  Layout { hasher, table, records, stems } = take lay_out(numbers, packed, 0, first_hasher)
-  Filter { hasher, table, master: MasterList.new(records, stems, 0), size }
+  var numbers = Numbers.of(recalled, Hasher.new(seed), segment_count_for(recalled.size))
+  while not numbers.remove_repeats() { numbers.rehash() }
+  size = numbers.size()
+  numbers.regroup(segment_count_for(size))
+  table = lay_out(edit numbers, 0)
+  Filter { hasher: numbers.hasher, table, master: MasterList.new(numbers, 0), size }
 }
 
 // Answers a question. Numbers are compared byte for byte, so case and spaces matter.
@@ -228,12 +229,12 @@ fn Filter.insert(edit self, serial: Str, hash: u64) -> Bool {
 
 // Grows by an eighth. Doubling would rebuild less often, but leave over four bytes for each number.
 fn Filter.rebuild_with(edit self, serial: Str) {
-  var (numbers, packed) = @master.take_all()
-  numbers.push(packed.pack(serial, @hasher.digest(serial)))
-  Layout { hasher, table, records, stems } = take lay_out(numbers, packed, @size / 8, @hasher)
-  @hasher = hasher
-  @table = table
-  @master = MasterList.new(records, stems, @master.reads)
+  var numbers = @master.take_all(@hasher)
+  numbers.push(serial)
+  numbers.regroup(segment_count_for(@size))
+  @table = lay_out(edit numbers, @size / 8)
+  @hasher = numbers.hasher
+  @master = MasterList.new(numbers, @master.reads)
 }
 
 // The claims above are written in these terms, which are never compiled.

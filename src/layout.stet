@@ -1,58 +1,85 @@
-// Builds a table for a whole list of serial numbers. It has their hashes at hand, so unlike adding
-// them one by one, it needs no slow reads.
+// Builds a table for a whole list of serial numbers, a segment on each core. It has their hashes at
+// hand, so unlike adding them one by one, it needs no slow reads.
 
-import ./cuckoo { Search, slots_per_bucket }
-import ./hashing { Hasher }
+import parallel
+import ./cuckoo { Homes, Search, replace_tag, slots_per_bucket, vacancy_at_home }
+import ./fingerprints { Bucket, first_tag }
+import ./numbers { Numbers }
 import ./stems { Record, Stems, no_record }
-import ./table { Table }
+import ./table { Shape, Table }
 
 // At 16 bits a slot, this comes to 2.1 bytes for each number.
 const load_percent = 95
 
-// How many numbers ahead the buckets are fetched.
-const prefetch_distance = 16
-
-// `records` has the number that's in each of the table's slots.
-pub data Layout { hasher: Hasher, table: Table, records: List<Record>, stems: Stems }
-
-// Lays out numbers that are all different, with room for `spare` more.
-pub fn lay_out(
-  take numbers: List<Record>,
-  take stems: Stems,
-  spare: Size,
-  take hasher: Hasher,
-) -> Layout {
-  capacity = numbers.size + spare
-  var bucket_count = max((capacity * 100).ceil_div(load_percent * slots_per_bucket), 1)
+// Makes a table of numbers that are all different, with room for `spare` more. Each of their
+// segments is left with a record for each of its slots.
+pub fn lay_out(edit numbers: Numbers, spare: Size) -> Table {
+  segment_count = numbers.segments.size
+  capacity = numbers.size() + spare
+  var width = max((capacity * 100).ceil_div(load_percent * slots_per_bucket * segment_count), 1)
   loop {
-    var table = Table.new(bucket_count)
-    if place_all(edit table, numbers, stems) is some(records) {
-      return Layout { hasher, table, records, stems }
-    }
+    if fill_table(edit numbers.segments, numbers.stems, width) is some(table) { return table }
 
     // Small tables are sometimes unlucky. Another hasher is a fresh chance, and a larger table
     // makes it a better one.
-    hasher = hasher.next()
-    bucket_count += 1
-    stale = replace(edit stems, Stems.new())
-    for edit record in numbers {
-      serial = stale.unpack(record)
-      record = stems.pack(serial, hasher.digest(serial))
-    }
+    numbers.remove_gaps()
+    numbers.rehash()
+    width += 1
   }
 }
 
-// Returns what's in each slot, or none if some number found no room.
-fn place_all(edit table: Table, numbers: [Record], stems: Stems) -> List<Record>? {
-  var records = List.filled(table.slot_count(), no_record), search = Search.new()
-  for at, record in numbers {
-    if numbers.get(at + prefetch_distance) is some(later) { table.prefetch(stems.hash(later)) }
-    if not table.insert(stems.hash(record), edit search, slot => stems.hash(records[slot])) {
-      return none
-    }
+// Gives each segment `width` buckets. Returns none if some number found no room.
+fn fill_table(edit segments: [List<Record>], stems: Stems, width: Size) -> Table? {
+  shape = Shape.new(segments.size * width, segments.size)
+  var buckets = List.filled(segments.size * width, u64(0))
+  var fitted = List.filled(segments.size, false)
+  parallel.each_index(segments.size, at => {
+    fitted[at] =
+      fill_segment(edit buckets.chunk(at, width), edit segments[at], stems, shape, at * width)
+  })
 
-    search.follow(edit records, record)
+  if fitted.has(false) { none } else { Table.of(buckets, segments.size) }
+}
+
+// `buckets` are the table's from `start` on. Puts the records in the order of their slots, or
+// returns false and leaves them alone.
+fn fill_segment(
+  edit buckets: [Bucket],
+  edit records: List<Record>,
+  stems: Stems,
+  shape: Shape,
+  start: Size,
+) -> Bool {
+  var placed = List.filled(buckets.size * slots_per_bucket, no_record), crowded_out = List<Record>()
+  for record in records {
+    hash = stems.hash(record)
+    if vacancy_at_home(buckets, homes_from(start, shape, hash)) is some(slot) {
+      _ = replace_tag(edit buckets, slot, first_tag(hash))
+      placed[slot] = record
+    } else {
+      crowded_out.push(record)
+    }
   }
 
-  records
+  var search = Search.new()
+  for record in crowded_out {
+    hash = stems.hash(record)
+    has_room = search.insert(
+      edit buckets,
+      homes_from(start, shape, hash),
+      first_tag(hash),
+      slot => { homes_from(start, shape, stems.hash(placed[slot])) },
+    )
+
+    if not has_room { return false }
+    search.follow(edit placed, record)
+  }
+
+  records = placed
+  true
+}
+
+inline fn homes_from(start: Size, shape: Shape, hash: u64) -> Homes {
+  Homes { first, second } = shape.homes(hash)
+  Homes { first: first - start, second: second - start }
 }

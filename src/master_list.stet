@@ -2,16 +2,23 @@
 // has a record for each slot of the filter's table. Reading one takes no real time, but there's no
 // way to do it without being counted.
 
+import ./hashing { Hasher }
+import ./numbers { Numbers }
 import ./stems { Record, Stems, no_record }
 
+// Each segment has a list of its own, so that a rebuild can replace them one by one.
 pub type MasterList {
-  records: List<Record>,
+  segments: List<List<Record>>,
+  segment_size: Size where it > 0,
   pub readonly stems: Stems,
-  pub readonly reads: Size = 0,
+  pub readonly reads: Size,
 }
 
-pub fn MasterList.new(take records: List<Record>, take stems: Stems, reads: Size) -> MasterList {
-  MasterList { records, stems, reads }
+// Takes numbers that have been laid out.
+pub fn MasterList.new(take numbers: Numbers, reads: Size) -> MasterList {
+  Numbers { stems, segments, .. } = take numbers
+  segment_size = segments[0].size
+  MasterList { segments, segment_size, stems, reads }
 }
 
 // One slow read.
@@ -20,31 +27,37 @@ pub fn MasterList.read(edit self, slot: Size) -> Record {
   tested claim @has_same_records(old self)
 
   @reads += 1
-  record = @records[slot]
+  record = @segments[slot / @segment_size][slot % @segment_size]
   if record == no_record { panic("a slot with a tag has a record") }
   record
 }
 
 // Removes and returns every record, at one slow read each.
-pub fn MasterList.take_all(edit self) -> (List<Record>, Stems) {
-  records = @records.take().into_filtered(record => record != no_record)
-  @reads += records.size
-  (records, replace(edit @stems, Stems.new()))
+pub fn MasterList.take_all(edit self, hasher: Hasher) -> Numbers {
+  stems = replace(edit @stems, Stems.new())
+  var numbers = Numbers { hasher, stems, segments: @segments.take() }
+  numbers.remove_gaps()
+  @reads += numbers.size()
+  numbers
 }
 
 // Stores a new number, and moves the records whose tags moved to make room for it.
 pub fn MasterList.insert(edit self, path: [Size], serial: Str, digest: u64) {
   var moving = @stems.pack(serial, digest)
-  for slot in reverse path { swap(edit @records[slot], edit moving) }
+  for slot in reverse path {
+    swap(edit @segments[slot / @segment_size][slot % @segment_size], edit moving)
+  }
 }
 
 // These are only for claims, and are never compiled.
 
 pub spec fn MasterList.record(self, slot: Int) -> Record? {
-  if 0 <= slot < @records.size and @records[slot] != no_record { @records[slot] } else { none }
+  if not (0 <= slot < @slot_count()) { return none }
+  record = try @segments.get(slot / @segment_size)?.get(slot % @segment_size)
+  if record != no_record { record } else { none }
 }
 
-pub spec fn MasterList.slot_count(self) -> Int { @records.size }
+pub spec fn MasterList.slot_count(self) -> Int { @segments.size * @segment_size }
 
 pub spec fn MasterList.has_at(self, slot: Int, serial: Str) -> Bool {
   @record(slot) is some(record) and @stems.is_same(record, serial)
@@ -55,5 +68,7 @@ pub spec fn MasterList.has(self, serial: Str) -> Bool {
 }
 
 pub spec fn MasterList.has_same_records(self, other: MasterList) -> Bool {
-  identical(@records, other.records) and identical(@stems, other.stems)
+  identical(@segments, other.segments)
+    and @segment_size == other.segment_size
+    and identical(@stems, other.stems)
 }

@@ -12,6 +12,7 @@ pub const no_record: Record = 0
 
 const tail_size = 3
 const tail_bits = 8 * tail_size
+const tail_mask: u64 = (1 << tail_bits) - 1
 
 // Remembering more would slow down numbers that share nothing. A stem that's forgotten is stored
 // again, so equal numbers needn't have equal records.
@@ -45,8 +46,22 @@ pub fn Stems.hash(self, record: Record) -> u64 {
 pub fn Stems.is_same(self, record: Record, serial: [u8]) -> Bool {
   tested claim result == (@unpack(record) == serial)
 
-  tail_of(serial) == (record & 0xff_ffff) and fits(@bytes, start_of(record), serial)
+  tail_of(serial) == (record & tail_mask) and fits(@bytes, start_of(record), serial)
 }
+
+pub inline fn Stems.are_same(self, record: Record, other: Record) -> Bool {
+  (record & tail_mask) == (other & tail_mask)
+    and stem_at(@bytes, start_of(record)) == stem_at(@bytes, start_of(other))
+}
+
+// Copies in other stems, and returns how far their records have to be moved to refer to the copies.
+pub fn Stems.append(edit self, other: Stems) -> Size {
+  offset = @bytes.size
+  @bytes.extend(other.bytes)
+  offset
+}
+
+pub fn moved_by(record: Record, offset: Size) -> Record { record + (u64(offset) << tail_bits) }
 
 pub fn Stems.unpack(self, record: Record) -> List<u8> {
   (size, stem) = stem_at(@bytes, start_of(record))

@@ -7,13 +7,26 @@ import ./fingerprints { Bucket, Fingerprints, Glance, Tag, first_tag, tag_in, wi
 // Once one slot in this many has adapted, a glance fails too often to be worth its branch.
 const slots_per_adaptation = 64
 
-pub type Table { buckets: List<Bucket>, adaptations: Size = 0, glance: Glance = Glance.on() }
-  where buckets.size > 0
+pub type Table {
+  buckets: List<Bucket>,
+  within_segment: u64,
+  adaptations: Size = 0,
+  glance: Glance = Glance.on(),
+} where buckets.size > 0
 
-pub fn Table.new(bucket_count: Size) -> Table {
-  require bucket_count > 0
+// What decides a number's homes. They're both in the segment that the top bits of its hash choose,
+// and `within_segment` is a mask of the other bits.
+pub type Shape { bucket_count: Size, within_segment: u64 } where bucket_count > 0
 
-  Table { buckets: List.filled(bucket_count, u64(0)) }
+pub fn Shape.new(bucket_count: Size, segment_count: Size) -> Shape {
+  require segment_count.is_power_of_two(), bucket_count > 0, bucket_count % segment_count == 0
+
+  Shape { bucket_count, within_segment: u64.max_value() / u64(segment_count) }
+}
+
+pub fn Table.of(take buckets: List<Bucket>, segment_count: Size) -> Table {
+  within_segment = Shape.new(buckets.size, segment_count).within_segment
+  Table { buckets, within_segment }
 }
 
 pub fn Table.slot_count(self) -> Int { @buckets.size * slots_per_bucket }
@@ -39,18 +52,21 @@ pub fn Table.adapt(edit self, slot: Size, tag: Tag) {
   if @adaptations > @slot_count() / slots_per_adaptation { @glance = Glance.off() }
 }
 
-fn Table.homes(self, hash: u64) -> Homes { homes_of(hash, @buckets.size) }
+fn Table.shape(self) -> Shape {
+  Shape { bucket_count: @buckets.size, within_segment: @within_segment }
+}
+
+fn Table.homes(self, hash: u64) -> Homes { @shape().homes(hash) }
 
 // Multiplying scales a hash to any size of table, so that the size needn't be a power of two, which
 // would waste up to half of the memory.
-fn homes_of(hash: u64, bucket_count: Size) -> Homes {
-  require bucket_count > 0
-  claim result.first < bucket_count and result.second < bucket_count
+pub fn Shape.homes(self, hash: u64) -> Homes {
+  claim result.first < @bucket_count and result.second < @bucket_count
 
-  count = u64(bucket_count)
+  count = u64(@bucket_count)
 
   // The low half alone would do in a small table, but a large one would use the fingerprint's bits.
-  other = hash ^ hash.rotate_left(32)
+  other = hash ^ (hash.rotate_left(32) & @within_segment)
   Homes { first: Int(hash.mul_high(count)), second: Int(other.mul_high(count)) }
 }
 
@@ -110,9 +126,13 @@ fn Table.find_matches(self, bucket: Size, fingerprints: Fingerprints, edit slots
 // Inserts a number's tag, and leaves the slots that changed in `search`. `hash_in` has to give the
 // hash of the number in a slot. Returns false, and changes nothing, if it finds no room.
 pub fn Table.insert(edit self, hash: u64, edit search: Search, hash_in: fn(Size) -> u64) -> Bool {
-  count = @buckets.size
-  homes = @homes(hash)
-  search.insert(edit @buckets, homes, first_tag(hash), slot => homes_of(hash_in(slot), count))
+  shape = @shape()
+  search.insert(
+    edit @buckets,
+    shape.homes(hash),
+    first_tag(hash),
+    slot => shape.homes(hash_in(slot)),
+  )
 }
 
 // Whether a slot is in one of a hash's homes, and has one of its tags. This is only for claims.

@@ -5,7 +5,10 @@ import ./hashing { Hasher }
 type Tracked { table: Table, hashes: List<u64?> }
 
 fn Tracked.new(bucket_count: Size) -> Tracked {
-  Tracked { table: Table.new(bucket_count), hashes: List.filled(bucket_count * 4, none) }
+  Tracked {
+    table: Table.of(List.filled(bucket_count, u64(0)), 1),
+    hashes: List.filled(bucket_count * 4, none),
+  }
 }
 
 fn Tracked.insert(edit self, hash: u64) -> Bool {
