@@ -14,14 +14,15 @@ import ./src/hashing { Hasher }
 import ./src/layout { lay_out }
 import ./src/master_list { MasterList }
 import ./src/numbers { Numbers, segment_count_for }
+import ./src/screening { Suspect, find_suspects }
 import ./src/stems { Record }
 import ./src/table { Table }
 
 // Past this load, a search for room takes too many slow reads, so the table grows instead.
 const max_load_percent = 96
 
-// How many questions `check_all` fetches buckets for at once.
-const batch_size = 32
+// How many questions `check_all` screens at once, at most.
+const max_window = 4096
 
 pub type Answer = safe | recalled
 
@@ -92,15 +93,14 @@ pub fn Filter.check_all(edit self, serials: [Str]) -> List<Answer> {
     every at, serial in serials { (result[at] == :recalled) == @is_recalled(serial) }
   }
 
-  var answers = List<Answer>(), hashes = [u64(0); batch_size]
-  answers.reserve(serials.size)
-  for batch in serials.chunks(batch_size) {
-    for at, serial in batch {
-      hashes[at] = @hasher.hash(serial)
-      @table.prefetch(hashes[at])
-    }
+  var answers = List.filled(serials.size, Answer.safe), done = 0, window = max_window
+  while done < serials.size {
+    end = min(done + window, serials.size)
+    answered = @answer_until_adapted(serials[done..end], edit answers[done..end])
+    done += answered
 
-    for at, serial in batch { answers.push(@answer(serial, hashes[at])) }
+    // If slots adapt often, a smaller window wastes less of the screening.
+    window = min(4 * answered, max_window)
   }
 
   answers
@@ -149,6 +149,32 @@ fn Filter.look_closely(edit self, serial: Str, hash: u64) -> Answer {
   :safe
 }
 
+// Returns how many questions it answered. It stops once a slot has adapted, since a later question
+// that was screened out could match the new tag.
+fn Filter.answer_until_adapted(edit self, serials: [Str], edit answers: [Answer]) -> Size {
+  suspects = find_suspects(serials, @hasher, @table)
+  for suspect in suspects {
+    serials[suspect.at].bytes.prefetch(0)
+    @table.prefetch(suspect.hash)
+    @master.prefetch(suspect.slot)
+  }
+
+  for suspect in suspects { @master.prefetch_stem(suspect.slot) }
+
+  adaptations = @counts.adaptations
+  var done = 0
+  for Suspect { at, hash, .. } in suspects {
+    @count_unread(at - done)
+    @counts.questions += 1
+    answers[at] = @ask_master_list(serials[at], hash)
+    done = at + 1
+    if @counts.adaptations != adaptations { return done }
+  }
+
+  @count_unread(serials.size - done)
+  serials.size
+}
+
 // Counts questions that were answered with no slow read.
 inline fn Filter.count_unread(edit self, questions: Size) {
   @counts.questions += questions
@@ -171,16 +197,7 @@ fn Filter.ask_master_list(edit self, serial: Str, hash: u64) -> Answer {
   tested claim @counts.questions == old @counts.questions
     and @counts.reads_avoided == old @counts.reads_avoided
 
-  slots = @table.matching_slots(hash)
-  for done, slot in slots {
-    invariant every at in 0..done {
-      @has_learned(slots[at], hash) and not @master.has_at(slots[at], serial)
-    }
-
-    invariant every other in 0..@table.slot_count() {
-      slots.has(other) or @table.tag(other) == (old @table).tag(other)
-    }
-
+  for slot in @table.matches(hash) {
     @counts.slow_reads += 1
     owner = @master.read(slot)
     if @master.stems.is_same(owner, serial) { return :recalled }
@@ -206,7 +223,7 @@ fn Filter.adapt(edit self, slot: Size, owner: Record, mistaken: u64) {
 }
 
 fn Filter.is_listed(edit self, serial: Str, hash: u64) -> Bool {
-  for slot in @table.matching_slots(hash) {
+  for slot in @table.matches(hash) {
     record = @master.read(slot)
     if @master.stems.is_same(record, serial) { return true }
   }

@@ -145,6 +145,29 @@ test "check_all gives the answers, counts and adaptations that check does" {
   expect batched == one_by_one
 }
 
+test "check_all finds the recalls in every batch and window of a long list" {
+  var one_by_one = Filter.of(numbered("KT-2027-", 20))
+  var batched = copy one_by_one
+  serials = List.filled_by(each(127, 128, 129, max_window + 130), n => "KT-2027-{n % 31}")
+  expect batched.check_all(serials) == serials.map(serial => one_by_one.check(serial))
+  expect batched == one_by_one
+}
+
+test "check_all counts a false alarm that only an earlier question's adapting brought about" {
+  var one_by_one = Filter.of(["R0"])
+  var batched = copy one_by_one
+
+  // Each of these matches only the tag that the one before it leaves in the slot.
+  serials = List.filled_by(6, _ => {
+    mistaken = one_by_one.find_mistaken()
+    expect one_by_one.check(mistaken) == :safe
+    mistaken
+  })
+
+  expect batched.check_all(serials) == List.filled(6, Answer.safe)
+  expect batched == one_by_one and batched.counts.adaptations == 6
+}
+
 // The plain version is a list that's searched from the start, and a tally of the questions.
 type PlainHotline { recalled: List<Text>, questions: Size = 0, unread: Size = 0, reads: Size = 0 }
 

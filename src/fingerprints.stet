@@ -62,6 +62,13 @@ pub fn Fingerprints.tag_rejecting(self, mistaken: Fingerprints, current: Selecto
   none
 }
 
+// Returns a bit for each slot that matches.
+pub inline fn Fingerprints.matching_lanes(self, bucket: Bucket) -> u8 {
+  var lanes: u8 = 0
+  for lane in 0..4 { lanes |= u8(@matches(tag_in(bucket, lane))) << lane }
+  lanes
+}
+
 // Whether any slot of two buckets matches, with no branches. A tag includes its selector, so
 // there's no need to decode a slot: four rotations compare each slot with each of the number's
 // tags.

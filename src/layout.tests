@@ -13,7 +13,7 @@ test "each number is laid out once, in a slot that matches it" (size: u8, seed: 
     expect (record == no_record) == (table.tag(slot) == 0)
     if record == no_record { continue }
     serial = numbers.stems.unpack(record)
-    expect table.matching_slots(numbers.hasher.hash(serial)).has(slot)
+    expect table.matches(numbers.hasher.hash(serial)).has(slot)
     found.push(serial.utf8_lossy())
   }
 

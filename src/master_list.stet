@@ -32,6 +32,15 @@ pub fn MasterList.read(edit self, slot: Size) -> Record {
   record
 }
 
+// These two only keep the simulation quick. They tell the caller nothing, so they aren't reads.
+pub inline fn MasterList.prefetch(self, slot: Size) {
+  @segments[slot / @segment_size].prefetch(slot % @segment_size)
+}
+
+pub inline fn MasterList.prefetch_stem(self, slot: Size) {
+  @stems.prefetch(@segments[slot / @segment_size][slot % @segment_size])
+}
+
 // Removes and returns every record, at one slow read each.
 pub fn MasterList.take_all(edit self, hasher: Hasher) -> Numbers {
   stems = replace(edit @stems, Stems.new())

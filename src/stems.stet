@@ -43,6 +43,11 @@ pub fn Stems.hash(self, record: Record) -> u64 {
   finish(toggle_tail(@bytes.load_le64(start_of(record)), record))
 }
 
+pub inline fn Stems.prefetch(self, record: Record) {
+  @bytes.prefetch(start_of(record))
+  @bytes.prefetch(start_of(record) + 24)
+}
+
 pub fn Stems.is_same(self, record: Record, serial: [u8]) -> Bool {
   tested claim result == (@unpack(record) == serial)
 

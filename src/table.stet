@@ -101,25 +101,25 @@ pub inline fn Table.may_hold(self, hash: u64) -> Bool {
   Fingerprints.of(hash).matches_in(@buckets[first], @buckets[second])
 }
 
-// The slots that could hold a number with this hash, each listed once.
-pub fn Table.matching_slots(self, hash: u64) -> List<Size> {
-  claim every slot in 0..@slot_count() {
-    if @matches_at(slot, hash) { result.has(slot) }
-  }
+// The slots that could hold a number, each listed once. `lanes` has a bit for each slot that's
+// left, with the first home's lowest.
+pub type Matches { homes: Homes, lanes: u8 }
 
-  claim every slot in result { @matches_at(slot, hash) }
-
-  Homes { first, second } = @homes(hash)
+pub fn Table.matches(self, hash: u64) -> Matches {
+  homes = @homes(hash)
   fingerprints = Fingerprints.of(hash)
-  var slots = List<Size>()
-  @find_matches(first, fingerprints, edit slots)
-  if second != first { @find_matches(second, fingerprints, edit slots) }
-  slots
+  first = fingerprints.matching_lanes(@buckets[homes.first])
+  second = fingerprints.matching_lanes(@buckets[homes.second])
+  Matches { homes, lanes: if homes.first == homes.second { first } else { first | (second <<% 4) } }
 }
 
-fn Table.find_matches(self, bucket: Size, fingerprints: Fingerprints, edit slots: List<Size>) {
-  for slot in bucket * slots_per_bucket..(bucket + 1) * slots_per_bucket {
-    if fingerprints.matches(@tag(slot)) { slots.push(slot) }
+pub Matches is Iterator {
+  fn next(edit self) -> Size? {
+    if @lanes == 0 { return none }
+    bit = @lanes.trailing_zeros()
+    @lanes &= @lanes - 1
+    bucket = if bit < slots_per_bucket { @homes.first } else { @homes.second }
+    bucket * slots_per_bucket + bit % slots_per_bucket
   }
 }
 
