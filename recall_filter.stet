@@ -10,7 +10,7 @@ pub module
 import hint
 import ./src/cuckoo { Search }
 import ./src/fingerprints { Fingerprints, selector_of }
-import ./src/hashing { Hasher }
+import ./src/hashing { Hasher, has_usual_size }
 import ./src/layout { lay_out }
 import ./src/master_list { MasterList }
 import ./src/numbers { Numbers, segment_count_for }
@@ -82,7 +82,14 @@ pub inline fn Filter.check(edit self, serial: Str) -> Answer {
   tested claim @counts.reads_avoided
     == old @counts.reads_avoided + Int(@master.reads == old @master.reads)
 
-  @answer(serial, @hasher.hash(serial))
+  // Every instruction here shows in the time, and a second call would cost the caller registers.
+  if has_usual_size(serial) and @table.rules_out(@hasher.hash(serial)) {
+    @count_unread(1)
+    return :safe
+  }
+
+  hint.cold_path()
+  @look_closely(serial)
 }
 
 // Does what `check` would do for each number in turn. It's faster on a large filter, since it waits
@@ -128,18 +135,9 @@ pub fn Filter.add(edit self, serial: Str) -> Bool {
 // The memory that the fingerprints and selectors take. It leaves out the simulated master list.
 pub fn Filter.memory_bytes(self) -> Int { @table.slot_count() * 2 }
 
-inline fn Filter.answer(edit self, serial: Str, hash: u64) -> Answer {
-  if not @table.rules_out(hash) {
-    hint.cold_path()
-    return @look_closely(serial, hash)
-  }
-
-  @count_unread(1)
-  :safe
-}
-
-fn Filter.look_closely(edit self, serial: Str, hash: u64) -> Answer {
+fn Filter.look_closely(edit self, serial: Str) -> Answer {
   hint.no_inline()
+  hash = @hasher.hash(serial)
   if @table.may_hold(hash) {
     @counts.questions += 1
     return @ask_master_list(serial, hash)

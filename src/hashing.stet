@@ -27,7 +27,7 @@ pub inline fn Hasher.hash(self, serial: [u8]) -> u64 {
 // A hash before its last step. The number's last eight bytes are only XORed into it.
 pub inline fn Hasher.digest(self, serial: [u8]) -> u64 {
   size = serial.size
-  if not (9 <= size <= 23) { return @unusual_digest(serial) }
+  if not has_usual_size(serial) { return @unusual_digest(serial) }
 
   // Three words cover any of these sizes, so a mix of them leaves no branch to mispredict. The size
   // is multiplied by a key, or it could cancel a difference in the bytes.
@@ -35,8 +35,10 @@ pub inline fn Hasher.digest(self, serial: [u8]) -> u64 {
   fold(serial.load_le64(0) ^ @left_key, middle) ^ serial.load_le64(size - 8)
 }
 
+pub inline fn has_usual_size(serial: [u8]) -> Bool { 9 <= serial.size <= 23 }
+
 fn Hasher.unusual_digest(self, serial: [u8]) -> u64 {
-  require serial.size < 9 or serial.size > 23
+  require not has_usual_size(serial)
 
   hint.no_inline()
   size = serial.size

@@ -56,7 +56,11 @@ fn Table.shape(self) -> Shape {
   Shape { bucket_count: @buckets.size, within_segment: @within_segment }
 }
 
-fn Table.homes(self, hash: u64) -> Homes { @shape().homes(hash) }
+fn Table.homes(self, hash: u64) -> Homes {
+  claim result.first < @buckets.size and result.second < @buckets.size
+
+  @shape().homes(hash)
+}
 
 // Multiplying scales a hash to any size of table, so that the size needn't be a power of two, which
 // would waste up to half of the memory.
@@ -67,7 +71,7 @@ pub fn Shape.homes(self, hash: u64) -> Homes {
 
   // The low half alone would do in a small table, but a large one would use the fingerprint's bits.
   other = hash ^ (hash.rotate_left(32) & @within_segment)
-  Homes { first: Int(hash.mul_high(count)), second: Int(other.mul_high(count)) }
+  Homes { first: Int(count.mul_high(hash)), second: Int(count.mul_high(other)) }
 }
 
 // Starts to load a number's buckets into the cache.
