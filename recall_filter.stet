@@ -8,7 +8,7 @@
 pub module
 
 import hint
-import ./src/cuckoo { Search }
+import ./src/cuckoo { Search, slots_per_bucket }
 import ./src/fingerprints { Fingerprints, selector_of }
 import ./src/hashing { Hasher, has_usual_size }
 import ./src/layout { lay_out }
@@ -122,6 +122,7 @@ pub fn Filter.add(edit self, serial: Str) -> Bool {
 
   reads_before = @master.reads
   hash = @hasher.hash(serial)
+  @prefetch_records(hash)
   is_new = not @is_listed(serial, hash)
   if is_new {
     if not @insert(serial, hash) { @rebuild_with(serial) }
@@ -220,7 +221,16 @@ fn Filter.adapt(edit self, slot: Size, owner: Record, mistaken: u64) {
   @counts.adaptations += 1
 }
 
+// A new record goes into one of the number's homes, and may push another out.
+fn Filter.prefetch_records(self, hash: u64) {
+  homes = @table.homes(hash)
+  @table.prefetch(hash)
+  @master.prefetch(homes.first * slots_per_bucket)
+  @master.prefetch(homes.second * slots_per_bucket)
+}
+
 fn Filter.is_listed(edit self, serial: Str, hash: u64) -> Bool {
+  if @table.rules_out(hash) { return false }
   for slot in @table.matches(hash) {
     record = @master.read(slot)
     if @master.stems.is_same(record, serial) { return true }
@@ -232,10 +242,13 @@ fn Filter.is_listed(edit self, serial: Str, hash: u64) -> Bool {
 // Returns false if the table has no room.
 fn Filter.insert(edit self, serial: Str, hash: u64) -> Bool {
   if (@size + 1) * 100 > @table.slot_count() * max_load_percent { return false }
+  shape = @table.shape()
   edit master = @master
   has_room = @table.insert(hash, edit @search, slot => {
     record = master.read(slot)
-    master.stems.hash(record)
+    other = shape.homes(master.stems.hash(record)).other_than(slot / slots_per_bucket)
+    master.prefetch(other * slots_per_bucket)
+    other
   })
 
   if has_room { @master.insert(@search.path, serial, @hasher.digest(serial)) }

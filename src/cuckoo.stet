@@ -1,7 +1,7 @@
 // Finds room for a tag in one of its two homes, moving others to their other homes if it has to.
 // A bucket's slots are filled in order, and never emptied.
 
-import ./fingerprints { Bucket, Tag, tag_in, with_tag }
+import ./fingerprints { Bucket, Tag, tag_in, vacant, with_tag }
 
 pub const slots_per_bucket = 4
 
@@ -11,6 +11,8 @@ const max_searched = 256
 
 // The buckets that a number can be in. The two may be the same.
 pub data Homes { first: Size, second: Size }
+
+pub fn Homes.other_than(self, bucket: Size) -> Size { @first ^ @second ^ bucket }
 
 // Its lists are kept from one insert to the next, so that they needn't be allocated again.
 //
@@ -26,19 +28,19 @@ data Link { visit: Size, slot: Size }
 
 pub fn Search.new() -> Search { Search {} }
 
-// A tag doesn't say where its other home is, so `homes_of` has to give the homes of the number in a
+// A tag doesn't say where its other home is, so `other_home` has to give it for the number in a
 // slot. Returns false, and changes no bucket, if it finds no room.
 pub fn Search.insert(
   edit self,
   edit buckets: [Bucket],
   homes: Homes,
   tag: Tag,
-  homes_of: fn(Size) -> Homes,
+  other_home: fn(Size) -> Size,
 ) -> Bool {
   @path.clear()
   if vacancy_at_home(buckets, homes) is some(slot) {
     @path.push(slot)
-  } else if not @find_path(buckets, homes, homes_of) {
+  } else if not @find_path(buckets, homes, other_home) {
     return false
   }
 
@@ -70,28 +72,39 @@ fn Search.find_path(
   edit self,
   buckets: [Bucket],
   homes: Homes,
-  homes_of: fn(Size) -> Homes,
+  other_home: fn(Size) -> Size,
 ) -> Bool {
   @visits.clear()
   @visits.push(Visit { bucket: homes.first, link: none })
   if homes.second != homes.first { @visits.push(Visit { bucket: homes.second, link: none }) }
-  var visit = 0
+
+  // A bit for each visited bucket's remainder by 64, which spares most looks through the list.
+  var marks = (u64(1) << (homes.first & 63)) | (u64(1) << (homes.second & 63)), visit = 0
   while visit < @visits.size {
     decreases max_searched - visit
 
     bucket = @visits[visit].bucket
-    for slot in bucket * slots_per_bucket..(bucket + 1) * slots_per_bucket {
-      Homes { first, second } = homes_of(slot)
-      other = first + second - bucket
-      link = Link { visit, slot }
-      if vacancy(buckets, other) is some(vacant_slot) {
-        @trace_back(vacant_slot, link)
+    var others = [0; slots_per_bucket]
+    for lane in 0..slots_per_bucket {
+      slot = bucket * slots_per_bucket + lane
+      others[lane] = other_home(slot)
+      if vacancy(buckets, others[lane]) is some(vacant_slot) {
+        @trace_back(vacant_slot, Link { visit, slot })
         return true
       }
+    }
 
-      if @visits.size < max_searched and not @visits.any(seen => seen.bucket == other) {
-        @visits.push(Visit { bucket: other, link })
-      }
+    // This is a loop of its own, so that the one above is short enough for its waits to overlap.
+    for lane, other in others {
+      mark = u64(1) << (other & 63)
+      is_seen = (marks & mark) != 0 and @visits.any(seen => seen.bucket == other)
+      if is_seen or @visits.size == max_searched { continue }
+      @visits.push(Visit {
+        bucket: other,
+        link: Link { visit, slot: bucket * slots_per_bucket + lane },
+      })
+
+      marks |= mark
     }
 
     visit += 1
@@ -110,6 +123,6 @@ fn Search.trace_back(edit self, vacant_slot: Size, last: Link) {
 }
 
 inline fn vacancy(buckets: [Bucket], bucket: Size) -> Size? {
-  used = (buckets[bucket].bit_width() + 15) / 16
-  if used < slots_per_bucket { bucket * slots_per_bucket + used } else { none }
+  if tag_in(buckets[bucket], slots_per_bucket - 1) != vacant { return none }
+  bucket * slots_per_bucket + (buckets[bucket].bit_width() + 15) / 16
 }

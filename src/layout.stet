@@ -68,7 +68,9 @@ fn fill_segment(
       edit buckets,
       homes_from(start, shape, hash),
       first_tag(hash),
-      slot => { homes_from(start, shape, stems.hash(placed[slot])) },
+      slot => {
+        homes_from(start, shape, stems.hash(placed[slot])).other_than(slot / slots_per_bucket)
+      },
     )
 
     if not has_room { return false }

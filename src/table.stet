@@ -52,11 +52,11 @@ pub fn Table.adapt(edit self, slot: Size, tag: Tag) {
   if @adaptations > @slot_count() / slots_per_adaptation { @glance = Glance.off() }
 }
 
-fn Table.shape(self) -> Shape {
+pub fn Table.shape(self) -> Shape {
   Shape { bucket_count: @buckets.size, within_segment: @within_segment }
 }
 
-fn Table.homes(self, hash: u64) -> Homes {
+pub fn Table.homes(self, hash: u64) -> Homes {
   claim result.first < @buckets.size and result.second < @buckets.size
 
   @shape().homes(hash)
@@ -127,16 +127,15 @@ pub Matches is Iterator {
   }
 }
 
-// Inserts a number's tag, and leaves the slots that changed in `search`. `hash_in` has to give the
-// hash of the number in a slot. Returns false, and changes nothing, if it finds no room.
-pub fn Table.insert(edit self, hash: u64, edit search: Search, hash_in: fn(Size) -> u64) -> Bool {
-  shape = @shape()
-  search.insert(
-    edit @buckets,
-    shape.homes(hash),
-    first_tag(hash),
-    slot => shape.homes(hash_in(slot)),
-  )
+// Inserts a number's tag, as `Search.insert` does, and leaves the slots that changed in `search`.
+pub fn Table.insert(
+  edit self,
+  hash: u64,
+  edit search: Search,
+  other_home: fn(Size) -> Size,
+) -> Bool {
+  homes = @homes(hash)
+  search.insert(edit @buckets, homes, first_tag(hash), other_home)
 }
 
 // Whether a slot is in one of a hash's homes, and has one of its tags. This is only for claims.

@@ -14,10 +14,12 @@ fn Tracked.new(bucket_count: Size) -> Tracked {
 fn Tracked.insert(edit self, hash: u64) -> Bool {
   var asked = Set<Size>()
   var search = Search.new()
+  shape = @table.shape()
   found = @table.insert(hash, edit search, slot => {
     expect not asked.has(slot)  // Each of these would be a slow read.
     asked.add(slot)
-    @hashes[slot] else panic("only full slots are asked about")
+    held = @hashes[slot] else panic("only full slots are asked about")
+    shape.homes(held).other_than(slot / slots_per_bucket)
   })
 
   if found { search.follow(edit @hashes, hash) }
