@@ -10,7 +10,7 @@ pub module
 import hint
 import ./src/cuckoo { Search, slots_per_bucket }
 import ./src/fingerprints { Fingerprints, selector_of }
-import ./src/hashing { Hasher, has_usual_size }
+import ./src/hashing { Hasher }
 import ./src/layout { lay_out }
 import ./src/master_list { MasterList }
 import ./src/numbers { Numbers, segment_count_for }
@@ -20,6 +20,9 @@ import ./src/table { Table }
 
 // Past this load, a search for room takes too many slow reads, so the table grows instead.
 const max_load_percent = 96
+
+// A shorter list isn't worth screening.
+const min_screened = 8
 
 // How many questions `check_all` screens at once, at most.
 const max_window = 4096
@@ -83,13 +86,14 @@ pub inline fn Filter.check(edit self, serial: Str) -> Answer {
     == old @counts.reads_avoided + Int(@master.reads == old @master.reads)
 
   // Every instruction here shows in the time, and a second call would cost the caller registers.
-  if has_usual_size(serial) and @table.rules_out(@hasher.hash(serial)) {
+  hash = @hasher.hash(serial)
+  if @table.rules_out(hash) {
     @count_unread(1)
     return :safe
   }
 
   hint.cold_path()
-  @look_closely(serial)
+  @look_closely(serial, hash)
 }
 
 // Does what `check` would do for each number in turn. It's faster on a large filter, since it waits
@@ -99,6 +103,8 @@ pub fn Filter.check_all(edit self, serials: [Str]) -> List<Answer> {
   tested claim if (old self).is_sound() {
     every at, serial in serials { (result[at] == :recalled) == @is_recalled(serial) }
   }
+
+  if serials.size < min_screened { return serials.map(serial => @check(serial)) }
 
   var answers = List.filled(serials.size, Answer.safe), done = 0, window = max_window
   while done < serials.size {
@@ -136,9 +142,8 @@ pub fn Filter.add(edit self, serial: Str) -> Bool {
 // The memory that the fingerprints and selectors take. It leaves out the simulated master list.
 pub fn Filter.memory_bytes(self) -> Int { @table.slot_count() * 2 }
 
-fn Filter.look_closely(edit self, serial: Str) -> Answer {
+fn Filter.look_closely(edit self, serial: Str, hash: u64) -> Answer {
   hint.no_inline()
-  hash = @hasher.hash(serial)
   if @table.may_hold(hash) {
     @counts.questions += 1
     return @ask_master_list(serial, hash)
@@ -196,6 +201,7 @@ fn Filter.ask_master_list(edit self, serial: Str, hash: u64) -> Answer {
   tested claim @counts.questions == old @counts.questions
     and @counts.reads_avoided == old @counts.reads_avoided
 
+  hint.no_inline()
   for slot in @table.matches(hash) {
     @counts.slow_reads += 1
     owner = @master.read(slot)

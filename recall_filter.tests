@@ -158,14 +158,14 @@ test "check_all counts a false alarm that only an earlier question's adapting br
   var batched = copy one_by_one
 
   // Each of these matches only the tag that the one before it leaves in the slot.
-  serials = List.filled_by(6, _ => {
+  serials = List.filled_by(min_screened, _ => {
     mistaken = one_by_one.find_mistaken()
     expect one_by_one.check(mistaken) == :safe
     mistaken
   })
 
-  expect batched.check_all(serials) == List.filled(6, Answer.safe)
-  expect batched == one_by_one and batched.counts.adaptations == 6
+  expect batched.check_all(serials) == List.filled(min_screened, Answer.safe)
+  expect batched == one_by_one and batched.counts.adaptations == min_screened
 }
 
 // The plain version is a list that's searched from the start, and a tally of the questions.

@@ -3,9 +3,10 @@
 // This isn't a cryptographic hash, which would double the time that a question takes. No answer
 // depends on its strength: two numbers that collide only cost a slow read.
 
-import hint
-
 const golden_ratio: u64 = 0x9e37_79b9_7f4a_7c15
+
+// Numbers of up to this many bytes are hashed with no loop.
+const max_short_size = 23
 
 pub type Hasher { left_key: u64, right_key: u64 }
 
@@ -24,29 +25,25 @@ pub inline fn Hasher.hash(self, serial: [u8]) -> u64 {
   finish(@digest(serial))
 }
 
-// A hash before its last step. The number's last eight bytes are only XORed into it.
+// A hash before its last step. The number's last eight bytes are only XORed into it, which is what
+// lets a run of numbers share a stem.
 pub inline fn Hasher.digest(self, serial: [u8]) -> u64 {
   size = serial.size
-  if not has_usual_size(serial) { return @unusual_digest(serial) }
-
-  // Three words cover any of these sizes, so a mix of them leaves no branch to mispredict. The size
-  // is multiplied by a key, or it could cancel a difference in the bytes.
-  middle = serial.load_le64((size - 9) / 2) ^ (@right_key *% u64(size))
-  fold(serial.load_le64(0) ^ @left_key, middle) ^ serial.load_le64(size - 8)
-}
-
-pub inline fn has_usual_size(serial: [u8]) -> Bool { 9 <= serial.size <= 23 }
-
-fn Hasher.unusual_digest(self, serial: [u8]) -> u64 {
-  require not has_usual_size(serial)
-
-  hint.no_inline()
-  size = serial.size
-  if size < 9 {
-    return fold(@left_key ^ u64(size), @right_key)
-      ^ serial.load_le64_padded().rotate_right(8 * size % 64)
+  if 9 <= size <= max_short_size {
+    // Three words cover any of these sizes, so a mix of them leaves no branch to mispredict. The
+    // size is multiplied by a key, or it could cancel a difference in the bytes.
+    middle = serial.load_le64((size - 9) / 2) ^ (@right_key *% u64(size))
+    return fold(serial.load_le64(0) ^ @left_key, middle) ^ serial.load_le64(size - 8)
   }
 
+  if size > max_short_size { return @long_digest(serial) }
+  fold(@left_key ^ u64(size), @right_key) ^ serial.load_le64_padded().rotate_right(8 * size % 64)
+}
+
+inline fn Hasher.long_digest(self, serial: [u8]) -> u64 {
+  require serial.size > max_short_size
+
+  size = serial.size
   var state = @right_key *% u64(size)
   for next in 0..size - 8 by 16 {
     at = min(next, size - 24)

@@ -28,7 +28,8 @@ pub fn Numbers.of(serials: [Str], hasher: Hasher, segment_count: Size) -> Number
   })
 
   var stems = Stems.new()
-  offsets = parts.map(part => stems.append(part.stems))
+  offsets =
+    List.filled_by(part_count, part => stems.append(replace(edit parts[part].stems, Stems.new())))
 
   // Each segment is handed its pieces, so that their memory is freed as they're joined.
   var pieces = List.filled_by(segment_count, segment => {
