@@ -266,6 +266,7 @@ fn Filter.rebuild_with(edit self, serial: Str) {
   var numbers = @master.take_all(@hasher)
   numbers.push(serial)
   numbers.regroup(segment_count_for(@size))
+  @table = Table.of([0], 1)  // This frees the old table before the new one is made.
   @table = lay_out(edit numbers, @size / 8)
   @hasher = numbers.hasher
   @master = MasterList.new(numbers, @master.reads)
