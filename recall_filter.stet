@@ -65,25 +65,24 @@ pub fn Filter.of(recalled: [Str], seed: u64 = 0) -> Filter {
 // Answers a question. Numbers are compared byte for byte, so case and spaces matter.
 pub inline fn Filter.check(edit self, serial: Str) -> Answer {
   // No recall is missed, now or after whatever this call adapts.
-  tested claim @keeps_recalls(old self)
-  tested claim if (old self).is_sound() and @is_recalled(serial) { result == :recalled }
+  claim @keeps_recalls(old self)
+  claim if (old self).is_sound() and @is_recalled(serial) { result == :recalled }
 
   // A recall is announced only after a read of the master list, which has that number.
-  tested claim if result == :recalled { @is_recalled(serial) and @master.reads > old @master.reads }
+  claim if result == :recalled { @is_recalled(serial) and @master.reads > old @master.reads }
 
   // After a safe answer, a slot still matches the number only if all of its choices would.
-  tested claim if result == :safe {
+  claim if result == :safe {
     every slot in 0..@table.slot_count() { @has_learned(slot, @hasher.hash(serial)) }
   }
 
   // The master list is read only if some slot matches.
-  tested claim (@master.reads > old @master.reads) == (old @table).has_match(@hasher.hash(serial))
+  claim (@master.reads > old @master.reads) == (old @table).has_match(@hasher.hash(serial))
 
   // The counts say what the master list saw.
-  tested claim @counts.questions == old @counts.questions + 1
-  tested claim @counts.slow_reads - old @counts.slow_reads == @master.reads - old @master.reads
-  tested claim @counts.reads_avoided
-    == old @counts.reads_avoided + Int(@master.reads == old @master.reads)
+  claim @counts.questions == old @counts.questions + 1
+  claim @counts.slow_reads - old @counts.slow_reads == @master.reads - old @master.reads
+  claim @counts.reads_avoided == old @counts.reads_avoided + Int(@master.reads == old @master.reads)
 
   // Every instruction here shows in the time, and a second call would cost the caller registers.
   hash = @hasher.hash(serial)
@@ -187,37 +186,50 @@ inline fn Filter.count_unread(edit self, questions: Size) {
 
 // Reads the record of each slot that matches, until one has this number.
 fn Filter.ask_master_list(edit self, serial: Str, hash: u64) -> Answer {
-  tested claim @keeps_recalls(old self)
-  tested claim if result == :recalled { @is_recalled(serial) }
-  tested claim if result == :safe {
+  claim @keeps_recalls(old self)
+  claim if result == :recalled { @is_recalled(serial) }
+  claim if result == :safe {
     every slot in 0..@table.slot_count() {
       @has_learned(slot, hash)
         and if (old @table).matches_at(slot, hash) { not @master.has_at(slot, serial) }
     }
   }
 
-  tested claim @master.reads >= old @master.reads + Int((old @table).has_match(hash))
-  tested claim @counts.slow_reads - old @counts.slow_reads == @master.reads - old @master.reads
-  tested claim @counts.questions == old @counts.questions
+  claim @master.reads >= old @master.reads + Int((old @table).has_match(hash))
+  claim @counts.slow_reads - old @counts.slow_reads == @master.reads - old @master.reads
+  claim @counts.questions == old @counts.questions
     and @counts.reads_avoided == old @counts.reads_avoided
 
   hint.no_inline()
-  for slot in @table.matches(hash) {
+  var matches = @table.matches(hash)
+  loop {
+    invariant @keeps_recalls(old self)
+    invariant every slot: Int {
+      if matches.has_left(slot) { (old @table).matches_at(slot, hash) }
+    }
+
+    invariant every slot in 0..@table.slot_count() {
+      matches.has_left(slot)
+        or (@has_learned(slot, hash)
+          and if (old @table).matches_at(slot, hash) {
+            not @master.has_at(slot, serial) and @master.reads > old @master.reads
+          })
+    }
+
+    slot = matches.next() else return :safe
     @counts.slow_reads += 1
     owner = @master.read(slot)
     if @master.stems.is_same(owner, serial) { return :recalled }
     @counts.false_alarms += 1
     @adapt(slot, owner, hash)
   }
-
-  :safe
 }
 
 // Gives a slot another of its owner's fingerprints, unless they all match the mistaken number too.
 fn Filter.adapt(edit self, slot: Size, owner: Record, mistaken: u64) {
   proved require slot < @table.slot_count() and @master.record(slot) == owner
-  tested claim @keeps_recalls(old self) and @has_learned(slot, mistaken)
-  tested claim every other in 0..@table.slot_count() {
+  claim @keeps_recalls(old self) and @has_learned(slot, mistaken)
+  claim every other in 0..@table.slot_count() {
     other == slot or @table.tag(other) == (old @table).tag(other)
   }
 
@@ -289,7 +301,7 @@ pub spec fn Filter.is_sound(self) -> Bool {
 // Nothing that an answer depends on has changed but tags, and those have kept the filter sound.
 spec fn Filter.keeps_recalls(self, before: Filter) -> Bool {
   @hasher == before.hasher
-    and @table.slot_count() == before.table.slot_count()
+    and @table.shape() == before.table.shape()
     and @master.has_same_records(before.master)
     and if before.is_sound() { @is_sound() }
 }

@@ -28,6 +28,8 @@ pub type Fingerprints { tags: u64 }
   claim (tag_in(@tags, 0) ^ tag_in(@tags, 1)) != 0x4000
 
 pub fn Fingerprints.of(hash: u64) -> Fingerprints {
+  claim result.tag(0) == first_tag(hash)
+
   first = u64(first_tag(hash))
   others = fold(hash, 0xd6e8_feb8_6659_fd93) & (fingerprint_bits ^ first_fingerprint_bits)
   is_repeated = ((others >> 16) & first_fingerprint_bits) == first
@@ -64,6 +66,11 @@ pub fn Fingerprints.tag_rejecting(self, mistaken: Fingerprints, current: Selecto
 
 // Returns a bit for each slot that matches.
 pub inline fn Fingerprints.matching_lanes(self, bucket: Bucket) -> u8 {
+  claim result < 16
+  claim every lane in 0..4 {
+    (((result >> lane) & 1) == 1) == @matches(tag_in(bucket, lane))
+  }
+
   var lanes: u8 = 0
   for lane in 0..4 { lanes |= u8(@matches(tag_in(bucket, lane))) << lane }
   lanes
@@ -104,16 +111,26 @@ pub fn Glance.on() -> Glance { Glance { mask: first_fingerprint_bits } }
 pub fn Glance.off() -> Glance { Glance { mask: 0 } }
 
 pub inline fn Glance.rules_out(self, hash: u64, first: Bucket, second: Bucket) -> Bool {
-  tested claim if result { not Fingerprints.of(hash).matches_in(first, second) }
+  claim if result { not Fingerprints.of(hash).matches_in(first, second) }
 
   tag = hash & @mask
   if tag == 0 { return false }
 
-  // A slot that equals the tag borrows from its selector bits. One that has adapted keeps a bit
-  // there, unless its second fingerprint is this number's first, and then it doesn't match.
   tags = tag *% lowest_bits
-  lanes = ((first ^ tags) -% lowest_bits) | ((second ^ tags) -% lowest_bits)
-  (lanes & 0xc000_c000_c000_c000) == 0
+  proof glance_finds(hash, tags, first)
+  proof glance_finds(hash, tags, second)
+  ((doubts(first ^ tags) | doubts(second ^ tags)) & ~fingerprint_bits) == 0
+}
+
+// Takes a bucket that's been XORed with a first tag. A slot that equaled the tag borrows from its
+// selector bits. One that has adapted keeps a bit there, unless its second fingerprint is this
+// number's first, and then it doesn't match.
+inline fn doubts(word: u64) -> u64 {
+  claim if (result & ~fingerprint_bits) == 0 {
+    every lane in 0..4 { 0 < tag_in(word, lane) <= 0x4000 }
+  } by bits
+
+  word -% lowest_bits
 }
 
 // Only says whether there's a lane of zeros, and not which, since a borrow can mark the next too.
@@ -135,7 +152,7 @@ pub fn with_tag(bucket: Bucket, lane: Lane, tag: Tag) -> Bucket {
   (bucket & ~(u64(0xffff) << (16 * lane))) | (u64(tag) << (16 * lane))
 }
 
-// The rest is the proof of `matches_in`, and is never compiled.
+// The rest proves `matches_in` and `rules_out`, and is never compiled.
 
 // Whether some slot equals the tag that's beside it after this many turns.
 spec fn Fingerprints.meets_after(self, bucket: Bucket, turn: Int) -> Bool {
@@ -170,4 +187,31 @@ proof fn turns_cover(fingerprints: Fingerprints, bucket: Bucket) {
     == any lane in 0..4 { fingerprints.matches(tag_in(bucket, lane)) }
 
   prove every selector in 0..4 { selector_of(fingerprints.tag(selector)) == selector }
+}
+
+proof fn glance_finds(hash: u64, tags: u64, bucket: Bucket) {
+  require (hash & first_fingerprint_bits) != 0
+  require tags == (hash & first_fingerprint_bits) *% lowest_bits
+  claim every lane in 0..4 {
+    if 0 < tag_in(bucket ^ tags, lane) <= 0x4000 {
+      not Fingerprints.of(hash).matches(tag_in(bucket, lane))
+    }
+  } by {
+    lanes_repeat(hash, lane)
+    lanes_differ(bucket, tags, lane)
+    near_tags_differ(Fingerprints.of(hash), tag_in(bucket, lane))
+  }
+}
+
+proof fn lanes_repeat(hash: u64, lane: Lane) {
+  require (hash & first_fingerprint_bits) != 0
+  claim tag_in((hash & first_fingerprint_bits) *% lowest_bits, lane) == first_tag(hash)
+}
+
+proof fn lanes_differ(a: u64, b: u64, lane: Lane) {
+  claim tag_in(a ^ b, lane) == (tag_in(a, lane) ^ tag_in(b, lane))
+}
+
+proof fn near_tags_differ(fingerprints: Fingerprints, tag: Tag) {
+  claim if 0 < (tag ^ fingerprints.tag(0)) <= 0x4000 { not fingerprints.matches(tag) }
 }

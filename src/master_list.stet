@@ -23,8 +23,8 @@ pub fn MasterList.new(take numbers: Numbers, reads: Size) -> MasterList {
 
 // One slow read.
 pub fn MasterList.read(edit self, slot: Size) -> Record {
-  tested claim @record(slot) == result and @reads == old @reads + 1
-  tested claim @has_same_records(old self)
+  claim @record(slot) == result and @reads == old @reads + 1
+  claim @has_same_records(old self)
 
   @reads += 1
   record = @segments[slot / @segment_size][slot % @segment_size]
@@ -69,7 +69,7 @@ pub spec fn MasterList.record(self, slot: Int) -> Record? {
 pub spec fn MasterList.slot_count(self) -> Int { @segments.size * @segment_size }
 
 pub spec fn MasterList.has_at(self, slot: Int, serial: Str) -> Bool {
-  @record(slot) is some(record) and @stems.is_same(record, serial)
+  @record(slot) is some(record) and @stems.unpack(record) == serial.bytes
 }
 
 pub spec fn MasterList.has(self, serial: Str) -> Bool {

@@ -49,9 +49,9 @@ pub inline fn Stems.prefetch(self, record: Record) {
 }
 
 pub fn Stems.is_same(self, record: Record, serial: [u8]) -> Bool {
-  tested claim result == (@unpack(record) == serial)
+  claim result == (@unpack(record) == serial)
 
-  tail_of(serial) == (record & tail_mask) and fits(@bytes, start_of(record), serial)
+  has_tail(record, serial) and fits(@bytes, start_of(record), serial)
 }
 
 pub inline fn Stems.are_same(self, record: Record, other: Record) -> Bool {
@@ -104,6 +104,13 @@ inline fn stem_at(bytes: [u8], start: Size) -> (Size, [u8]) {
 fn start_of(record: Record) -> Size { Int(record >> tail_bits) }
 
 fn stem_size(size: Size) -> Size { max(size - tail_size, 0) }
+
+inline fn has_tail(record: Record, serial: [u8]) -> Bool {
+  size = serial.size
+  (size < 1 or serial[size - 1] == u8.wrap(record >> 16))
+    and (size < 2 or serial[size - 2] == u8.wrap(record >> 8))
+    and (size < 3 or serial[size - 3] == u8.wrap(record))
+}
 
 // A number's last bytes, after zeros if it has too few.
 inline fn tail_of(serial: [u8]) -> u64 {

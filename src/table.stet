@@ -83,6 +83,8 @@ pub inline fn Table.prefetch(self, hash: u64) {
 
 // Usually true if no slot matches a hash, and never otherwise.
 pub inline fn Table.rules_out(self, hash: u64) -> Bool {
+  claim if result { not @has_match(hash) }
+
   Homes { first, second } = @homes(hash)
   @glance.rules_out(hash, @buckets[first], @buckets[second])
 }
@@ -110,6 +112,8 @@ pub inline fn Table.may_hold(self, hash: u64) -> Bool {
 pub type Matches { homes: Homes, lanes: u8 }
 
 pub fn Table.matches(self, hash: u64) -> Matches {
+  claim every slot: Int { result.has_left(slot) == @matches_at(slot, hash) }
+
   homes = @homes(hash)
   fingerprints = Fingerprints.of(hash)
   first = fingerprints.matching_lanes(@buckets[homes.first])
@@ -119,6 +123,14 @@ pub fn Table.matches(self, hash: u64) -> Matches {
 
 pub Matches is Iterator {
   fn next(edit self) -> Size? {
+    claim every slot: Int {
+      (old self).has_left(slot) == (@has_left(slot) or result == slot)
+    }
+
+    claim if result is none {
+      every slot: Int { not @has_left(slot) }
+    }
+
     if @lanes == 0 { return none }
     bit = @lanes.trailing_zeros()
     @lanes &= @lanes - 1
@@ -148,4 +160,11 @@ pub spec fn Table.matches_at(self, slot: Int, hash: u64) -> Bool {
 
 pub spec fn Table.has_match(self, hash: u64) -> Bool {
   any slot in 0..@slot_count() { @matches_at(slot, hash) }
+}
+
+pub spec fn Matches.has_left(self, slot: Int) -> Bool {
+  if slot < 0 { return false }
+  lane = slot % slots_per_bucket
+  (slot / slots_per_bucket == @homes.first and ((@lanes >> lane) & 1) == 1)
+    or (slot / slots_per_bucket == @homes.second and ((@lanes >> (lane + 4)) & 1) == 1)
 }
