@@ -99,7 +99,7 @@ test "when no fingerprint rejects the mistaken number, the slot stays and the an
 }
 
 test "recalled numbers with the same hash are all found, even more than two buckets can hold" {
-  recalled = List.filled_by(each(2, 10, 100), colliding)
+  recalled = List.filled_by(each(2, 10, 100, 300), colliding)
   var filter = Filter.of(recalled, weak_seed)
   for serial in recalled { expect filter.check(serial) == :recalled }
 }

@@ -1,0 +1,51 @@
+// Compares a filter with a plain Set, at sizes where it's built in segments and uses threads.
+import random
+import recall_filter { Filter }
+
+fn insist(holds: Bool, rule: Str) {
+  if not holds { panic("broken: {rule}") }
+}
+
+// Runs of 500, in sizes from 1 byte to over 40. In every seventh run the count isn't at the end.
+fn serial(n: Int) -> Text {
+  run = n / 500
+  "{"K".repeat(run % 36)}{n}{if run % 7 == 0 { "-EU" } else { "" }}"
+}
+
+// Lists `listed` numbers, with repeats, from the first `range`. Then it adds more and asks about
+// all.
+fn play(listed: Size, range: Size) {
+  var rng = random.new(1)
+  recalled = List.filled_by(listed, _ => serial(rng.below(range)))
+  var plain = Set.of(recalled), one_by_one = Filter.of(recalled)
+  var batched = copy one_by_one
+  insist(batched.memory_bytes() <= plain.size * 211 / 100 + 32, "repeats take no room")
+
+  for lot in 0..10 {
+    for n in 0..5000 {
+      added = serial(range / 2 + lot * 5000 + n)
+      is_new = not plain.has(added)
+      insist(one_by_one.add(added) == is_new and batched.add(added) == is_new, "add finds repeats")
+      plain.add(added)
+    }
+
+    questions = List.filled_by(50_000, _ => serial(rng.below(4 * range + 100_000)))
+    answers = questions.map(question => one_by_one.check(question))
+    for at, answer in answers {
+      insist((answer == :recalled) == plain.has(questions[at]), "check agrees with the Set")
+    }
+
+    insist(batched.check_all(questions) == answers, "check_all agrees with check")
+    insist(batched.counts == one_by_one.counts, "check_all counts what check does")
+  }
+
+  insist(batched.size == plain.size, "the size is the Set's")
+  insist(batched.memory_bytes() * 10 <= plain.size * 24, "it takes under 2.4 bytes each")
+  insist(plain.all(kept => batched.check(kept) == :recalled), "no recall is lost")
+}
+
+fn main() {
+  play(300_000, 1000)       // Removing the repeats leaves one segment.
+  play(130_000, 1_000_000)  // Growing splits one segment in two.
+  play(600_000, 2_000_000)
+}
