@@ -28,37 +28,56 @@ KT-2000 is safe
 |-|-|
 | `Filter.of(recalled, seed = 0)` | Makes a filter. Repeats count once. The seed changes which numbers raise false alarms, but no answer. |
 | `check(serial)` | Returns `:recalled` or `:safe`, and learns from any false alarm. |
-| `check_all(serials)` | The same for a list, and faster on a large filter. |
+| `check_all(serials)` | The same for a list, and faster on a long one. |
 | `add(serial)` | Recalls another number. Returns false if it was recalled already. |
 | `counts` | Has `questions`, `slow_reads`, `reads_avoided`, `false_alarms` and `adaptations`, and `upkeep_reads` for the reads that `add` made. |
 | `size`, `memory_bytes()` | How many numbers are recalled, and the memory that their slots take, without the master list. |
+
+`Filter.of`, `check_all` and a rebuild use idle cores on large inputs. The answers and counts are the same on any number of cores.
 
 demo/main.stet plays three days of a hotline. Build and run it with `stet build demo/main.stet -o tmp/demo && tmp/demo`.
 
 ## How it works
 It's an adaptive cuckoo filter. A number has two home buckets of four slots, and four fingerprints. A slot is 16 bits: one fingerprint of 14, and 2 that select which one it is. The master list has the whole number for each slot.
 
+- Few slots ever adapt, so a question starts with a glance that looks only for its first fingerprint, or for a slot that has adapted (src/fingerprints.stet).
+- A number's homes are both in one segment of the table, so each segment is built by one core, within its cache (src/numbers.stet, src/layout.stet).
+- `check_all` screens its list in batches that wait for memory together, and then reads for the few that matched, in order (src/screening.stet).
+- The simulated master list packs a number into 8 bytes: its last three, and a reference to the rest, which a run of numbers shares (src/stems.stet). A number that shares nothing takes its own size and 6 bytes more. The references reach a terabyte.
+
 A new filter takes 2.11 bytes for each number, and one that has grown takes up to 2.4, plus a few bytes in all. To grow, `add` reads the whole master list and rebuilds the table, which forgets what the slots had learned. That averages about 14 slow reads for each number added, so give `Filter.of` as many as you can.
 
 A slot remembers only its selector. So a later false alarm can bring back a fingerprint that matches an earlier mistaken number, which then costs one more read. With a million recalls and a million callers, the first round of calls made 457 slow reads and the next six made none. With hundreds of callers for each recall, the slots take longer to settle, and a few may never settle, since each of their four choices matches some caller.
 
-These times are from bench/main.stet, on one core of a shared 2.7 GHz Xeon, where they vary by up to 2x. A slow read takes no time in them.
+## Speed
+These times are from a shared Xeon with four cores, where they vary by up to 2x. A slow read takes no time in them.
+
+bench/season.stet plays a heavy season in about 2.9 s, or 3.1 s on one core. The filter and its master list take about 80 MB at their peak.
+
+| The season's calls | Time |
+|-|-:|
+| `Filter.of`, with 5 million numbers | 0.13 s |
+| `check`, 25 million times | 1.7 s |
+| `check_all`, on 25,000 lists of 1,000 | 0.7 s, or 0.35 s if the lists follow one another |
+| `add`, 500,000 times | 0.35 s |
+
+A single question mostly waits for memory, for the caller's text and then for the table, so ask in lists where you can. These are from bench/main.stet, whose questions are in order in memory:
 
 | Recalled numbers | `check`, safe | `check_all`, safe | `check`, recalled | `Filter.of`, each | `add` |
 |-:|-:|-:|-:|-:|-:|
-| 10,000 | 10 ns | 14 ns | 120 ns | 60 ns | 0.5 µs |
-| 1,000,000 | 17 ns | 13 ns | 230 ns | 140 ns | 2 µs |
-| 10,000,000 | 110 ns | 55 ns | 370 ns | 460 ns | 4 µs |
+| 10,000 | 14 ns | 7 ns | 55 ns | 70 ns | 0.4 µs |
+| 1,000,000 | 18 ns | 7 ns | 170 ns | 30 ns | 0.5 µs |
+| 10,000,000 | 60 ns | 7 ns | 260 ns | 20 ns | 0.8 µs |
 
 ## What's proved
 These hold for every call of `check` that returns.
-- If each number on the master list has its fingerprint in place, none of them is called safe, and they're all still in place afterward, whatever has adapted. That `Filter.of` and `add` put them in place is only tested.
+- If each number on the master list is stored with its true hash and has its fingerprint in place, none of them is called safe, and they're all still in place afterward, whatever has adapted. That `Filter.of` and `add` put them in place is only tested.
 - A recall is announced only if the master list has that number, and was read during the call.
 - After a safe answer, no slot matches that number any more, unless all four of the slot's choices would. A question that matches no slot makes no slow read.
 - `questions` goes up by one, `slow_reads` by the reads that the master list counted, and `reads_avoided` by one exactly when there were none.
 
 ## What's only tested
-- `Filter.of` and `add` lose no number and invent none. Generated runs of adds and questions are compared with a plain list.
+- `Filter.of` and `add` lose no number and invent none. Generated runs of adds and questions are compared with a plain list, and filters of several segments with a plain Set.
 - `check_all` does what `check` would.
 - The memory for each number, the rate of false alarms, and the other three counts.
 - Nothing panics and every rebuild ends. Indexes and sums that aren't proved are checked at run time.

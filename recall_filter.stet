@@ -84,7 +84,7 @@ pub inline fn Filter.check(edit self, serial: Str) -> Answer {
   claim @counts.slow_reads - old @counts.slow_reads == @master.reads - old @master.reads
   claim @counts.reads_avoided == old @counts.reads_avoided + Int(@master.reads == old @master.reads)
 
-  // Every instruction here shows in the time, and a second call would cost the caller registers.
+  // This is inlined into the caller's loop, where every instruction shows in the time.
   hash = @hasher.hash(serial)
   if @table.rules_out(hash) {
     @count_unread(1)
@@ -95,8 +95,8 @@ pub inline fn Filter.check(edit self, serial: Str) -> Answer {
   @look_closely(serial, hash)
 }
 
-// Does what `check` would do for each number in turn. It's faster on a large filter, since it waits
-// for memory once for a whole batch.
+// Does what `check` would do for each number in turn. It's faster, since it waits for memory once
+// for a whole batch, and shares the batches among the cores.
 pub fn Filter.check_all(edit self, serials: [Str]) -> List<Answer> {
   tested claim @keeps_recalls(old self) and result.size == serials.size
   tested claim if (old self).is_sound() {

@@ -11,12 +11,15 @@ const min_segment_size = 1 << 16
 // Packing is shared out in up to this many parts. Each stores the stems that it meets for itself.
 const max_parts = 8
 
+// How many numbers ahead their bytes are fetched.
+const prefetch_distance = 32
+
 // In a set that's half empty, only hashes that collide on purpose take this many probes.
 const max_probes = 256
 
 pub data Numbers { hasher: Hasher, stems: Stems, segments: List<List<Record>> }
 
-// It's a power of two.
+// Returns a power of two.
 pub fn segment_count_for(size: Size) -> Size { 1 << (size / (2 * min_segment_size)).bit_width() }
 
 pub fn Numbers.of(serials: [Str], hasher: Hasher, segment_count: Size) -> Numbers {
@@ -92,7 +95,7 @@ fn pack_part(serials: [Str], hasher: Hasher, segment_count: Size) -> Numbers {
 
   var numbers = Numbers { hasher, stems: Stems.new(), segments }
   for at, serial in serials {
-    if serials.get(at + 32) is some(later) { later.bytes.prefetch(0) }
+    if serials.get(at + prefetch_distance) is some(later) { later.bytes.prefetch(0) }
     numbers.push(serial)
   }
 

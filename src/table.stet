@@ -35,7 +35,7 @@ pub fn Table.tag(self, slot: Size) -> Tag {
   tag_in(@buckets[slot / slots_per_bucket], slot % slots_per_bucket)
 }
 
-pub fn Table.set_tag(edit self, slot: Size, tag: Tag) {
+fn Table.set_tag(edit self, slot: Size, tag: Tag) {
   claim @buckets.size == old @buckets.size
   claim every other in 0..@slot_count() {
     @tag(other) == if other == slot { tag } else { (old self).tag(other) }
