@@ -7,7 +7,6 @@
 
 pub module
 
-import hint
 import ./src/cuckoo { Search, slots_per_bucket }
 import ./src/fingerprints { Fingerprints, selector_of }
 import ./src/hashing { Hasher }
@@ -91,7 +90,6 @@ pub inline fn Filter.check(edit self, serial: Str) -> Answer {
     return :safe
   }
 
-  hint.cold_path()
   @look_closely(serial, hash)
 }
 
@@ -141,8 +139,9 @@ pub fn Filter.add(edit self, serial: Str) -> Bool {
 // The memory that the fingerprints and selectors take. It leaves out the simulated master list.
 pub fn Filter.memory_bytes(self) -> Int { @table.slot_count() * 2 }
 
+// Answers a question without a glance. `check_all` calls it too, which keeps it from being inlined
+// into `check`, where it would cost 8%.
 fn Filter.look_closely(edit self, serial: Str, hash: u64) -> Answer {
-  hint.no_inline()
   if @table.may_hold(hash) {
     @counts.questions += 1
     return @ask_master_list(serial, hash)
@@ -168,8 +167,7 @@ fn Filter.answer_until_adapted(edit self, serials: [Str], edit answers: [Answer]
   var done = 0
   for Suspect { at, hash, .. } in suspects {
     @count_unread(at - done)
-    @counts.questions += 1
-    answers[at] = @ask_master_list(serials[at], hash)
+    answers[at] = @look_closely(serials[at], hash)
     done = at + 1
     if @counts.adaptations != adaptations { return done }
   }
@@ -200,7 +198,6 @@ fn Filter.ask_master_list(edit self, serial: Str, hash: u64) -> Answer {
   claim @counts.questions == old @counts.questions
     and @counts.reads_avoided == old @counts.reads_avoided
 
-  hint.no_inline()
   var matches = @table.matches(hash)
   loop {
     invariant @keeps_recalls(old self)
