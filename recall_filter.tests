@@ -26,6 +26,13 @@ test "repeats take no room" {
   expect filter.size == 1 and filter.memory_bytes() == 8 and filter.check("KT-1") == :recalled
 }
 
+test "numbers that differ only by leading zero bytes aren't repeats" (seed: u64) {
+  recalled = ["", "7", "77"].flat_map(end => List.filled_by(5, zeros => "\0".repeat(zeros) + end))
+  var filter = Filter.of(recalled, seed)
+  expect filter.size == recalled.size
+  for serial in recalled { expect filter.check(serial) == :recalled }
+}
+
 test "small lists fit, even those that need another hasher" {
   var reseeded = 0
   for size in 0..200 {
@@ -125,6 +132,16 @@ test "a filter that grows from nothing loses no number, and stays under 2.4 byte
   for serial in recalled { expect filter.check(serial) == :recalled }
 }
 
+test "a rebuild costs one read for each number, and finding a repeat costs one" {
+  var filter = Filter.of(numbered("R", 19))
+  expect filter.memory_bytes() == 40 and filter.counts == Counts {}
+
+  // A twentieth number would fill the last slot, so the table grows with no search for room.
+  expect filter.add("R19") and filter.memory_bytes() > 40
+  expect filter.counts == Counts { upkeep_reads: 19 }
+  expect not filter.add("R0") and filter.counts == Counts { upkeep_reads: 20 }
+}
+
 test "adding a number whose homes are crowded rebuilds the filter with another hasher" {
   crowd = List.filled_by(10, colliding)
   var filter = Filter.of(numbered("R", 1000), weak_seed)
@@ -168,29 +185,38 @@ test "check_all counts a false alarm that only an earlier question's adapting br
   expect batched == one_by_one and batched.counts.adaptations == min_screened
 }
 
-// The plain version is a list that's searched from the start, and a tally of the questions.
-type PlainHotline { recalled: List<Text>, questions: Size = 0, unread: Size = 0, reads: Size = 0 }
+// The plain version is a list that's searched from the start, and its own tally of the counts.
+type PlainHotline { recalled: List<Text>, counts: Counts = Counts {} }
 
 fn PlainHotline.add(edit self, edit filter: Filter, serial: Str) {
+  before = filter
   expect filter.add(serial) == not @recalled.has(serial)
+  reads = filter.master.reads - before.master.reads
+  if filter.memory_bytes() != before.memory_bytes() { expect reads >= @recalled.size }
+
   @recalled.push_unique(serial)
-  expect filter.size == @recalled.size
+  @counts.upkeep_reads += reads
+  expect filter.size == @recalled.size and filter.counts == @counts
 }
 
-// Asks both. What a question cost is taken from the master list, and not from the filter's counts.
+// Asks both. What a question cost is taken from the master list and the table, and not from the
+// filter's counts.
 fn PlainHotline.compare(edit self, edit filter: Filter, serial: Str) {
-  reads_before = filter.master.reads
+  (reads_before, table_before) = (filter.master.reads, filter.table)
   answer = filter.check(serial)
   reads = filter.master.reads - reads_before
   expect answer == if @recalled.has(serial) { :recalled } else { :safe }
   expect answer == :safe or reads > 0
 
-  @questions += 1
-  @unread += Int(reads == 0)
-  @reads += reads
-  expect filter.counts.questions == @questions and filter.counts.reads_avoided == @unread
-  expect filter.counts.slow_reads == @reads
-  expect filter.counts.upkeep_reads == filter.master.reads - @reads
+  @counts.questions += 1
+  @counts.slow_reads += reads
+  @counts.reads_avoided += Int(reads == 0)
+  @counts.false_alarms += reads - Int(answer == :recalled)
+  for slot in 0..table_before.slot_count() {
+    @counts.adaptations += Int(filter.table.tag(slot) != table_before.tag(slot))
+  }
+
+  expect filter.counts == @counts
 }
 
 // Random numbers would almost never raise a false alarm, so two of the steps look for one that

@@ -15,17 +15,35 @@ test "a record gives back its number and its hash, and is no other number's" (se
   }
 }
 
-test "numbers with one digest are told apart, by any byte or by their size" {
-  var serials = List<List<u8>>(), stems = Stems.new()
+// Numbers that are all different, but only by one byte or by how many zeros they have.
+fn look_alikes() -> List<List<u8>> {
+  var serials = List<List<u8>>()
   for size in [0, 1, 2, 3, 4, 5, 11, 12, 20, 28] {
     for one_at in 0..=size { serials.push(List.filled_by(size, at => u8(at == one_at))) }
   }
 
-  serials.push(List.filled(300, u8(0)))
+  serials + [List.filled(300, u8(0))]
+}
+
+test "numbers with one digest are told apart, by any byte or by their size" {
+  serials = look_alikes()
+  var stems = Stems.new()
   for serial in serials {
     record = stems.pack(serial, 7)
     expect stems.unpack(record) == serial and stems.hash(record) == finish(7)
     expect serials.count(other => stems.is_same(record, other)) == 1
+  }
+}
+
+test "two records are the same exactly when their numbers are, wherever their stems are stored" {
+  var stems = Stems.new(), other_stems = Stems.new()
+  records = look_alikes().map(serial => stems.pack(serial, 7))
+  others = look_alikes().map(serial => other_stems.pack(serial, 7))
+  offset = stems.append(other_stems)
+  for at, record in records {
+    for other_at, other in others {
+      expect stems.are_same(record, moved_by(other, offset)) == (at == other_at)
+    }
   }
 }
 
