@@ -1,6 +1,8 @@
 // Packs a serial number of any size into one word. Recalls come in runs that differ only in their
 // last few bytes, the tail. The bytes before those are a stem, which a whole run can share.
 
+part proofs/stems
+
 import leb128
 import ./hashing { finish }
 
@@ -21,12 +23,18 @@ const max_remembered = 1 << 15
 // In `bytes`, each stem is a key, the size of its numbers, and then its own bytes. The key is those
 // numbers' digest without their tails, so a record is hashed without being unpacked.
 pub type Stems { bytes: List<u8> = [0], remembered: Map<u64, Size> = Map(), latest: Latest? = none }
+  claim @bytes.size > 0
+  claim every key, start in @remembered { has_key(@bytes, start, key) }
+  claim if @latest is some(latest) { has_key(@bytes, latest.start, latest.key) }
 
 data Latest { key: u64, start: Size }
 
 pub fn Stems.new() -> Stems { Stems {} }
 
 pub inline fn Stems.pack(edit self, serial: [u8], digest: u64) -> Record {
+  claim @entry(result) is some(entry) and entry.serial == serial and entry.hash == finish(digest)
+  claim @keeps_entries(old self)
+
   tail = tail_of(serial)
   key = toggle_tail(digest, tail)
   start = if @latest is some(latest) and latest.key == key and fits(@bytes, latest.start, serial) {
@@ -35,11 +43,15 @@ pub inline fn Stems.pack(edit self, serial: [u8], digest: u64) -> Record {
     @find_or_store(serial, key)
   }
 
+  proof record_splits(start, tail, digest)
+  proof entries_stay(old self, self)
   (u64(start) << tail_bits) | tail
 }
 
 // The hash that the number had when it was packed.
 pub fn Stems.hash(self, record: Record) -> u64 {
+  claim if @entry(record) is some(entry) { result == entry.hash }
+
   finish(toggle_tail(@bytes.load_le64(start_of(record)), record))
 }
 
@@ -50,31 +62,46 @@ pub inline fn Stems.prefetch(self, record: Record) {
 
 pub fn Stems.is_same(self, record: Record, serial: [u8]) -> Bool {
   claim result == (@unpack(record) == serial)
+  claim if @entry(record) is some(entry) { result == (entry.serial == serial) }
 
   has_tail(record, serial) and fits(@bytes, start_of(record), serial)
 }
 
 pub inline fn Stems.are_same(self, record: Record, other: Record) -> Bool {
+  claim if @entry(record) is some(first) and @entry(other) is some(second) {
+    result == (first.serial == second.serial)
+  }
+
   (record & tail_mask) == (other & tail_mask)
     and stem_at(@bytes, start_of(record)) == stem_at(@bytes, start_of(other))
 }
 
 // Copies in other stems, and returns how far their records have to be moved to refer to the copies.
 pub fn Stems.append(edit self, other: Stems) -> Size {
+  claim @keeps_entries(old self) and @has_copies(other, result)
+
   offset = @bytes.size
   @bytes.extend(other.bytes)
+  proof stems_stay(old @bytes, @bytes)
+  proof entries_stay(old self, self)
+  proof entries_move(other, self, offset)
   offset
 }
 
 pub fn moved_by(record: Record, offset: Size) -> Record { record + (u64(offset) << tail_bits) }
 
 pub fn Stems.unpack(self, record: Record) -> List<u8> {
+  claim if @entry(record) is some(entry) { result == entry.serial }
+
   (size, stem) = stem_at(@bytes, start_of(record))
   tail = [u8.wrap(record), u8.wrap(record >> 8), u8.wrap(record >> 16)]
   stem + tail.last_items(size)
 }
 
 fn Stems.find_or_store(edit self, serial: [u8], key: u64) -> Size {
+  claim has_key(@bytes, result, key) and has_stem_of(@bytes, result, serial)
+  claim (old @bytes).is_prefix_of(@bytes)
+
   if @remembered.size == max_remembered { @remembered.clear() }
   edit start = @remembered.get_or_insert(key, 0)
   if start == 0 or not fits(@bytes, start, serial) {
@@ -82,6 +109,8 @@ fn Stems.find_or_store(edit self, serial: [u8], key: u64) -> Size {
     @bytes.put_le64(key)
     leb128.put(edit @bytes, u64(serial.size))
     @bytes.extend(serial[..stem_size(serial.size)])
+    proof stem_reads_back(@bytes, start, key, serial)
+    proof stems_stay(old @bytes, @bytes)
   }
 
   @latest = Latest { key, start }
@@ -90,12 +119,18 @@ fn Stems.find_or_store(edit self, serial: [u8], key: u64) -> Size {
 
 // Whether a number has the stem at `start`.
 inline fn fits(bytes: [u8], start: Size, serial: [u8]) -> Bool {
+  claim if stored_stem(bytes, start) is not none { result == has_stem_of(bytes, start, serial) }
+
   (size, stem) = stem_at(bytes, start)
   size == serial.size and stem == serial[..stem.size]
 }
 
 // Returns the size of a stem's numbers, and the stem.
 inline fn stem_at(bytes: [u8], start: Size) -> (Size, [u8]) {
+  claim if stored_stem(bytes, start) is some(stem) {
+    result.0 == stem.size and result.1 == stem.bytes
+  }
+
   var at = start + 8
   size = Size(leb128.read(bytes, edit at) else panic("a stem has a size"))
   (size, bytes[at..at + stem_size(size)])
@@ -114,9 +149,47 @@ inline fn has_tail(record: Record, serial: [u8]) -> Bool {
 
 // A number's last bytes, after zeros if it has too few.
 inline fn tail_of(serial: [u8]) -> u64 {
+  claim result <= tail_mask and is_padded(result, serial.size)
+  claim tail_bytes(result, serial.size) == serial[stem_size(serial.size)..]
+
   if serial.size > tail_size { return u64(serial.load_le32(serial.size - 4) >> 8) }
   serial.load_le64_padded() << (8 * (tail_size - serial.size))
 }
 
 // A digest has the tail XORed into its top bytes. This takes it out, or puts it back.
 fn toggle_tail(digest: u64, record: Record) -> u64 { digest ^ (record <<% (64 - tail_bits)) }
+
+// These are only for claims, and are never compiled.
+
+// What a record stands for.
+pub spec data Entry { serial: List<u8>, hash: u64 }
+
+// Returns none if `pack` couldn't have made this record.
+pub spec fn Stems.entry(self, record: Record) -> Entry? {
+  opaque
+
+  claim if result is some(entry) { record != no_record and entry.serial.size <= @bytes.size }
+
+  stem = try stored_stem(@bytes, start_of(record))
+  if not is_padded(record, stem.size) { return none }
+  Entry {
+    serial: stem.bytes + tail_bytes(record, stem.size),
+    hash: finish(toggle_tail(stem.key, record)),
+  }
+}
+
+// Every record that was packed before still stands for the same number and hash.
+pub spec fn Stems.keeps_entries(self, before: Stems) -> Bool {
+  every record: Record {
+    if before.entry(record) is not none { @entry(record) == before.entry(record) }
+  }
+}
+
+// The same for the records of other stems, once they've been moved.
+pub spec fn Stems.has_copies(self, other: Stems, offset: Size) -> Bool {
+  every record: Record {
+    if other.entry(record) is not none and u64.of(record + (offset << tail_bits)) is some(moved) {
+      @entry(moved) == other.entry(record)
+    }
+  }
+}
