@@ -257,15 +257,7 @@ fn Filter.is_listed(edit self, serial: Str, hash: u64) -> Bool {
 // Returns false if the table has no room.
 fn Filter.insert(edit self, serial: Str, hash: u64) -> Bool {
   if (@size + 1) * 100 > @table.slot_count() * max_load_percent { return false }
-  shape = @table.shape()
-  edit master = @master
-  has_room = @table.insert(hash, edit @search, slot => {
-    record = master.read(slot)
-    other = shape.homes(master.stems.hash(record)).other_than(slot / slots_per_bucket)
-    master.prefetch(other * slots_per_bucket)
-    other
-  })
-
+  has_room = @table.insert(hash, edit @search, edit @master)
   if has_room { @master.insert(@search.path, serial, @hasher.digest(serial)) }
   has_room
 }

@@ -1,7 +1,7 @@
 // Finds room for a tag in one of its two homes, moving others to their other homes if it has to.
 // A bucket's slots are filled in order, and never emptied.
 
-import ./fingerprints { Bucket, Tag, tag_in, vacant, with_tag }
+import ./fingerprints { Bucket, Tag, first_tag, tag_in, vacant, with_tag }
 
 pub const slots_per_bucket = 4
 
@@ -13,6 +13,42 @@ const max_searched = 256
 pub data Homes { first: Size, second: Size }
 
 pub fn Homes.other_than(self, bucket: Size) -> Size { @first ^ @second ^ bucket }
+
+// What decides a number's homes. They're both in the segment that the top bits of its hash choose,
+// and `within_segment` is a mask of the other bits.
+pub data Shape { bucket_count: Size, within_segment: u64 } where bucket_count > 0
+
+pub fn Shape.new(bucket_count: Size, segment_count: Size) -> Shape {
+  require segment_count.is_power_of_two(), bucket_count > 0, bucket_count % segment_count == 0
+
+  Shape { bucket_count, within_segment: u64.max_value() / u64(segment_count) }
+}
+
+// Multiplying scales a hash to any size of table, so that the size needn't be a power of two, which
+// would waste up to half of the memory.
+pub fn Shape.homes(self, hash: u64) -> Homes {
+  claim result.first < @bucket_count and result.second < @bucket_count
+
+  count = u64(@bucket_count)
+
+  // The low half alone would do in a small table, but a large one would use the fingerprint's bits.
+  other = hash ^ (hash.rotate_left(32) & @within_segment)
+  Homes { first: Int(count.mul_high(hash)), second: Int(count.mul_high(other)) }
+}
+
+// The homes in a slice of the table that begins with bucket `start`.
+pub inline fn Shape.homes_from(self, start: Size, hash: u64) -> Homes {
+  Homes { first, second } = @homes(hash)
+  Homes { first: first - start, second: second - start }
+}
+
+// Knows the number in each slot. A tag doesn't say where its other home is, so a search has to ask.
+pub trait Tenants {
+  read_hash(edit self, slot: Size) -> u64
+
+  // A hint that the search may soon ask about this bucket's slots.
+  prefetch_bucket(self, bucket: Size)
+}
 
 // Its lists are kept from one insert to the next, so that they needn't be allocated again.
 //
@@ -28,23 +64,24 @@ data Link { visit: Size, slot: Size }
 
 pub fn Search.new() -> Search { Search {} }
 
-// A tag doesn't say where its other home is, so `other_home` has to give it for the number in a
-// slot. Returns false, and changes no bucket, if it finds no room.
+// `buckets` are the table's from `start` on. Returns false, and changes none, if it finds no room.
 pub fn Search.insert(
   edit self,
   edit buckets: [Bucket],
-  homes: Homes,
-  tag: Tag,
-  other_home: fn(Size) -> Size,
+  shape: Shape,
+  start: Size,
+  hash: u64,
+  edit tenants: any Tenants,
 ) -> Bool {
+  homes = shape.homes_from(start, hash)
   @path.clear()
   if vacancy_at_home(buckets, homes) is some(slot) {
     @path.push(slot)
-  } else if not @find_path(buckets, homes, other_home) {
+  } else if not @find_path(buckets, shape, start, homes, edit tenants) {
     return false
   }
 
-  var moving = tag
+  var moving = first_tag(hash)
   for slot in reverse @path { moving = replace_tag(edit buckets, slot, moving) }
   true
 }
@@ -71,8 +108,10 @@ pub inline fn replace_tag(edit buckets: [Bucket], slot: Size, tag: Tag) -> Tag {
 fn Search.find_path(
   edit self,
   buckets: [Bucket],
+  shape: Shape,
+  start: Size,
   homes: Homes,
-  other_home: fn(Size) -> Size,
+  edit tenants: any Tenants,
 ) -> Bool {
   @visits.clear()
   @visits.push(Visit { bucket: homes.first, link: none })
@@ -87,7 +126,8 @@ fn Search.find_path(
     var others = [0; slots_per_bucket]
     for lane in 0..slots_per_bucket {
       slot = bucket * slots_per_bucket + lane
-      others[lane] = other_home(slot)
+      others[lane] = shape.homes_from(start, tenants.read_hash(slot)).other_than(bucket)
+      tenants.prefetch_bucket(others[lane])
       if vacancy(buckets, others[lane]) is some(vacant_slot) {
         @trace_back(vacant_slot, Link { visit, slot })
         return true

@@ -2,11 +2,11 @@
 // hand, so unlike adding them one by one, it needs no slow reads.
 
 import parallel
-import ./cuckoo { Homes, Search, replace_tag, slots_per_bucket, vacancy_at_home }
+import ./cuckoo { Search, Shape, Tenants, replace_tag, slots_per_bucket, vacancy_at_home }
 import ./fingerprints { Bucket, first_tag }
 import ./numbers { Numbers }
 import ./stems { Record, Stems, no_record }
-import ./table { Shape, Table }
+import ./table { Table }
 
 // At 16 bits a slot, this comes to 2.1 bytes for each number.
 const load_percent = 95
@@ -53,7 +53,7 @@ fn fill_segment(
   var placed = List.filled(buckets.size * slots_per_bucket, no_record), crowded_out = List<Record>()
   for record in records {
     hash = stems.hash(record)
-    if vacancy_at_home(buckets, homes_from(start, shape, hash)) is some(slot) {
+    if vacancy_at_home(buckets, shape.homes_from(start, hash)) is some(slot) {
       _ = replace_tag(edit buckets, slot, first_tag(hash))
       placed[slot] = record
     } else {
@@ -63,17 +63,11 @@ fn fill_segment(
 
   var search = Search.new()
   for record in crowded_out {
-    hash = stems.hash(record)
-    has_room = search.insert(
-      edit buckets,
-      homes_from(start, shape, hash),
-      first_tag(hash),
-      slot => {
-        homes_from(start, shape, stems.hash(placed[slot])).other_than(slot / slots_per_bucket)
-      },
-    )
+    var tenants = Placed { records: placed, stems }
+    if not search.insert(edit buckets, shape, start, stems.hash(record), edit tenants) {
+      return false
+    }
 
-    if not has_room { return false }
     search.follow(edit placed, record)
   }
 
@@ -81,7 +75,10 @@ fn fill_segment(
   true
 }
 
-inline fn homes_from(start: Size, shape: Shape, hash: u64) -> Homes {
-  Homes { first, second } = shape.homes(hash)
-  Homes { first: first - start, second: second - start }
+// The record in each of a segment's slots.
+type Placed { records: [Record], stems: read Stems }
+
+Placed is Tenants {
+  fn read_hash(edit self, slot: Size) -> u64 { @stems.hash(@records[slot]) }
+  fn prefetch_bucket(self, _bucket: Size) {}
 }

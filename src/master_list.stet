@@ -2,6 +2,7 @@
 // has a record for each slot of the filter's table. Reading one takes no real time, but there's no
 // way to do it without being counted.
 
+import ./cuckoo { Tenants, slots_per_bucket }
 import ./hashing { Hasher }
 import ./numbers { Numbers }
 import ./stems { Record, Stems, no_record }
@@ -39,6 +40,15 @@ pub inline fn MasterList.prefetch(self, slot: Size) {
 
 pub inline fn MasterList.prefetch_stem(self, slot: Size) {
   @stems.prefetch(@segments[slot / @segment_size][slot % @segment_size])
+}
+
+pub MasterList is Tenants {
+  fn read_hash(edit self, slot: Size) -> u64 {
+    record = @read(slot)
+    @stems.hash(record)
+  }
+
+  fn prefetch_bucket(self, bucket: Size) { @prefetch(bucket * slots_per_bucket) }
 }
 
 // Removes and returns every record, at one slow read each.

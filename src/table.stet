@@ -1,8 +1,8 @@
 // The part of the filter that's in memory: a cuckoo table of tags. Each serial number has two home
 // buckets, and its tag is in one of their eight slots.
 
-import ./cuckoo { Homes, Search, slots_per_bucket }
-import ./fingerprints { Bucket, Fingerprints, Glance, Tag, first_tag, tag_in, with_tag }
+import ./cuckoo { Homes, Search, Shape, Tenants, slots_per_bucket }
+import ./fingerprints { Bucket, Fingerprints, Glance, Tag, tag_in, with_tag }
 
 // Once one slot in this many has adapted, a glance fails too often to be worth its branch.
 const slots_per_adaptation = 64
@@ -13,16 +13,6 @@ pub type Table {
   adaptations: Size = 0,
   glance: Glance = Glance.on(),
 } where buckets.size > 0
-
-// What decides a number's homes. They're both in the segment that the top bits of its hash choose,
-// and `within_segment` is a mask of the other bits.
-pub type Shape { bucket_count: Size, within_segment: u64 } where bucket_count > 0
-
-pub fn Shape.new(bucket_count: Size, segment_count: Size) -> Shape {
-  require segment_count.is_power_of_two(), bucket_count > 0, bucket_count % segment_count == 0
-
-  Shape { bucket_count, within_segment: u64.max_value() / u64(segment_count) }
-}
 
 pub fn Table.of(take buckets: List<Bucket>, segment_count: Size) -> Table {
   within_segment = Shape.new(buckets.size, segment_count).within_segment
@@ -60,18 +50,6 @@ pub fn Table.homes(self, hash: u64) -> Homes {
   claim result.first < @buckets.size and result.second < @buckets.size
 
   @shape().homes(hash)
-}
-
-// Multiplying scales a hash to any size of table, so that the size needn't be a power of two, which
-// would waste up to half of the memory.
-pub fn Shape.homes(self, hash: u64) -> Homes {
-  claim result.first < @bucket_count and result.second < @bucket_count
-
-  count = u64(@bucket_count)
-
-  // The low half alone would do in a small table, but a large one would use the fingerprint's bits.
-  other = hash ^ (hash.rotate_left(32) & @within_segment)
-  Homes { first: Int(count.mul_high(hash)), second: Int(count.mul_high(other)) }
 }
 
 // Starts to load a number's buckets into the cache.
@@ -140,14 +118,9 @@ pub Matches is Iterator {
 }
 
 // Inserts a number's tag, as `Search.insert` does, and leaves the slots that changed in `search`.
-pub fn Table.insert(
-  edit self,
-  hash: u64,
-  edit search: Search,
-  other_home: fn(Size) -> Size,
-) -> Bool {
-  homes = @homes(hash)
-  search.insert(edit @buckets, homes, first_tag(hash), other_home)
+pub fn Table.insert(edit self, hash: u64, edit search: Search, edit tenants: any Tenants) -> Bool {
+  shape = @shape()
+  search.insert(edit @buckets, shape, 0, hash, edit tenants)
 }
 
 // Whether a slot is in one of a hash's homes, and has one of its tags. This is only for claims.

@@ -4,6 +4,22 @@ import ./hashing { Hasher }
 // A table, with the hash that's in each of its slots.
 type Tracked { table: Table, hashes: List<u64?> }
 
+// The same hashes, for one search to ask about.
+type Asked { hashes: [u64?], slots: Set<Size> = Set() }
+
+Asked is Tenants {
+  fn read_hash(edit self, slot: Size) -> u64 {
+    if @slots.has(slot) {
+      panic("each slot is asked about once, since that's a slow read")
+    }
+
+    @slots.add(slot)
+    @hashes[slot] else panic("only full slots are asked about")
+  }
+
+  fn prefetch_bucket(self, _bucket: Size) {}
+}
+
 fn Tracked.new(bucket_count: Size) -> Tracked {
   Tracked {
     table: Table.of(List.filled(bucket_count, u64(0)), 1),
@@ -12,16 +28,8 @@ fn Tracked.new(bucket_count: Size) -> Tracked {
 }
 
 fn Tracked.insert(edit self, hash: u64) -> Bool {
-  var asked = Set<Size>()
-  var search = Search.new()
-  shape = @table.shape()
-  found = @table.insert(hash, edit search, slot => {
-    expect not asked.has(slot)  // Each of these would be a slow read.
-    asked.add(slot)
-    held = @hashes[slot] else panic("only full slots are asked about")
-    shape.homes(held).other_than(slot / slots_per_bucket)
-  })
-
+  var search = Search.new(), asked = Asked { hashes: @hashes }
+  found = @table.insert(hash, edit search, edit asked)
   if found { search.follow(edit @hashes, hash) }
   found
 }
