@@ -79,6 +79,8 @@ fn fill_segment(
 type Placed { records: [Record], stems: read Stems }
 
 Placed is Tenants {
+  spec fn hashes(self) -> List<u64?> { @stems.hashes(@records) }
+  spec fn was_only_read(self, before: Placed) -> Bool { identical(self, before) }
   fn read_hash(edit self, slot: Size) -> u64 { @stems.hash(@records[slot]) }
   fn prefetch_bucket(self, _bucket: Size) {}
 }

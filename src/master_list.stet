@@ -43,6 +43,12 @@ pub inline fn MasterList.prefetch_stem(self, slot: Size) {
 }
 
 pub MasterList is Tenants {
+  spec fn hashes(self) -> List<u64?> { @stems.hashes(@records()) }
+
+  spec fn was_only_read(self, before: MasterList) -> Bool {
+    @has_same_records(before) and @reads >= before.reads
+  }
+
   fn read_hash(edit self, slot: Size) -> u64 {
     record = @read(slot)
     @stems.hash(record)
@@ -74,6 +80,10 @@ pub spec fn MasterList.record(self, slot: Int) -> Record? {
   if not (0 <= slot < @slot_count()) { return none }
   record = try @segments.get(slot / @segment_size)?.get(slot % @segment_size)
   if record != no_record { record } else { none }
+}
+
+pub spec fn MasterList.records(self) -> [Record] {
+  range_list(0, @slot_count()).map(slot => @record(slot) else no_record)
 }
 
 pub spec fn MasterList.slot_count(self) -> Int { @segments.size * @segment_size }

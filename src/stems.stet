@@ -178,6 +178,10 @@ pub spec fn Stems.entry(self, record: Record) -> Entry? {
   }
 }
 
+pub spec fn Stems.hashes(self, records: [Record]) -> List<u64?> {
+  records.map(record => @entry(record)?.hash)
+}
+
 // Every record that was packed before still stands for the same number and hash.
 pub spec fn Stems.keeps_entries(self, before: Stems) -> Bool {
   every record: Record {

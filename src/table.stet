@@ -1,7 +1,7 @@
 // The part of the filter that's in memory: a cuckoo table of tags. Each serial number has two home
 // buckets, and its tag is in one of their eight slots.
 
-import ./cuckoo { Homes, Search, Shape, Tenants, slots_per_bucket }
+import ./cuckoo { Homes, Search, Shape, Tenants, is_filed, is_route, shifted, slots_per_bucket }
 import ./fingerprints { Bucket, Fingerprints, Glance, Tag, tag_in, with_tag }
 
 // Once one slot in this many has adapted, a glance fails too often to be worth its branch.
@@ -119,6 +119,15 @@ pub Matches is Iterator {
 
 // Inserts a number's tag, as `Search.insert` does, and leaves the slots that changed in `search`.
 pub fn Table.insert(edit self, hash: u64, edit search: Search, edit tenants: any Tenants) -> Bool {
+  spec hashes = (old tenants).hashes()
+  claim tenants.was_only_read(old tenants) and @shape() == (old self).shape()
+  claim if not result { self == old self }
+  claim if result and (old self).files(hashes) {
+    is_route(search.path, hashes.size)
+      and hashes[search.path[0]] is none
+      and @files(shifted(hashes, search.path, some(hash)))
+  }
+
   shape = @shape()
   search.insert(edit @buckets, shape, 0, hash, edit tenants)
 }
@@ -130,6 +139,9 @@ pub spec fn Table.matches_at(self, slot: Int, hash: u64) -> Bool {
     and (slot / slots_per_bucket == homes.first or slot / slots_per_bucket == homes.second)
     and Fingerprints.of(hash).matches(@tag(slot))
 }
+
+// Each slot that has a hash matches it.
+pub spec fn Table.files(self, hashes: [u64?]) -> Bool { is_filed(@buckets, hashes, @shape(), 0) }
 
 pub spec fn Table.has_match(self, hash: u64) -> Bool {
   any slot in 0..@slot_count() { @matches_at(slot, hash) }

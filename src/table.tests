@@ -8,6 +8,9 @@ type Tracked { table: Table, hashes: List<u64?> }
 type Asked { hashes: [u64?], slots: Set<Size> = Set() }
 
 Asked is Tenants {
+  spec fn hashes(self) -> List<u64?> { @hashes }
+  spec fn was_only_read(self, before: Asked) -> Bool { @hashes == before.hashes }
+
   fn read_hash(edit self, slot: Size) -> u64 {
     if @slots.has(slot) {
       panic("each slot is asked about once, since that's a slow read")
