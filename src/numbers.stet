@@ -1,9 +1,11 @@
 // Packed serial numbers on their way into a table. The top bits of their hashes divide them into
 // segments, and each segment is small enough for one core to work on within its cache.
 
+part proofs/numbers
+
 import parallel
 import ./hashing { Hasher, finish }
-import ./stems { Record, Stems, moved_by, no_record }
+import ./stems { Record, Stems, is_moved_by, moved_by, no_record }
 
 // Segments get equal room, so they need enough numbers that chance leaves none much fuller.
 const min_segment_size = 1 << 16
@@ -23,53 +25,78 @@ pub data Numbers { hasher: Hasher, stems: Stems, segments: List<List<Record>> }
 pub fn segment_count_for(size: Size) -> Size { 1 << (size / (2 * min_segment_size)).bit_width() }
 
 pub fn Numbers.of(serials: [Str], hasher: Hasher, segment_count: Size) -> Numbers {
+  require segment_count > 0
+  claim result.hasher == hasher and result.is_valid() and result.has_just(serials)
+
   if segment_count == 1 { return pack_part(serials, hasher, 1) }
   part_count = min(segment_count, max_parts)
-  var parts = parallel.filled_by(part_count, part => {
-    own = serials[serials.size * part / part_count..serials.size * (part + 1) / part_count]
-    pack_part(own, hasher, segment_count)
+  parts = parallel.filled_by(part_count, part => {
+    pack_part(share_of(serials, part, part_count), hasher, segment_count)
   })
 
-  var stems = Stems.new()
-  offsets =
-    List.filled_by(part_count, part => stems.append(replace(edit parts[part].stems, Stems.new())))
-
-  // Each segment is handed its pieces, so that their memory is freed as they're joined.
-  var pieces = List.filled_by(segment_count, segment => {
-    List.filled_by(part_count, part => parts[part].segments[segment].take())
-  })
-
-  var segments = List.filled(segment_count, List<Record>())
-  parallel.each_index(segment_count, at => { segments[at] = join(pieces[at].take(), offsets) })
-  Numbers { hasher, stems, segments }
+  proof shares_cover(serials, part_count, part_count)
+  merge(parts, hasher, segment_count)
 }
 
 pub inline fn Numbers.push(edit self, serial: [u8]) {
+  claim if (old self).is_valid() {
+    @is_valid()
+      and every other: List<u8> { @has(other) == ((old self).has(other) or other == serial) }
+  }
+
   digest = @hasher.digest(serial)
   record = @stems.pack(serial, digest)
   @segments[segment_of(finish(digest), @segments.size)].push(record)
+  prove every other: Record {
+    has_record(@segments, other) == (has_record(old @segments, other) or other == record)
+  }
 }
 
 pub fn Numbers.size(self) -> Size { @segments.sum(segment => segment.size) }
 
 // Keeps one of each number. Gives up and returns false if too many hashes collide.
 pub fn Numbers.remove_repeats(edit self) -> Bool {
+  claim if (old self).is_valid() { @is_valid() and @has_same_numbers(old self) }
+
   var finished = List.filled(@segments.size, false)
   edit segments = @segments[..]
   stems = @stems
-  parallel.each_index(segments.size, at => { finished[at] = keep_firsts(edit segments[at], stems) })
+  parallel.each_index(segments.size, at => {
+    invariant every done in 0..at { is_thinned(segments[done], (old @segments)[done], stems) }
+    invariant every later in at..segments.size { segments[later] == (old @segments)[later] }
+
+    finished[at] = keep_firsts(edit segments[at], stems)
+  })
+
   not finished.has(false)
 }
 
 // Drops the records of empty slots, which being laid out has left among the numbers.
 pub fn Numbers.remove_gaps(edit self) {
+  claim every record: Record {
+    has_record(@segments, record) == (has_record(old @segments, record) and record != no_record)
+  }
+
   @segments.parallel_each((_, edit segment) => segment.retain(record => record != no_record))
 }
 
 pub fn Numbers.regroup(edit self, segment_count: Size) {
+  claim every record: Record {
+    has_record(@segments, record) == has_record(old @segments, record)
+  }
+
   if segment_count == @segments.size { return }
-  for segment in take replace(edit @segments, List.filled(segment_count, List<Record>())) {
-    for record in segment {
+  for done, segment in take replace(edit @segments, List.filled(segment_count, List<Record>())) {
+    invariant every other: Record {
+      has_record(@segments, other) == has_record((old @segments)[..done], other)
+    }
+
+    for at, record in segment {
+      invariant every other: Record {
+        has_record(@segments, other)
+          == (has_record((old @segments)[..done], other) or segment[..at].has(other))
+      }
+
       @segments[segment_of(@stems.hash(record), segment_count)].push(record)
     }
   }
@@ -77,16 +104,41 @@ pub fn Numbers.regroup(edit self, segment_count: Size) {
 
 // Moves on to the next hasher.
 pub fn Numbers.rehash(edit self) {
+  claim if (old self).is_valid() { @is_valid() and @has_same_numbers(old self) }
+
   fresh = pack_part([], @hasher.next(), @segments.size)
   Numbers { stems, segments, .. } = take replace(edit self, fresh)
-  for segment in take segments {
-    for record in segment { @push(stems.unpack(record)) }
+  for done, segment in take segments {
+    invariant if (old self).is_valid() {
+      @is_valid() and every serial: List<u8> {
+        @has(serial) == any earlier in (old @segments)[..done] { stems.lists(earlier, serial) }
+      }
+    }
+
+    for at, record in segment {
+      invariant if (old self).is_valid() {
+        @is_valid() and every serial: List<u8> {
+          @has(serial)
+            == (stems.lists(segment[..at], serial)
+              or any earlier in (old @segments)[..done] { stems.lists(earlier, serial) })
+        }
+      }
+
+      @push(stems.unpack(record))
+    }
   }
 }
 
 fn segment_of(hash: u64, segment_count: Size) -> Size { Int(hash.mul_high(u64(segment_count))) }
 
+fn share_of(serials: [Str], part: Size, part_count: Size) -> [Str] {
+  serials[serials.size * part / part_count..serials.size * (part + 1) / part_count]
+}
+
 fn pack_part(serials: [Str], hasher: Hasher, segment_count: Size) -> Numbers {
+  claim result.hasher == hasher and result.segments.size == segment_count
+  claim result.is_valid() and result.has_just(serials)
+
   var segments = List.filled(segment_count, List<Record>())
 
   // The spare room is four standard deviations.
@@ -95,6 +147,8 @@ fn pack_part(serials: [Str], hasher: Hasher, segment_count: Size) -> Numbers {
 
   var numbers = Numbers { hasher, stems: Stems.new(), segments }
   for at, serial in serials {
+    invariant numbers.is_valid() and numbers.has_just(serials[..at])
+
     if serials.get(at + prefetch_distance) is some(later) { later.bytes.prefetch(0) }
     numbers.push(serial)
   }
@@ -102,20 +156,95 @@ fn pack_part(serials: [Str], hasher: Hasher, segment_count: Size) -> Numbers {
   numbers
 }
 
+fn merge(take parts: List<Numbers>, hasher: Hasher, segment_count: Size) -> Numbers {
+  spec given = old parts
+  proved require every part in parts {
+    part.hasher == hasher and part.segments.size == segment_count and part.is_valid()
+  }
+
+  claim result.hasher == hasher and result.is_valid()
+  claim every serial: List<u8> {
+    result.has(serial) == any part in given { part.has(serial) }
+  }
+
+  var stems = Stems.new(), offsets = List<Size>()
+
+  // Each segment is handed its pieces, so that their memory is freed as they're joined.
+  var pieces = List.filled(segment_count, List<List<Record>>())
+  for done, part in take parts {
+    invariant offsets.size == done and pieces.size == segment_count
+    invariant every at in 0..done { stems.has_copies(given[at].stems, offsets[at]) }
+    invariant every segment, row in pieces {
+      row.size == done and every at in 0..done { row[at] == given[at].segments[segment] }
+    }
+
+    offsets.push(stems.append(part.stems))
+    for next, piece in take part.segments {
+      invariant pieces.size == segment_count
+      invariant every segment, row in pieces {
+        row.size == done + Int(segment < next)
+          and every at in 0..row.size { row[at] == given[at].segments[segment] }
+      }
+
+      pieces[next].push(piece)
+    }
+  }
+
+  spec handed = pieces
+  var segments = List.filled(segment_count, List<Record>())
+  parallel.each_index(segment_count, at => {
+    invariant every done in 0..at { is_joined(segments[done], handed[done], offsets) }
+    invariant every later in at..segment_count { pieces[later] == handed[later] }
+
+    segments[at] = join(pieces[at].take(), offsets)
+  })
+
+  merged = Numbers { hasher, stems, segments }
+  proof joining_keeps_numbers(given, handed, offsets, merged)
+  merged
+}
+
 fn join(take pieces: List<List<Record>>, offsets: [Size]) -> List<Record> {
+  claim is_joined(result, old pieces, offsets)
+
   var records = List<Record>()
   records.reserve_exact(pieces.sum(piece => piece.size))
   for part, piece in pieces {
-    for record in piece { records.push(moved_by(record, offsets[part])) }
+    invariant is_joined(records, pieces[..part], offsets)
+
+    spec before = records
+    for at, record in piece {
+      invariant records.size == before.size + at and records[..before.size] == before
+      invariant every done in 0..at {
+        is_moved(records[before.size + done], piece[done], offsets, part)
+      }
+
+      records.push(moved_by(record, offsets[part]))
+    }
   }
 
   records
 }
 
 fn keep_firsts(edit records: List<Record>, stems: Stems) -> Bool {
+  claim is_thinned(records, old records, stems)
+
   // A hash set of the records that are kept.
   var seen = List.filled(2 * records.size, no_record), kept = 0
   for at in 0..records.size {
+    invariant kept <= at
+      and records.size == old records.size
+      and records[at..] == (old records)[at..]
+    invariant every held in records { (old records).has(held) }
+    invariant every held in seen { held == no_record or (old records).has(held) }
+    invariant if are_packed(old records, stems) {
+      every held in seen { held == no_record or has_twin(records[..kept], held, stems) }
+    }
+
+    invariant if are_packed(old records, stems) {
+      every held in (old records)[..at] { has_twin(records[..kept], held, stems) }
+    }
+
     record = records[at]
     home = Int(stems.hash(record).rotate_left(32).mul_high(u64(seen.size)))
     var place = home, probes = 0
@@ -132,4 +261,35 @@ fn keep_firsts(edit records: List<Record>, stems: Stems) -> Bool {
 
   records.truncate(kept)
   true
+}
+
+// These are only for claims, and are never compiled.
+
+pub spec fn has_record(segments: [List<Record>], record: Record) -> Bool {
+  any segment in segments { segment.has(record) }
+}
+
+// Every record stands for a number, and has its true hash.
+pub spec fn Numbers.is_valid(self) -> Bool {
+  every record: Record {
+    if has_record(@segments, record) { @stems.is_genuine(record, @hasher) }
+  }
+}
+
+pub spec fn Numbers.has(self, serial: [u8]) -> Bool {
+  any record: Record {
+    has_record(@segments, record) and @stems.stands_for(record, serial)
+  }
+}
+
+pub spec fn is_among(serial: [u8], serials: [Str]) -> Bool {
+  any listed in serials { listed.bytes == serial }
+}
+
+pub spec fn Numbers.has_just(self, serials: [Str]) -> Bool {
+  every serial: List<u8> { @has(serial) == is_among(serial, serials) }
+}
+
+pub spec fn Numbers.has_same_numbers(self, other: Numbers) -> Bool {
+  every serial: List<u8> { @has(serial) == other.has(serial) }
 }

@@ -4,7 +4,7 @@
 part proofs/stems
 
 import leb128
-import ./hashing { finish }
+import ./hashing { Hasher, finish }
 
 // Where a number's stem starts, above the bytes of its tail.
 pub type Record = u64
@@ -178,6 +178,19 @@ pub spec fn Stems.entry(self, record: Record) -> Entry? {
   }
 }
 
+pub spec fn Stems.stands_for(self, record: Record, serial: [u8]) -> Bool {
+  @entry(record) is some(entry) and entry.serial == serial
+}
+
+// A record stands for some number, and has that number's own hash.
+pub spec fn Stems.is_genuine(self, record: Record, hasher: Hasher) -> Bool {
+  @entry(record) is some(entry) and entry.hash == hasher.hash(entry.serial)
+}
+
+pub spec fn Stems.lists(self, records: [Record], serial: [u8]) -> Bool {
+  any record in records { @stands_for(record, serial) }
+}
+
 pub spec fn Stems.hashes(self, records: [Record]) -> List<u64?> {
   records.map(record => @entry(record)?.hash)
 }
@@ -189,11 +202,17 @@ pub spec fn Stems.keeps_entries(self, before: Stems) -> Bool {
   }
 }
 
-// The same for the records of other stems, once they've been moved.
+pub spec fn is_moved_by(moved: Record, record: Record, offset: Size) -> Bool {
+  moved == record + (offset << tail_bits)
+}
+
+// Every record of other stems stands for the same number and hash here, once it has been moved.
 pub spec fn Stems.has_copies(self, other: Stems, offset: Size) -> Bool {
   every record: Record {
-    if other.entry(record) is not none and u64.of(record + (offset << tail_bits)) is some(moved) {
-      @entry(moved) == other.entry(record)
+    every moved: Record {
+      if other.entry(record) is not none and is_moved_by(moved, record, offset) {
+        @entry(moved) == other.entry(record)
+      }
     }
   }
 }

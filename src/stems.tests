@@ -1,5 +1,3 @@
-import ./hashing { Hasher }
-
 fn Stems.pack_all(edit self, serials: [Str]) -> List<Record> {
   serials.map(serial => @pack(serial, Hasher.new(0).digest(serial)))
 }

@@ -123,11 +123,13 @@ proof fn entries_move(other: Stems, joined: Stems, offset: Size) {
   claim joined.has_copies(other, offset)
 
   prove every record: Record {
-    if other.entry(record) is not none and u64.of(record + (offset << tail_bits)) is some(moved) {
-      joined.entry(moved) == other.entry(record)
+    every moved: Record {
+      if other.entry(record) is not none and is_moved_by(moved, record, offset) {
+        joined.entry(moved) == other.entry(record)
+      }
     }
   } by {
-    entry_moves(other, joined, offset, record, u64(record + (offset << tail_bits)))
+    entry_moves(other, joined, offset, record, moved)
   }
 }
 
