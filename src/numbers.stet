@@ -237,11 +237,11 @@ fn keep_firsts(edit records: List<Record>, stems: Stems) -> Bool {
       and records[at..] == (old records)[at..]
     invariant every held in records { (old records).has(held) }
     invariant every held in seen { held == no_record or (old records).has(held) }
-    invariant if are_packed(old records, stems) {
+    invariant if stems.has_packed(old records) {
       every held in seen { held == no_record or has_twin(records[..kept], held, stems) }
     }
 
-    invariant if are_packed(old records, stems) {
+    invariant if stems.has_packed(old records) {
       every held in (old records)[..at] { has_twin(records[..kept], held, stems) }
     }
 
@@ -273,6 +273,13 @@ pub spec fn has_record(segments: [List<Record>], record: Record) -> Bool {
 pub spec fn Numbers.is_valid(self) -> Bool {
   every record: Record {
     if has_record(@segments, record) { @stems.is_genuine(record, @hasher) }
+  }
+}
+
+// The same, but for the records of empty slots.
+pub spec fn Numbers.is_valid_with_gaps(self) -> Bool {
+  every record: Record {
+    if has_record(@segments, record) { record == no_record or @stems.is_genuine(record, @hasher) }
   }
 }
 

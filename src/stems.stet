@@ -187,6 +187,10 @@ pub spec fn Stems.is_genuine(self, record: Record, hasher: Hasher) -> Bool {
   @entry(record) is some(entry) and entry.hash == hasher.hash(entry.serial)
 }
 
+pub spec fn Stems.has_packed(self, records: [Record]) -> Bool {
+  every record in records { @entry(record) is not none }
+}
+
 pub spec fn Stems.lists(self, records: [Record], serial: [u8]) -> Bool {
   any record in records { @stands_for(record, serial) }
 }

@@ -141,7 +141,18 @@ pub spec fn Table.matches_at(self, slot: Int, hash: u64) -> Bool {
 }
 
 // Each slot that has a hash matches it.
-pub spec fn Table.files(self, hashes: [u64?]) -> Bool { is_filed(@buckets, hashes, @shape(), 0) }
+pub spec fn Table.files(self, hashes: [u64?]) -> Bool {
+  claim result
+    == (hashes.size == @slot_count() and every slot, held in hashes {
+      if held is some(hash) { @matches_at(slot, hash) }
+    })
+
+  is_filed(@buckets, hashes, @shape(), 0)
+}
+
+pub spec fn Table.is_made_of(self, buckets: [Bucket], shape: Shape) -> Bool {
+  @buckets == buckets and @shape() == shape
+}
 
 pub spec fn Table.has_match(self, hash: u64) -> Bool {
   any slot in 0..@slot_count() { @matches_at(slot, hash) }

@@ -155,6 +155,34 @@ pub proof fn shift_moves<T: Exact>(items: [T], path: [Size], item: T) {
   }
 }
 
+// Only the first slot's item is lost, and only the new one is gained.
+pub proof fn shift_keeps<T: Exact>(items: [T], path: [Size], item: T) {
+  spec after = shifted(items, path, item)
+
+  require is_route(path, items.size)
+
+  claim any held in after { identical(held, item) }
+  claim every held in after {
+    identical(held, item) or any before in items { identical(before, held) }
+  }
+
+  claim every slot, before in items {
+    slot == path[0] or any held in after { identical(before, held) }
+  }
+
+  shift_moves(items, path, item)
+}
+
+pub proof fn shift_maps<T: Exact, U: Exact>(items: [T], path: [Size], item: T, f: fn(T) -> U) {
+  decreases path.size
+  claim identical(shifted(items, path, item).map(f), shifted(items.map(f), path, f(item)))
+
+  if path.last() is some(slot) and slot < items.size {
+    shift_maps(items.with_item_at(slot, item), path[..path.size - 1], items[slot], f)
+    prove identical(items.with_item_at(slot, item).map(f), items.map(f).with_item_at(slot, f(item)))
+  }
+}
+
 proof fn moves_keep_filed(
   before: [Bucket],
   after: [Bucket],

@@ -2,10 +2,6 @@
 
 part of numbers
 
-spec fn are_packed(records: [Record], stems: Stems) -> Bool {
-  every record in records { stems.entry(record) is not none }
-}
-
 spec fn has_twin(records: [Record], record: Record, stems: Stems) -> Bool {
   stems.entry(record) is some(entry) and stems.lists(records, entry.serial)
 }
@@ -13,7 +9,7 @@ spec fn has_twin(records: [Record], record: Record, stems: Stems) -> Bool {
 // Some records may have been dropped, but no number has.
 spec fn is_thinned(records: [Record], before: [Record], stems: Stems) -> Bool {
   (every record in records { before.has(record) })
-    and if are_packed(before, stems) {
+    and if stems.has_packed(before) {
       every record in before { has_twin(records, record, stems) }
     }
 }
