@@ -7,14 +7,14 @@
 
 pub module
 
-import ./src/cuckoo { Search, slots_per_bucket }
+import ./src/cuckoo { Search, Tenants, slots_per_bucket }
 import ./src/fingerprints { Fingerprints, selector_of }
 import ./src/hashing { Hasher }
 import ./src/layout { lay_out }
-import ./src/master_list { MasterList }
+import ./src/master_list { MasterList, layout_carries_over }
 import ./src/numbers { Numbers, segment_count_for }
 import ./src/screening { Suspect, find_suspects }
-import ./src/stems { Record }
+import ./src/stems { Record, no_record }
 import ./src/table { Table }
 
 // Past this load, a search for room takes too many slow reads, so the table grows instead.
@@ -47,28 +47,39 @@ pub type Filter {
   pub readonly size: Size,  // How many different numbers are recalled.
   pub readonly counts: Counts = Counts {},
 } where counts.reads_avoided <= counts.questions
+  claim @is_sound()
 
 // Makes a filter of the recalled numbers, which may have repeats. The seed changes which numbers
 // raise false alarms, but never an answer.
 pub fn Filter.of(recalled: [Str], seed: u64 = 0) -> Filter {
-  tested claim result.is_sound() and every serial in recalled { result.is_recalled(serial) }
+  // No number is lost, and none is invented.
+  claim every serial: Str { result.is_recalled(serial) == recalled.has(serial) }
 
   var numbers = Numbers.of(recalled, Hasher.new(seed), segment_count_for(recalled.size))
-  while not numbers.remove_repeats() { numbers.rehash() }
+  while not numbers.remove_repeats() {
+    invariant numbers.is_valid() and numbers.has_just(recalled)
+
+    numbers.rehash()
+  }
+
   size = numbers.size()
   numbers.regroup(segment_count_for(size))
   table = lay_out(edit numbers, 0)
-  Filter { hasher: numbers.hasher, table, master: MasterList.new(numbers, 0), size }
+  hasher = numbers.hasher
+  spec laid_out = numbers
+  master = MasterList.new(numbers, 0)
+  proof layout_carries_over(master, laid_out, table)
+  Filter { hasher, table, master, size }
 }
 
 // Answers a question. Numbers are compared byte for byte, so case and spaces matter.
 pub inline fn Filter.check(edit self, serial: Str) -> Answer {
-  // No recall is missed, now or after whatever this call adapts.
+  // No recall is missed or made up, and adapting leaves the same numbers recalled.
+  claim (result == :recalled) == @is_recalled(serial)
   claim @keeps_recalls(old self)
-  claim if (old self).is_sound() and @is_recalled(serial) { result == :recalled }
 
-  // A recall is announced only after a read of the master list, which has that number.
-  claim if result == :recalled { @is_recalled(serial) and @master.reads > old @master.reads }
+  // A recall is announced only after a read of the master list.
+  claim if result == :recalled { @master.reads > old @master.reads }
 
   // After a safe answer, a slot still matches the number only if all of its choices would.
   claim if result == :safe {
@@ -85,6 +96,7 @@ pub inline fn Filter.check(edit self, serial: Str) -> Answer {
 
   // This is inlined into the caller's loop, where every instruction shows in the time.
   hash = @hasher.hash(serial)
+  proof recalls_match(self, serial)
   if @table.rules_out(hash) {
     @count_unread(1)
     return :safe
@@ -97,9 +109,7 @@ pub inline fn Filter.check(edit self, serial: Str) -> Answer {
 // for a whole batch, and shares the batches among the cores.
 pub fn Filter.check_all(edit self, serials: [Str]) -> List<Answer> {
   tested claim @keeps_recalls(old self) and result.size == serials.size
-  tested claim if (old self).is_sound() {
-    every at, serial in serials { (result[at] == :recalled) == @is_recalled(serial) }
-  }
+  tested claim every at, serial in serials { (result[at] == :recalled) == @is_recalled(serial) }
 
   if serials.size < min_screened { return serials.map(serial => @check(serial)) }
 
@@ -121,7 +131,9 @@ pub fn Filter.check_all(edit self, serials: [Str]) -> List<Answer> {
 // Now and then this rebuilds the filter, which reads the whole master list and starts every slot on
 // its first fingerprint again. So give `Filter.of` all the numbers that you have at the start.
 pub fn Filter.add(edit self, serial: Str) -> Bool {
-  tested claim if (old self).is_sound() { @is_sound() and @is_recalled(serial) }
+  // This number is recalled, along with every earlier one and no other.
+  claim @recalls_also(serial, old self)
+  claim result == not (old self).is_recalled(serial) and @size == old @size + Int(result)
 
   reads_before = @master.reads
   hash = @hasher.hash(serial)
@@ -142,6 +154,18 @@ pub fn Filter.memory_bytes(self) -> Int { @table.slot_count() * 2 }
 // Answers a question without a glance. `check_all` calls it too, which keeps it from being inlined
 // into `check`, where it would cost 8%.
 fn Filter.look_closely(edit self, serial: Str, hash: u64) -> Answer {
+  claim @keeps_recalls(old self)
+  claim if hash == @hasher.hash(serial) { (result == :recalled) == @is_recalled(serial) }
+  claim if result == :safe {
+    every slot in 0..@table.slot_count() { @has_learned(slot, hash) }
+  }
+
+  claim (@master.reads > old @master.reads) == (old @table).has_match(hash)
+  claim @counts.questions == old @counts.questions + 1
+  claim @counts.slow_reads - old @counts.slow_reads == @master.reads - old @master.reads
+  claim @counts.reads_avoided == old @counts.reads_avoided + Int(@master.reads == old @master.reads)
+
+  proof recalls_match(self, serial)
   if @table.may_hold(hash) {
     @counts.questions += 1
     return @ask_master_list(serial, hash)
@@ -224,7 +248,9 @@ fn Filter.ask_master_list(edit self, serial: Str, hash: u64) -> Answer {
 
 // Gives a slot another of its owner's fingerprints, unless they all match the mistaken number too.
 fn Filter.adapt(edit self, slot: Size, owner: Record, mistaken: u64) {
-  proved require slot < @table.slot_count() and @master.record(slot) == owner
+  proved require slot < @master.slot_count()
+    and @master.records()[slot] == owner
+    and owner != no_record
   claim @keeps_recalls(old self) and @has_learned(slot, mistaken)
   claim every other in 0..@table.slot_count() {
     other == slot or @table.tag(other) == (old @table).tag(other)
@@ -245,8 +271,17 @@ fn Filter.prefetch_records(self, hash: u64) {
 }
 
 fn Filter.is_listed(edit self, serial: Str, hash: u64) -> Bool {
+  proved require hash == @hasher.hash(serial)
+  claim result == @is_recalled(serial) and @keeps_recalls(old self)
+
+  proof recalls_match(self, serial)
   if @table.rules_out(hash) { return false }
   for slot in @table.matches(hash) {
+    invariant @keeps_recalls(old self)
+    invariant every other in 0..@table.slot_count() {
+      _rest.has_left(other) or not @master.has_at(other, serial)
+    }
+
     record = @master.read(slot)
     if @master.stems.is_same(record, serial) { return true }
   }
@@ -256,6 +291,9 @@ fn Filter.is_listed(edit self, serial: Str, hash: u64) -> Bool {
 
 // Returns false if the table has no room.
 fn Filter.insert(edit self, serial: Str, hash: u64) -> Bool {
+  proved require hash == @hasher.hash(serial)
+  claim if result { @recalls_also(serial, old self) } else { @keeps_recalls(old self) }
+
   if (@size + 1) * 100 > @table.slot_count() * max_load_percent { return false }
   has_room = @table.insert(hash, edit @search, edit @master)
   if has_room { @master.insert(@search.path, serial, @hasher.digest(serial)) }
@@ -264,42 +302,61 @@ fn Filter.insert(edit self, serial: Str, hash: u64) -> Bool {
 
 // Grows by an eighth. Doubling would rebuild less often, but leave over four bytes for each number.
 fn Filter.rebuild_with(edit self, serial: Str) {
+  claim @recalls_also(serial, old self)
+
   var numbers = @master.take_all(@hasher)
   numbers.push(serial)
   numbers.regroup(segment_count_for(@size))
   @table = Table.of([0], 1)  // This frees the old table before the new one is made.
   @table = lay_out(edit numbers, @size / 8)
   @hasher = numbers.hasher
+  spec laid_out = numbers
   @master = MasterList.new(numbers, @master.reads)
+  proof layout_carries_over(@master, laid_out, @table)
 }
 
 // The claims above are written in these terms, which are never compiled.
 
 pub spec fn Filter.is_recalled(self, serial: Str) -> Bool { @master.has(serial) }
 
-// Each number on the master list has one of its tags in its slot, and that's in one of its homes.
+// Each number on the master list is stored with its true hash, in one of its homes, and its slot
+// has one of its tags.
 pub spec fn Filter.is_sound(self) -> Bool {
-  every slot in 0..@master.slot_count() {
-    if @master.record(slot) is some(record) {
-      @master.stems.hash(record) == @hasher.hash(@master.stems.unpack(record))
-        and @table.matches_at(slot, @master.stems.hash(record))
-    }
+  @master.is_valid(@hasher) and @table.files(@master.hashes())
+}
+
+spec fn Filter.recalls_also(self, serial: Str, before: Filter) -> Bool {
+  every other: Str {
+    @is_recalled(other) == (before.is_recalled(other) or other == serial)
   }
 }
 
-// Nothing that an answer depends on has changed but tags, and those have kept the filter sound.
+// Nothing that an answer depends on has changed but tags.
 spec fn Filter.keeps_recalls(self, before: Filter) -> Bool {
   @hasher == before.hasher
     and @table.shape() == before.table.shape()
     and @master.has_same_records(before.master)
-    and if before.is_sound() { @is_sound() }
 }
 
 // A slot doesn't match a hash, unless all four of its owner's fingerprints would.
 spec fn Filter.has_learned(self, slot: Int, hash: u64) -> Bool {
   if @table.matches_at(slot, hash) {
-    @master.record(slot) is some(owner) and every selector in 0..4 {
-      Fingerprints.of(hash).matches(Fingerprints.of(@master.stems.hash(owner)).tag(selector))
+    @master.hashes().get(slot) is some(some(owner)) and every selector in 0..4 {
+      Fingerprints.of(hash).matches(Fingerprints.of(owner).tag(selector))
     }
   }
+}
+
+// A slot that has a number matches that number's hash.
+proof fn recalls_match(filter: Filter, serial: Str) {
+  spec hash = filter.hasher.hash(serial)
+  claim every slot in 0..filter.table.slot_count() {
+    if filter.master.has_at(slot, serial) { filter.table.matches_at(slot, hash) }
+  } by {
+    prove filter.master.hashes()[slot] == hash
+  }
+
+  claim filter.is_recalled(serial)
+    == any slot in 0..filter.table.slot_count() { filter.master.has_at(slot, serial) }
+  claim if filter.is_recalled(serial) { filter.table.has_match(hash) }
 }

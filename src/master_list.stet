@@ -2,10 +2,14 @@
 // has a record for each slot of the filter's table. Reading one takes no real time, but there's no
 // way to do it without being counted.
 
-import ./cuckoo { Tenants, slots_per_bucket }
-import ./hashing { Hasher }
-import ./numbers { Numbers }
+part proofs/master_list
+
+import ./cuckoo { Tenants, is_route, shift_keeps, shift_maps, shifted, slots_per_bucket }
+import ./hashing { Hasher, finish }
+import ./layout { is_laid_out }
+import ./numbers { Numbers, has_record }
 import ./stems { Record, Stems, no_record }
+import ./table { Table }
 
 // Each segment has a list of its own, so that a rebuild can replace them one by one.
 pub type MasterList {
@@ -14,9 +18,14 @@ pub type MasterList {
   pub readonly stems: Stems,
   pub readonly reads: Size,
 }
+  claim every segment in @segments { segment.size == @segment_size }
 
 // Takes numbers that have been laid out.
 pub fn MasterList.new(take numbers: Numbers, reads: Size) -> MasterList {
+  spec given = old numbers
+  proved require every segment in numbers.segments { segment.size == numbers.segments[0].size }
+  claim result.reads == reads and result.is_made_of(given)
+
   Numbers { stems, segments, .. } = take numbers
   segment_size = segments[0].size
   MasterList { segments, segment_size, stems, reads }
@@ -24,7 +33,8 @@ pub fn MasterList.new(take numbers: Numbers, reads: Size) -> MasterList {
 
 // One slow read.
 pub fn MasterList.read(edit self, slot: Size) -> Record {
-  claim @record(slot) == result and @reads == old @reads + 1
+  claim slot < @slot_count() and result == @records()[slot] and result != no_record
+  claim @reads == old @reads + 1
   claim @has_same_records(old self)
 
   @reads += 1
@@ -59,6 +69,11 @@ pub MasterList is Tenants {
 
 // Removes and returns every record, at one slow read each.
 pub fn MasterList.take_all(edit self, hasher: Hasher) -> Numbers {
+  claim if (old self).is_valid(hasher) {
+    result.is_valid() and every serial: List<u8> { result.has(serial) == (old self).has(serial) }
+  }
+
+  proof slots_cover(self)
   stems = replace(edit @stems, Stems.new())
   var numbers = Numbers { hasher, stems, segments: @segments.take() }
   numbers.remove_gaps()
@@ -68,32 +83,61 @@ pub fn MasterList.take_all(edit self, hasher: Hasher) -> Numbers {
 
 // Stores a new number, and moves the records whose tags moved to make room for it.
 pub fn MasterList.insert(edit self, path: [Size], serial: Str, digest: u64) {
-  var moving = @stems.pack(serial, digest)
-  for slot in reverse path {
-    swap(edit @segments[slot / @segment_size][slot % @segment_size], edit moving)
+  proved require is_route(path, @slot_count()) and @hashes()[path[0]] is none
+  proved require every record in @records() {
+    record == no_record or @stems.entry(record) is not none
   }
+
+  claim @reads == old @reads
+    and @hashes() == shifted((old self).hashes(), path, some(finish(digest)))
+  claim every hasher: Hasher {
+    if (old self).is_valid(hasher) and hasher.hash(serial) == finish(digest) { @is_valid(hasher) }
+  }
+
+  claim every other: List<u8> {
+    @has(other) == ((old self).has(other) or other == serial.bytes)
+  }
+
+  var moving = @stems.pack(serial, digest)
+  spec (record, before) = (moving, (old self).records())
+  for at, slot in reverse path {
+    invariant @slot_count() == (old self).slot_count()
+    invariant every segment in @segments { segment.size == @segment_size }
+    invariant shifted(flat(@segments, @segment_size), path[..at], moving)
+      == shifted(before, path, record)
+
+    spec earlier = @segments
+    spec item = moving
+    swap(edit @segments[slot / @segment_size][slot % @segment_size], edit moving)
+    proof one_slot_changes(earlier, @segments, @segment_size, slot, item)
+  }
+
+  prove @records() == shifted(before, path, record)
+  proof shift_keeps(before, path, record)
+  proof shift_maps(before, path, record, held => @stems.entry(held)?.hash)
+  prove @stems.hashes(before) == (old self).hashes()
 }
 
 // These are only for claims, and are never compiled.
 
-pub spec fn MasterList.record(self, slot: Int) -> Record? {
-  if not (0 <= slot < @slot_count()) { return none }
-  record = try @segments.get(slot / @segment_size)?.get(slot % @segment_size)
-  if record != no_record { record } else { none }
-}
-
-pub spec fn MasterList.records(self) -> [Record] {
-  range_list(0, @slot_count()).map(slot => @record(slot) else no_record)
-}
+// The record in each slot.
+pub spec fn MasterList.records(self) -> [Record] { flat(@segments, @segment_size) }
 
 pub spec fn MasterList.slot_count(self) -> Int { @segments.size * @segment_size }
 
-pub spec fn MasterList.has_at(self, slot: Int, serial: Str) -> Bool {
-  @record(slot) is some(record) and @stems.unpack(record) == serial.bytes
+// Every record stands for a number, and has its true hash.
+pub spec fn MasterList.is_valid(self, hasher: Hasher) -> Bool {
+  every record in @records() { record == no_record or @stems.is_genuine(record, hasher) }
 }
 
-pub spec fn MasterList.has(self, serial: Str) -> Bool {
-  any slot in 0..@slot_count() { @has_at(slot, serial) }
+pub spec fn MasterList.has_at(self, slot: Int, serial: [u8]) -> Bool {
+  0 <= slot < @slot_count() and @stems.stands_for(@records()[slot], serial)
+}
+
+pub spec fn MasterList.has(self, serial: [u8]) -> Bool { @stems.lists(@records(), serial) }
+
+pub spec fn MasterList.is_made_of(self, numbers: Numbers) -> Bool {
+  identical(@segments, numbers.segments) and identical(@stems, numbers.stems)
 }
 
 pub spec fn MasterList.has_same_records(self, other: MasterList) -> Bool {

@@ -61,7 +61,6 @@ pub inline fn Stems.prefetch(self, record: Record) {
 }
 
 pub fn Stems.is_same(self, record: Record, serial: [u8]) -> Bool {
-  claim result == (@unpack(record) == serial)
   claim if @entry(record) is some(entry) { result == (entry.serial == serial) }
 
   has_tail(record, serial) and fits(@bytes, start_of(record), serial)
