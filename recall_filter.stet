@@ -15,7 +15,7 @@ import ./src/master_list { MasterList, layout_carries_over }
 import ./src/numbers { Numbers, segment_count_for }
 import ./src/screening { Suspect, find_suspects }
 import ./src/stems { Record, no_record }
-import ./src/table { Table }
+import ./src/table { Table, one_more_change }
 
 // Past this load, a search for room takes too many slow reads, so the table grows instead.
 const max_load_percent = 96
@@ -54,6 +54,7 @@ pub type Filter {
 pub fn Filter.of(recalled: [Str], seed: u64 = 0) -> Filter {
   // No number is lost, and none is invented.
   claim every serial: Str { result.is_recalled(serial) == recalled.has(serial) }
+  claim result.counts == Counts {} and result.master.reads == 0
 
   var numbers = Numbers.of(recalled, Hasher.new(seed), segment_count_for(recalled.size))
   while not numbers.remove_repeats() {
@@ -89,10 +90,8 @@ pub inline fn Filter.check(edit self, serial: Str) -> Answer {
   // The master list is read only if some slot matches.
   claim (@master.reads > old @master.reads) == (old @table).has_match(@hasher.hash(serial))
 
-  // The counts say what the master list saw.
-  claim @counts.questions == old @counts.questions + 1
-  claim @counts.slow_reads - old @counts.slow_reads == @master.reads - old @master.reads
-  claim @counts.reads_avoided == old @counts.reads_avoided + Int(@master.reads == old @master.reads)
+  // The counts say what the master list and the table saw.
+  claim @has_counted(result, old self)
 
   // This is inlined into the caller's loop, where every instruction shows in the time.
   hash = @hasher.hash(serial)
@@ -135,6 +134,11 @@ pub fn Filter.add(edit self, serial: Str) -> Bool {
   claim @recalls_also(serial, old self)
   claim result == not (old self).is_recalled(serial) and @size == old @size + Int(result)
 
+  // Every read is counted as upkeep, and a rebuild makes one for each record.
+  claim Counts { ..@counts, upkeep_reads: old @counts.upkeep_reads } == old @counts
+  claim @counts.upkeep_reads == old @counts.upkeep_reads + @reads_since(old self)
+  claim if Filter.rebuild_with called { @reads_since(old self) >= (old @master).record_count() }
+
   reads_before = @master.reads
   hash = @hasher.hash(serial)
   @prefetch_records(hash)
@@ -161,16 +165,10 @@ fn Filter.look_closely(edit self, serial: Str, hash: u64) -> Answer {
   }
 
   claim (@master.reads > old @master.reads) == (old @table).has_match(hash)
-  claim @counts.questions == old @counts.questions + 1
-  claim @counts.slow_reads - old @counts.slow_reads == @master.reads - old @master.reads
-  claim @counts.reads_avoided == old @counts.reads_avoided + Int(@master.reads == old @master.reads)
+  claim @has_counted(result, old self)
 
   proof recalls_match(self, serial)
-  if @table.may_hold(hash) {
-    @counts.questions += 1
-    return @ask_master_list(serial, hash)
-  }
-
+  if @table.may_hold(hash) { return @ask_master_list(serial, hash) }
   @count_unread(1)
   :safe
 }
@@ -208,6 +206,7 @@ inline fn Filter.count_unread(edit self, questions: Size) {
 
 // Reads the record of each slot that matches, until one has this number.
 fn Filter.ask_master_list(edit self, serial: Str, hash: u64) -> Answer {
+  proved require @table.has_match(hash)
   claim @keeps_recalls(old self)
   claim if result == :recalled { @is_recalled(serial) }
   claim if result == :safe {
@@ -217,16 +216,21 @@ fn Filter.ask_master_list(edit self, serial: Str, hash: u64) -> Answer {
     }
   }
 
-  claim @master.reads >= old @master.reads + Int((old @table).has_match(hash))
-  claim @counts.slow_reads - old @counts.slow_reads == @master.reads - old @master.reads
-  claim @counts.questions == old @counts.questions
-    and @counts.reads_avoided == old @counts.reads_avoided
+  claim @master.reads > old @master.reads and @has_counted(result, old self)
 
+  @counts.questions += 1
   var matches = @table.matches(hash)
   loop {
-    invariant @keeps_recalls(old self)
+    invariant @keeps_recalls(old self) and @master.reads >= old @master.reads
+    invariant @counts.questions == old @counts.questions + 1
+      and @counts.reads_avoided == old @counts.reads_avoided
+      and @counts.slow_reads - old @counts.slow_reads == @master.reads - old @master.reads
+      and @counts.false_alarms - old @counts.false_alarms == @master.reads - old @master.reads
+      and @counts.adaptations - old @counts.adaptations == @table.changes_since(old @table)
     invariant every slot: Int {
-      if matches.has_left(slot) { (old @table).matches_at(slot, hash) }
+      if matches.has_left(slot) {
+        (old @table).matches_at(slot, hash) and @table.tag(slot) == (old @table).tag(slot)
+      }
     }
 
     invariant every slot in 0..@table.slot_count() {
@@ -242,7 +246,9 @@ fn Filter.ask_master_list(edit self, serial: Str, hash: u64) -> Answer {
     owner = @master.read(slot)
     if @master.stems.is_same(owner, serial) { return :recalled }
     @counts.false_alarms += 1
+    spec before = @table
     @adapt(slot, owner, hash)
+    proof one_more_change(old @table, before, @table, slot)
   }
 }
 
@@ -251,7 +257,10 @@ fn Filter.adapt(edit self, slot: Size, owner: Record, mistaken: u64) {
   proved require slot < @master.slot_count()
     and @master.records()[slot] == owner
     and owner != no_record
+  proved require @table.matches_at(slot, mistaken)
   claim @keeps_recalls(old self) and @has_learned(slot, mistaken)
+  claim @counts.adaptations
+    == old @counts.adaptations + Int(@table.tag(slot) != (old @table).tag(slot))
   claim every other in 0..@table.slot_count() {
     other == slot or @table.tag(other) == (old @table).tag(other)
   }
@@ -273,6 +282,7 @@ fn Filter.prefetch_records(self, hash: u64) {
 fn Filter.is_listed(edit self, serial: Str, hash: u64) -> Bool {
   proved require hash == @hasher.hash(serial)
   claim result == @is_recalled(serial) and @keeps_recalls(old self)
+  claim @reads_since(old self) >= Int(result)
 
   proof recalls_match(self, serial)
   if @table.rules_out(hash) { return false }
@@ -293,6 +303,7 @@ fn Filter.is_listed(edit self, serial: Str, hash: u64) -> Bool {
 fn Filter.insert(edit self, serial: Str, hash: u64) -> Bool {
   proved require hash == @hasher.hash(serial)
   claim if result { @recalls_also(serial, old self) } else { @keeps_recalls(old self) }
+  claim @reads_since(old self) >= 0
 
   if (@size + 1) * 100 > @table.slot_count() * max_load_percent { return false }
   has_room = @table.insert(hash, edit @search, edit @master)
@@ -303,6 +314,7 @@ fn Filter.insert(edit self, serial: Str, hash: u64) -> Bool {
 // Grows by an eighth. Doubling would rebuild less often, but leave over four bytes for each number.
 fn Filter.rebuild_with(edit self, serial: Str) {
   claim @recalls_also(serial, old self)
+  claim @reads_since(old self) == (old @master).record_count()
 
   var numbers = @master.take_all(@hasher)
   numbers.push(serial)
@@ -331,9 +343,23 @@ spec fn Filter.recalls_also(self, serial: Str, before: Filter) -> Bool {
   }
 }
 
+spec fn Filter.reads_since(self, before: Filter) -> Int { @master.reads - before.master.reads }
+
+// What one question does to the counts.
+spec fn Filter.has_counted(self, answer: Answer, before: Filter) -> Bool {
+  reads = @reads_since(before)
+  @counts.questions == before.counts.questions + 1
+    and @counts.slow_reads == before.counts.slow_reads + reads
+    and @counts.reads_avoided == before.counts.reads_avoided + Int(reads == 0)
+    and @counts.false_alarms == before.counts.false_alarms + reads - Int(answer == :recalled)
+    and @counts.adaptations == before.counts.adaptations + @table.changes_since(before.table)
+    and @counts.upkeep_reads == before.counts.upkeep_reads
+}
+
 // Nothing that an answer depends on has changed but tags.
 spec fn Filter.keeps_recalls(self, before: Filter) -> Bool {
   @hasher == before.hasher
+    and @size == before.size
     and @table.shape() == before.table.shape()
     and @master.has_same_records(before.master)
 }

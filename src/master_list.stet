@@ -7,7 +7,7 @@ part proofs/master_list
 import ./cuckoo { Tenants, is_route, shift_keeps, shift_maps, shifted, slots_per_bucket }
 import ./hashing { Hasher, finish }
 import ./layout { is_laid_out }
-import ./numbers { Numbers, has_record }
+import ./numbers { Numbers, has_record, record_count }
 import ./stems { Record, Stems, no_record }
 import ./table { Table }
 
@@ -60,6 +60,8 @@ pub MasterList is Tenants {
   }
 
   fn read_hash(edit self, slot: Size) -> u64 {
+    claim @reads == old @reads + 1
+
     record = @read(slot)
     @stems.hash(record)
   }
@@ -69,6 +71,7 @@ pub MasterList is Tenants {
 
 // Removes and returns every record, at one slow read each.
 pub fn MasterList.take_all(edit self, hasher: Hasher) -> Numbers {
+  claim @reads == old @reads + (old self).record_count()
   claim if (old self).is_valid(hasher) {
     result.is_valid() and every serial: List<u8> { result.has(serial) == (old self).has(serial) }
   }
@@ -124,6 +127,8 @@ pub fn MasterList.insert(edit self, path: [Size], serial: Str, digest: u64) {
 pub spec fn MasterList.records(self) -> [Record] { flat(@segments, @segment_size) }
 
 pub spec fn MasterList.slot_count(self) -> Int { @segments.size * @segment_size }
+
+pub spec fn MasterList.record_count(self) -> Int { record_count(@segments) }
 
 // Every record stands for a number, and has its true hash.
 pub spec fn MasterList.is_valid(self, hasher: Hasher) -> Bool {

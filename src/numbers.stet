@@ -73,11 +73,14 @@ pub fn Numbers.remove_repeats(edit self) -> Bool {
 
 // Drops the records of empty slots, which being laid out has left among the numbers.
 pub fn Numbers.remove_gaps(edit self) {
+  claim @segments.sum(segment => segment.size) == record_count(old @segments)
   claim every record: Record {
     has_record(@segments, record) == (has_record(old @segments, record) and record != no_record)
   }
 
   @segments.parallel_each((_, edit segment) => segment.retain(record => record != no_record))
+  prove @segments.map(segment => segment.size)
+    == (old @segments).map(segment => segment.count(record => record != no_record))
 }
 
 pub fn Numbers.regroup(edit self, segment_count: Size) {
@@ -267,6 +270,11 @@ fn keep_firsts(edit records: List<Record>, stems: Stems) -> Bool {
 
 pub spec fn has_record(segments: [List<Record>], record: Record) -> Bool {
   any segment in segments { segment.has(record) }
+}
+
+// It leaves out the records of empty slots.
+pub spec fn record_count(segments: [List<Record>]) -> Int {
+  segments.sum(segment => segment.count(record => record != no_record))
 }
 
 // Every record stands for a number, and has its true hash.

@@ -1,7 +1,9 @@
 // The part of the filter that's in memory: a cuckoo table of tags. Each serial number has two home
 // buckets, and its tag is in one of their eight slots.
 
-import ./cuckoo { Homes, Search, Shape, Tenants, is_filed, is_route, shifted, slots_per_bucket }
+import ./cuckoo {
+  Homes, Search, Shape, Tenants, is_filed, is_route, shifted, slots_per_bucket, tags_of,
+}
 import ./fingerprints { Bucket, Fingerprints, Glance, Tag, tag_in, with_tag }
 
 // Once one slot in this many has adapted, a glance fails too often to be worth its branch.
@@ -88,6 +90,7 @@ pub inline fn Table.may_hold(self, hash: u64) -> Bool {
 // The slots that could hold a number, each listed once. `lanes` has a bit for each slot that's
 // left, with the first home's lowest.
 pub type Matches { homes: Homes, lanes: u8 }
+  claim if @homes.first == @homes.second { @lanes < 16 }
 
 pub fn Table.matches(self, hash: u64) -> Matches {
   claim every slot: Int { result.has_left(slot) == @matches_at(slot, hash) }
@@ -105,6 +108,7 @@ pub Matches is Iterator {
       (old self).has_left(slot) == (@has_left(slot) or result == slot)
     }
 
+    claim if result is some(slot) { not @has_left(slot) }
     claim if result is none {
       every slot: Int { not @has_left(slot) }
     }
@@ -154,6 +158,15 @@ pub spec fn Table.is_made_of(self, buckets: [Bucket], shape: Shape) -> Bool {
   @buckets == buckets and @shape() == shape
 }
 
+// How many slots have another tag than they had.
+pub spec fn Table.changes_since(self, before: Table) -> Int {
+  range_list(0, @slot_count()).count(slot => @has_changed(slot, before))
+}
+
+spec fn Table.has_changed(self, slot: Int, before: Table) -> Bool {
+  tags_of(@buckets).get(slot) != tags_of(before.buckets).get(slot)
+}
+
 pub spec fn Table.has_match(self, hash: u64) -> Bool {
   any slot in 0..@slot_count() { @matches_at(slot, hash) }
 }
@@ -163,4 +176,24 @@ pub spec fn Matches.has_left(self, slot: Int) -> Bool {
   lane = slot % slots_per_bucket
   (slot / slots_per_bucket == @homes.first and ((@lanes >> lane) & 1) == 1)
     or (slot / slots_per_bucket == @homes.second and ((@lanes >> (lane + 4)) & 1) == 1)
+}
+
+pub proof fn one_more_change(first: Table, before: Table, after: Table, slot: Size) {
+  require first.slot_count() == before.slot_count(),
+    before.slot_count() == after.slot_count(),
+    slot < after.slot_count()
+  require before.tag(slot) == first.tag(slot)
+  require every other in 0..after.slot_count() {
+    other == slot or after.tag(other) == before.tag(other)
+  }
+
+  claim after.changes_since(first)
+    == before.changes_since(first) + Int(after.tag(slot) != before.tag(slot))
+
+  count_differs_at(
+    range_list(0, after.slot_count()),
+    slot,
+    other => after.has_changed(other, first),
+    other => before.has_changed(other, first),
+  )
 }
