@@ -7,13 +7,15 @@
 
 pub module
 
+part proofs/recall_filter
+
 import ./src/cuckoo { Search, Tenants, slots_per_bucket }
 import ./src/fingerprints { Fingerprints, selector_of }
 import ./src/hashing { Hasher }
 import ./src/layout { lay_out }
 import ./src/master_list { MasterList, layout_carries_over }
 import ./src/numbers { Numbers, segment_count_for }
-import ./src/screening { Suspect, find_suspects }
+import ./src/screening { Suspect, are_suspects, find_suspects }
 import ./src/stems { Record, no_record }
 import ./src/table { Table, one_more_change }
 
@@ -89,6 +91,7 @@ pub inline fn Filter.check(edit self, serial: Str) -> Answer {
 
   // The master list is read only if some slot matches.
   claim (@master.reads > old @master.reads) == (old @table).has_match(@hasher.hash(serial))
+  claim if @master.reads == old @master.reads { @has_skipped(1, old self) }
 
   // The counts say what the master list and the table saw.
   claim @has_counted(result, old self)
@@ -107,19 +110,72 @@ pub inline fn Filter.check(edit self, serial: Str) -> Answer {
 // Does what `check` would do for each number in turn. It's faster, since it waits for memory once
 // for a whole batch, and shares the batches among the cores.
 pub fn Filter.check_all(edit self, serials: [Str]) -> List<Answer> {
-  tested claim @keeps_recalls(old self) and result.size == serials.size
-  tested claim every at, serial in serials { (result[at] == :recalled) == @is_recalled(serial) }
+  claim same as Filter.check_each
+  claim @keeps_recalls(old self) and @are_right(result, serials)
 
-  if serials.size < min_screened { return serials.map(serial => @check(serial)) }
+  if serials.size < min_screened { return @check_each(serials) }
 
   var answers = List.filled(serials.size, Answer.safe), done = 0, window = max_window
   while done < serials.size {
-    end = min(done + window, serials.size)
-    answered = @answer_until_adapted(serials[done..end], edit answers[done..end])
-    done += answered
+    invariant 0 <= done and window > 0 and answers.size == serials.size
+    invariant @keeps_recalls(old self) and @are_right(answers[..done], serials[..done])
+    invariant identical(self, Filter.check_each.after(done).self)
+    invariant answers[..done] == Filter.check_each.after(done).answers
+    invariant every at in done..serials.size { answers[at] == :safe }
+
+    (start, adaptations) = (done, @counts.adaptations)
+    var end = min(start + window, serials.size)
+    suspects = @screen(serials[start..end])
+    spec screened = self
+    for next, suspect in suspects {
+      invariant done == start + if next == 0 { 0 } else { suspects[next - 1].at + 1 }
+      invariant answers.size == serials.size and end == min(start + window, serials.size)
+      invariant @keeps_recalls(old self) and @are_right(answers[..done], serials[..done])
+      invariant identical(self, Filter.check_each.after(done).self)
+      invariant answers[..done] == Filter.check_each.after(done).answers
+      invariant every at in done..serials.size { answers[at] == :safe }
+      invariant @table == screened.table
+        and @hasher == screened.hasher
+        and @counts.adaptations == adaptations
+
+      at = start + suspect.at
+      prove every skipped in done..at { not @table.has_match(@hasher.hash(serials[skipped])) }
+      prove every skipped in done..at { not @is_recalled(serials[skipped]) } by {
+        recalls_match(self, serials[skipped])
+      }
+
+      proof unmatched_are_skipped(old self, serials, done, at)
+      @count_unread(at - done)
+      prove identical(self, Filter.check_each.after(at).self)
+      prove answers[..at] == Filter.check_each.after(at).answers
+      prove suspect.hash == @hasher.hash(serials[at]) and @table.has_match(suspect.hash)
+      answers[at] = @look_closely(serials[at], suspect.hash)
+      proof unfold Filter.check
+      prove identical(self, Filter.check_each.after(at + 1).self)
+      prove Filter.check_each.after(at + 1).answers
+        == Filter.check_each.after(at).answers + [answers[at]]
+      done = at + 1
+
+      // A later question that was screened out could match the new tag, so the window ends here.
+      if @counts.adaptations != adaptations {
+        end = done
+        break
+      }
+    }
+
+    prove every skipped in done..end { not @table.has_match(@hasher.hash(serials[skipped])) }
+    prove every skipped in done..end { not @is_recalled(serials[skipped]) } by {
+      recalls_match(self, serials[skipped])
+    }
+
+    proof unmatched_are_skipped(old self, serials, done, end)
+    @count_unread(end - done)
+    prove identical(self, Filter.check_each.after(end).self)
+    prove answers[..end] == Filter.check_each.after(end).answers
+    done = end
 
     // If slots adapt often, a smaller window wastes less of the screening.
-    window = min(4 * answered, max_window)
+    window = min(4 * (end - start), max_window)
   }
 
   answers
@@ -165,7 +221,9 @@ fn Filter.look_closely(edit self, serial: Str, hash: u64) -> Answer {
   }
 
   claim (@master.reads > old @master.reads) == (old @table).has_match(hash)
+  claim if @master.reads == old @master.reads { @has_skipped(1, old self) }
   claim @has_counted(result, old self)
+  claim if @counts.adaptations == old @counts.adaptations { @table == old @table }
 
   proof recalls_match(self, serial)
   if @table.may_hold(hash) { return @ask_master_list(serial, hash) }
@@ -173,9 +231,27 @@ fn Filter.look_closely(edit self, serial: Str, hash: u64) -> Answer {
   :safe
 }
 
-// Returns how many questions it answered. It stops once a slot has adapted, since a later question
-// that was screened out could match the new tag.
-fn Filter.answer_until_adapted(edit self, serials: [Str], edit answers: [Answer]) -> Size {
+// The plain version of `check_all`.
+fn Filter.check_each(edit self, serials: [Str]) -> List<Answer> {
+  claim @keeps_recalls(old self) and @are_right(result, serials)
+
+  var answers = List<Answer>()
+  for at, serial in serials {
+    invariant @keeps_recalls(old self) and @are_right(answers, serials[..at])
+
+    answers.push(@check(serial))
+  }
+
+  answers
+}
+
+// Finds the questions that match some slot, and starts to load what answering them will read.
+fn Filter.screen(self, serials: [Str]) -> List<Suspect> {
+  require serials.size <= max_window
+  claim are_suspects(result, serials, 0, @hasher, @table)
+  claim never panics
+  claim terminates
+
   suspects = find_suspects(serials, @hasher, @table)
   for suspect in suspects {
     serials[suspect.at].bytes.prefetch(0)
@@ -184,18 +260,7 @@ fn Filter.answer_until_adapted(edit self, serials: [Str], edit answers: [Answer]
   }
 
   for suspect in suspects { @master.prefetch_stem(suspect.slot) }
-
-  adaptations = @counts.adaptations
-  var done = 0
-  for Suspect { at, hash, .. } in suspects {
-    @count_unread(at - done)
-    answers[at] = @look_closely(serials[at], hash)
-    done = at + 1
-    if @counts.adaptations != adaptations { return done }
-  }
-
-  @count_unread(serials.size - done)
-  serials.size
+  suspects
 }
 
 // Counts questions that were answered with no slow read.
@@ -217,6 +282,7 @@ fn Filter.ask_master_list(edit self, serial: Str, hash: u64) -> Answer {
   }
 
   claim @master.reads > old @master.reads and @has_counted(result, old self)
+  claim if @counts.adaptations == old @counts.adaptations { @table == old @table }
 
   @counts.questions += 1
   var matches = @table.matches(hash)
@@ -227,6 +293,7 @@ fn Filter.ask_master_list(edit self, serial: Str, hash: u64) -> Answer {
       and @counts.slow_reads - old @counts.slow_reads == @master.reads - old @master.reads
       and @counts.false_alarms - old @counts.false_alarms == @master.reads - old @master.reads
       and @counts.adaptations - old @counts.adaptations == @table.changes_since(old @table)
+    invariant if @counts.adaptations == old @counts.adaptations { @table == old @table }
     invariant every slot: Int {
       if matches.has_left(slot) {
         (old @table).matches_at(slot, hash) and @table.tag(slot) == (old @table).tag(slot)
@@ -261,6 +328,7 @@ fn Filter.adapt(edit self, slot: Size, owner: Record, mistaken: u64) {
   claim @keeps_recalls(old self) and @has_learned(slot, mistaken)
   claim @counts.adaptations
     == old @counts.adaptations + Int(@table.tag(slot) != (old @table).tag(slot))
+  claim if @counts.adaptations == old @counts.adaptations { @table == old @table }
   claim every other in 0..@table.slot_count() {
     other == slot or @table.tag(other) == (old @table).tag(other)
   }
@@ -337,6 +405,11 @@ pub spec fn Filter.is_sound(self) -> Bool {
   @master.is_valid(@hasher) and @table.files(@master.hashes())
 }
 
+spec fn Filter.are_right(self, answers: [Answer], serials: [Str]) -> Bool {
+  answers.size == serials.size
+    and every at, serial in serials { (answers[at] == :recalled) == @is_recalled(serial) }
+}
+
 spec fn Filter.recalls_also(self, serial: Str, before: Filter) -> Bool {
   every other: Str {
     @is_recalled(other) == (before.is_recalled(other) or other == serial)
@@ -356,6 +429,21 @@ spec fn Filter.has_counted(self, answer: Answer, before: Filter) -> Bool {
     and @counts.upkeep_reads == before.counts.upkeep_reads
 }
 
+// Some questions were answered with no slow read, and nothing else has happened.
+spec fn Filter.has_skipped(self, questions: Int, before: Filter) -> Bool {
+  @hasher == before.hasher
+    and @table == before.table
+    and identical(@master, before.master)
+    and @search == before.search
+    and @size == before.size
+    and @counts.questions == before.counts.questions + questions
+    and @counts.reads_avoided == before.counts.reads_avoided + questions
+    and @counts.slow_reads == before.counts.slow_reads
+    and @counts.false_alarms == before.counts.false_alarms
+    and @counts.adaptations == before.counts.adaptations
+    and @counts.upkeep_reads == before.counts.upkeep_reads
+}
+
 // Nothing that an answer depends on has changed but tags.
 spec fn Filter.keeps_recalls(self, before: Filter) -> Bool {
   @hasher == before.hasher
@@ -371,18 +459,4 @@ spec fn Filter.has_learned(self, slot: Int, hash: u64) -> Bool {
       Fingerprints.of(hash).matches(Fingerprints.of(owner).tag(selector))
     }
   }
-}
-
-// A slot that has a number matches that number's hash.
-proof fn recalls_match(filter: Filter, serial: Str) {
-  spec hash = filter.hasher.hash(serial)
-  claim every slot in 0..filter.table.slot_count() {
-    if filter.master.has_at(slot, serial) { filter.table.matches_at(slot, hash) }
-  } by {
-    prove filter.master.hashes()[slot] == hash
-  }
-
-  claim filter.is_recalled(serial)
-    == any slot in 0..filter.table.slot_count() { filter.master.has_at(slot, serial) }
-  claim if filter.is_recalled(serial) { filter.table.has_match(hash) }
 }
