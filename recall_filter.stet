@@ -50,6 +50,13 @@ pub type Filter {
   pub readonly counts: Counts = Counts {},
 } where counts.reads_avoided <= counts.questions
   claim @is_sound()
+  // No call withdraws a recall, or makes a read that it doesn't count.
+  claim every pub method { @uncounted_reads() == (old self).uncounted_reads() }
+  claim every pub method {
+    every serial: Str {
+      if (old self).is_recalled(serial) { @is_recalled(serial) }
+    }
+  }
 
 // Makes a filter of the recalled numbers, which may have repeats. The seed changes which numbers
 // raise false alarms, but never an answer.
@@ -89,6 +96,9 @@ pub inline fn Filter.check(edit self, serial: Str) -> Answer {
     every slot in 0..@table.slot_count() { @has_learned(slot, @hasher.hash(serial)) }
   }
 
+  // Whatever the answer, each false alarm changes its slot to reject the number, if a choice does.
+  claim @has_adapted(serial, @hasher.hash(serial), old self)
+
   // The master list is read only if some slot matches.
   claim (@master.reads > old @master.reads) == (old @table).has_match(@hasher.hash(serial))
   claim if @master.reads == old @master.reads { @has_skipped(1, old self) }
@@ -119,6 +129,7 @@ pub fn Filter.check_all(edit self, serials: [Str]) -> List<Answer> {
   while done < serials.size {
     invariant 0 <= done and window > 0 and answers.size == serials.size
     invariant @keeps_recalls(old self) and @are_right(answers[..done], serials[..done])
+    invariant @uncounted_reads() == (old self).uncounted_reads()
     invariant identical(self, Filter.check_each.after(done).self)
     invariant answers[..done] == Filter.check_each.after(done).answers
     invariant every at in done..serials.size { answers[at] == :safe }
@@ -131,6 +142,7 @@ pub fn Filter.check_all(edit self, serials: [Str]) -> List<Answer> {
       invariant done == start + if next == 0 { 0 } else { suspects[next - 1].at + 1 }
       invariant answers.size == serials.size and end == min(start + window, serials.size)
       invariant @keeps_recalls(old self) and @are_right(answers[..done], serials[..done])
+      invariant @uncounted_reads() == (old self).uncounted_reads()
       invariant identical(self, Filter.check_each.after(done).self)
       invariant answers[..done] == Filter.check_each.after(done).answers
       invariant every at in done..serials.size { answers[at] == :safe }
@@ -216,6 +228,7 @@ pub fn Filter.memory_bytes(self) -> Int { @table.slot_count() * 2 }
 fn Filter.look_closely(edit self, serial: Str, hash: u64) -> Answer {
   claim @keeps_recalls(old self)
   claim if hash == @hasher.hash(serial) { (result == :recalled) == @is_recalled(serial) }
+  claim @has_adapted(serial, hash, old self)
   claim if result == :safe {
     every slot in 0..@table.slot_count() { @has_learned(slot, hash) }
   }
@@ -234,10 +247,12 @@ fn Filter.look_closely(edit self, serial: Str, hash: u64) -> Answer {
 // The plain version of `check_all`.
 fn Filter.check_each(edit self, serials: [Str]) -> List<Answer> {
   claim @keeps_recalls(old self) and @are_right(result, serials)
+  claim @uncounted_reads() == (old self).uncounted_reads()
 
   var answers = List<Answer>()
   for at, serial in serials {
     invariant @keeps_recalls(old self) and @are_right(answers, serials[..at])
+    invariant @uncounted_reads() == (old self).uncounted_reads()
 
     answers.push(@check(serial))
   }
@@ -274,6 +289,7 @@ fn Filter.ask_master_list(edit self, serial: Str, hash: u64) -> Answer {
   proved require @table.has_match(hash)
   claim @keeps_recalls(old self)
   claim if result == :recalled { @is_recalled(serial) }
+  claim @has_adapted(serial, hash, old self)
   claim if result == :safe {
     every slot in 0..@table.slot_count() {
       @has_learned(slot, hash)
@@ -294,6 +310,7 @@ fn Filter.ask_master_list(edit self, serial: Str, hash: u64) -> Answer {
       and @counts.false_alarms - old @counts.false_alarms == @master.reads - old @master.reads
       and @counts.adaptations - old @counts.adaptations == @table.changes_since(old @table)
     invariant if @counts.adaptations == old @counts.adaptations { @table == old @table }
+    invariant @has_adapted(serial, hash, old self)
     invariant every slot: Int {
       if matches.has_left(slot) {
         (old @table).matches_at(slot, hash) and @table.tag(slot) == (old @table).tag(slot)
@@ -329,6 +346,7 @@ fn Filter.adapt(edit self, slot: Size, owner: Record, mistaken: u64) {
   claim @counts.adaptations
     == old @counts.adaptations + Int(@table.tag(slot) != (old @table).tag(slot))
   claim if @counts.adaptations == old @counts.adaptations { @table == old @table }
+  claim @table.matches_at(slot, mistaken) == (@table.tag(slot) == (old @table).tag(slot))
   claim every other in 0..@table.slot_count() {
     other == slot or @table.tag(other) == (old @table).tag(other)
   }
@@ -418,6 +436,10 @@ spec fn Filter.recalls_also(self, serial: Str, before: Filter) -> Bool {
 
 spec fn Filter.reads_since(self, before: Filter) -> Int { @master.reads - before.master.reads }
 
+spec fn Filter.uncounted_reads(self) -> Int {
+  @master.reads - @counts.slow_reads - @counts.upkeep_reads
+}
+
 // What one question does to the counts.
 spec fn Filter.has_counted(self, answer: Answer, before: Filter) -> Bool {
   reads = @reads_since(before)
@@ -452,11 +474,38 @@ spec fn Filter.keeps_recalls(self, before: Filter) -> Bool {
     and @master.has_same_records(before.master)
 }
 
-// A slot doesn't match a hash, unless all four of its owner's fingerprints would.
-spec fn Filter.has_learned(self, slot: Int, hash: u64) -> Bool {
-  if @table.matches_at(slot, hash) {
-    @master.hashes().get(slot) is some(some(owner)) and every selector in 0..4 {
-      Fingerprints.of(hash).matches(Fingerprints.of(owner).tag(selector))
-    }
+// All four of the fingerprints that a slot could hold match a hash.
+spec fn Filter.is_stuck_with(self, slot: Int, hash: u64) -> Bool {
+  @master.hashes().get(slot) is some(some(owner)) and every selector in 0..4 {
+    Fingerprints.of(hash).matches(Fingerprints.of(owner).tag(selector))
   }
+}
+
+spec fn Filter.has_learned(self, slot: Int, hash: u64) -> Bool {
+  if @table.matches_at(slot, hash) { @is_stuck_with(slot, hash) }
+}
+
+// Some other number's slot matches this one, and has no choice that would reject it.
+pub spec fn Filter.cannot_reject(self, serial: Str) -> Bool {
+  @has_stuck_slot(serial, @hasher.hash(serial))
+}
+
+spec fn Filter.has_stuck_slot(self, serial: Str, hash: u64) -> Bool {
+  any slot in 0..@table.slot_count() {
+    @table.matches_at(slot, hash)
+      and @is_stuck_with(slot, hash)
+      and not @master.has_at(slot, serial)
+  }
+}
+
+// Only slots that matched have changed, and they no longer match. There's one for each false alarm,
+// unless a slot had no choice.
+spec fn Filter.has_adapted(self, serial: Str, hash: u64, before: Filter) -> Bool {
+  (every slot in 0..@table.slot_count() {
+    @table.tag(slot) == before.table.tag(slot)
+      or (before.table.matches_at(slot, hash) and not @table.matches_at(slot, hash))
+  })
+    and (@counts.adaptations - before.counts.adaptations
+        == @counts.false_alarms - before.counts.false_alarms
+      or before.has_stuck_slot(serial, hash))
 }

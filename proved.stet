@@ -1,0 +1,61 @@
+// The package's rules from end to end, as a caller sees them. This file is only here for its
+// proofs, and users can't import it.
+import ./recall_filter { Answer, Filter }
+
+pub type Call = add(Text) | check(Text) | check_all(List<Text>)
+
+// After any calls at all, a number is called recalled exactly when it was listed or added. The
+// claim uses none of the filter's own terms, so a mistake in those can't hide one in the code.
+pub fn answer_after(recalled: [Str], seed: u64, calls: [Call], serial: Str) -> Answer {
+  claim (result == :recalled) == (recalled.has(serial) or was_added(serial, calls))
+
+  var filter = filter_after(recalled, seed, calls)
+  filter.check(serial)
+}
+
+// The same is true of each number in a list.
+pub fn answers_after(recalled: [Str], seed: u64, calls: [Call], serials: [Str]) -> List<Answer> {
+  claim result.size == serials.size
+  claim every at, serial in serials {
+    (result[at] == :recalled) == (recalled.has(serial) or was_added(serial, calls))
+  }
+
+  var filter = filter_after(recalled, seed, calls)
+  filter.check_all(serials)
+}
+
+// Asking again right away about an innocent number costs no slow read, unless a slot that it
+// matches has no fingerprint that rejects it.
+pub fn cost_of_asking_again(edit filter: Filter, serial: Str) -> Int {
+  claim result == 0 or filter.is_recalled(serial) or (old filter).cannot_reject(serial)
+
+  _ = filter.check(serial)
+  before = filter.counts.slow_reads
+  _ = filter.check(serial)
+  filter.counts.slow_reads - before
+}
+
+fn filter_after(recalled: [Str], seed: u64, calls: [Call]) -> Filter {
+  claim every serial: Str {
+    result.is_recalled(serial) == (recalled.has(serial) or was_added(serial, calls))
+  }
+
+  var filter = Filter.of(recalled, seed)
+  for at, call in calls {
+    invariant every serial: Str {
+      filter.is_recalled(serial) == (recalled.has(serial) or was_added(serial, calls[..at]))
+    }
+
+    match call {
+      :add(serial) => _ = filter.add(serial)
+      :check(serial) => _ = filter.check(serial)
+      :check_all(serials) => _ = filter.check_all(serials)
+    }
+  }
+
+  filter
+}
+
+spec fn was_added(serial: Str, calls: [Call]) -> Bool {
+  any call in calls { call is :add(added) and added == serial }
+}
