@@ -41,11 +41,7 @@ fn filter_after(recalled: [Str], seed: u64, calls: [Call]) -> Filter {
   }
 
   var filter = Filter.of(recalled, seed)
-  for at, call in calls {
-    invariant every serial: Str {
-      filter.is_recalled(serial) == (recalled.has(serial) or was_added(serial, calls[..at]))
-    }
-
+  for call in calls {
     match call {
       :add(serial) => _ = filter.add(serial)
       :check(serial) => _ = filter.check(serial)

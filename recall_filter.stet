@@ -250,12 +250,7 @@ fn Filter.check_each(edit self, serials: [Str]) -> List<Answer> {
   claim @uncounted_reads() == (old self).uncounted_reads()
 
   var answers = List<Answer>()
-  for at, serial in serials {
-    invariant @keeps_recalls(old self) and @are_right(answers, serials[..at])
-    invariant @uncounted_reads() == (old self).uncounted_reads()
-
-    answers.push(@check(serial))
-  }
+  for serial in serials { answers.push(@check(serial)) }
 
   answers
 }
@@ -309,7 +304,6 @@ fn Filter.ask_master_list(edit self, serial: Str, hash: u64) -> Answer {
       and @counts.slow_reads - old @counts.slow_reads == @master.reads - old @master.reads
       and @counts.false_alarms - old @counts.false_alarms == @master.reads - old @master.reads
       and @counts.adaptations - old @counts.adaptations == @table.changes_since(old @table)
-    invariant if @counts.adaptations == old @counts.adaptations { @table == old @table }
     invariant @has_adapted(serial, hash, old self)
     invariant every slot: Int {
       if matches.has_left(slot) {
@@ -373,7 +367,6 @@ fn Filter.is_listed(edit self, serial: Str, hash: u64) -> Bool {
   proof recalls_match(self, serial)
   if @table.rules_out(hash) { return false }
   for slot in @table.matches(hash) {
-    invariant @keeps_recalls(old self)
     invariant every other in 0..@table.slot_count() {
       _rest.has_left(other) or not @master.has_at(other, serial)
     }

@@ -108,8 +108,6 @@ pub fn Search.insert(
   }
 
   var moving = first_tag(hash)
-  prove is_route(@path, buckets.size * slots_per_bucket)
-    and leads_home(@path, old buckets, hashes, shape, start, homes)
   for at, slot in reverse @path {
     invariant shifted(tags_of(buckets), @path[..at], moving)
       == shifted(tags_of(old buckets), @path, first_tag(hash))
@@ -128,11 +126,7 @@ pub fn Search.insert(
 pub fn Search.follow<T: Owned>(self, edit items: [T], take item: T) {
   claim identical(items, shifted(old items, @path, old item))
 
-  for at, slot in reverse @path {
-    invariant identical(shifted(items, @path[..at], item), shifted(old items, @path, old item))
-
-    swap(edit items[slot], edit item)
-  }
+  for slot in reverse @path { swap(edit items[slot], edit item) }
 }
 
 // Prefers the emptier home, which is the smaller number.
@@ -183,14 +177,12 @@ fn Search.find_path(
   var marks = (u64(1) << (homes.first & 63)) | (u64(1) << (homes.second & 63)), visit = 0
   while visit < @visits.size {
     decreases max_searched - visit
-    invariant tenants.was_only_read(old tenants) and @path.is_empty()
     invariant is_tree(@visits, buckets, hashes, shape, start, homes)
     invariant every seen in @visits { (marks & (u64(1) << (seen.bucket & 63))) != 0 }
 
     bucket = @visits[visit].bucket
     var others = [0; slots_per_bucket]
     for lane in 0..slots_per_bucket {
-      invariant tenants.was_only_read(old tenants) and @path.is_empty()
       invariant every done in 0..lane {
         is_full(buckets, others[done])
           and may_move(hashes, shape, start, bucket * slots_per_bucket + done, others[done])
@@ -220,7 +212,6 @@ fn Search.find_path(
     for lane, other in others {
       invariant is_tree(@visits, buckets, hashes, shape, start, homes)
       invariant every seen in @visits { (marks & (u64(1) << (seen.bucket & 63))) != 0 }
-      invariant visit < @visits.size and @visits[visit].bucket == bucket
 
       mark = u64(1) << (other & 63)
       is_seen = (marks & mark) != 0 and @visits.any(seen => seen.bucket == other)
@@ -246,8 +237,6 @@ fn Search.trace_back(edit self, vacant_slot: Size, last: Link) {
   @path.push(vacant_slot)
   var next: Link? = last
   while next is some(link) {
-    invariant @path + trail(@visits, next) == [vacant_slot] + trail(@visits, last)
-
     @path.push(link.slot)
     next = @visits[link.visit].link
   }

@@ -57,9 +57,6 @@ fn fill_table(edit segments: [List<Record>], stems: Stems, width: Size) -> Table
   var fitted = List.filled(segments.size, false)
   parallel.each_index(segments.size, at => {
     invariant every later in at..segments.size { segments[later] == (old segments)[later] }
-    invariant if are_packed {
-      every done in 0..at { has_same_records(segments[done], (old segments)[done]) }
-    }
 
     invariant if are_packed {
       every done in 0..at {

@@ -104,15 +104,10 @@ pub fn MasterList.insert(edit self, path: [Size], serial: Str, digest: u64) {
   var moving = @stems.pack(serial, digest)
   spec (record, before) = (moving, (old self).records())
   for at, slot in reverse path {
-    invariant @slot_count() == (old self).slot_count()
-    invariant every segment in @segments { segment.size == @segment_size }
     invariant shifted(flat(@segments, @segment_size), path[..at], moving)
       == shifted(before, path, record)
 
-    spec earlier = @segments
-    spec item = moving
     swap(edit @segments[slot / @segment_size][slot % @segment_size], edit moving)
-    proof one_slot_changes(earlier, @segments, @segment_size, slot, item)
   }
 
   prove @records() == shifted(before, path, record)

@@ -90,10 +90,6 @@ pub fn Numbers.regroup(edit self, segment_count: Size) {
 
   if segment_count == @segments.size { return }
   for done, segment in take replace(edit @segments, List.filled(segment_count, List<Record>())) {
-    invariant every other: Record {
-      has_record(@segments, other) == has_record((old @segments)[..done], other)
-    }
-
     for at, record in segment {
       invariant every other: Record {
         has_record(@segments, other)
@@ -176,21 +172,12 @@ fn merge(take parts: List<Numbers>, hasher: Hasher, segment_count: Size) -> Numb
   var pieces = List.filled(segment_count, List<List<Record>>())
   for done, part in take parts {
     invariant offsets.size == done and pieces.size == segment_count
-    invariant every at in 0..done { stems.has_copies(given[at].stems, offsets[at]) }
     invariant every segment, row in pieces {
       row.size == done and every at in 0..done { row[at] == given[at].segments[segment] }
     }
 
     offsets.push(stems.append(part.stems))
-    for next, piece in take part.segments {
-      invariant pieces.size == segment_count
-      invariant every segment, row in pieces {
-        row.size == done + Int(segment < next)
-          and every at in 0..row.size { row[at] == given[at].segments[segment] }
-      }
-
-      pieces[next].push(piece)
-    }
+    for next, piece in take part.segments { pieces[next].push(piece) }
   }
 
   spec handed = pieces
@@ -213,8 +200,6 @@ fn join(take pieces: List<List<Record>>, offsets: [Size]) -> List<Record> {
   var records = List<Record>()
   records.reserve_exact(pieces.sum(piece => piece.size))
   for part, piece in pieces {
-    invariant is_joined(records, pieces[..part], offsets)
-
     spec before = records
     for at, record in piece {
       invariant records.size == before.size + at and records[..before.size] == before
@@ -239,7 +224,6 @@ fn keep_firsts(edit records: List<Record>, stems: Stems) -> Bool {
       and records.size == old records.size
       and records[at..] == (old records)[at..]
     invariant every held in records { (old records).has(held) }
-    invariant every held in seen { held == no_record or (old records).has(held) }
     invariant if stems.has_packed(old records) {
       every held in seen { held == no_record or has_twin(records[..kept], held, stems) }
     }

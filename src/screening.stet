@@ -94,21 +94,5 @@ proof fn batches_add_up(batches: [List<Suspect>], serials: [Str], hasher: Hasher
     earlier = batches[..batches.size - 1]
     middle = earlier.size * batch_size
     batches_add_up(earlier, serials[..middle], hasher, table)
-    suspects_join(earlier.flat_map(list => list), last, serials, middle, hasher, table)
-    prove batches.flat_map(list => list) == earlier.flat_map(list => list) + last
   }
-}
-
-proof fn suspects_join(
-  first: [Suspect],
-  second: [Suspect],
-  serials: [Str],
-  middle: Int,
-  hasher: Hasher,
-  table: Table,
-) {
-  require 0 <= middle <= serials.size
-  require are_suspects(first, serials[..middle], 0, hasher, table)
-  require are_suspects(second, serials[middle..], middle, hasher, table)
-  claim are_suspects(first + second, serials, 0, hasher, table)
 }

@@ -82,7 +82,6 @@ pub fn Stems.append(edit self, other: Stems) -> Size {
   offset = @bytes.size
   @bytes.extend(other.bytes)
   proof stems_stay(old @bytes, @bytes)
-  proof entries_stay(old self, self)
   proof entries_move(other, self, offset)
   offset
 }

@@ -93,7 +93,6 @@ proof fn trace_leads_home(
     and leads_home(path, buckets, hashes, shape, start, homes)
 
   trail_leads_home(visits, last, buckets, hashes, shape, start, homes)
-  prove every at in 1..path.size { path[at] == trail(visits, last)[at - 1] }
 }
 
 proof fn trail_leads_home(
@@ -129,10 +128,6 @@ proof fn trail_leads_home(
 
   if visits[link.visit].link is some(next) {
     trail_leads_home(visits, next, buckets, hashes, shape, start, homes)
-    prove slots == [link.slot] + trail(visits, next)
-    prove every at in 1..slots.size { slots[at] == trail(visits, next)[at - 1] }
-  } else {
-    prove slots == [link.slot]
   }
 }
 
@@ -169,8 +164,6 @@ pub proof fn shift_keeps<T: Exact>(items: [T], path: [Size], item: T) {
   claim every slot, before in items {
     slot == path[0] or any held in after { identical(before, held) }
   }
-
-  shift_moves(items, path, item)
 }
 
 pub proof fn shift_maps<T: Exact, U: Exact>(items: [T], path: [Size], item: T, f: fn(T) -> U) {
@@ -179,7 +172,6 @@ pub proof fn shift_maps<T: Exact, U: Exact>(items: [T], path: [Size], item: T, f
 
   if path.last() is some(slot) and slot < items.size {
     shift_maps(items.with_item_at(slot, item), path[..path.size - 1], items[slot], f)
-    prove identical(items.with_item_at(slot, item).map(f), items.map(f).with_item_at(slot, f(item)))
   }
 }
 
@@ -214,7 +206,6 @@ proof fn moves_keep_filed(
     if at + 1 < path.size {
       prove moved[slot] == hashes[path[at + 1]]
         and tags_of(after)[slot] == tags_of(before)[path[at + 1]]
-      prove may_move(hashes, shape, start, path[at + 1], slot / slots_per_bucket)
     }
   }
 }

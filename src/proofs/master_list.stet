@@ -24,28 +24,7 @@ proof fn slots_cover(master: MasterList) {
     every place, record in segment {
       master.records().get(at * master.segment_size + place) == record
     }
-  } by {
-    index_splits(at, place, master.segment_size)
   }
-
-  prove every slot, record in master.records() { has_record(master.segments, record) } by {
-    quotient_bound(slot, master.segment_size, master.segments.size)
-    prove master.segments[slot / master.segment_size][slot % master.segment_size] == record
-  }
-}
-
-proof fn one_slot_changes(
-  before: [List<Record>],
-  after: [List<Record>],
-  size: Size,
-  slot: Size,
-  record: Record,
-) {
-  require size > 0, slot / size < before.size, every segment in before { segment.size == size }
-  require after
-    == before.with_item_at(slot / size, before[slot / size].with_item_at(slot % size, record))
-  claim slot < before.size * size and flat(before, size)[slot] == before[slot / size][slot % size]
-  claim flat(after, size) == flat(before, size).with_item_at(slot, record)
 }
 
 // A master list that's made of numbers that were laid out has just those, in the table's slots.

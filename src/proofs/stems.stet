@@ -65,9 +65,6 @@ proof fn stem_reads_back(bytes: [u8], start: Size, key: u64, serial: [u8]) {
   require bytes[start + 8..]
     == leb128.encoding(serial.size) + serial[..max(serial.size - tail_size, 0)]
   claim has_key(bytes, start, key) and has_stem_of(bytes, start, serial)
-
-  leb128.reads_back(bytes[start + 8..], u64(serial.size))
-  unfold stored_stem(bytes, start)
 }
 
 // A varint is read from its own bytes, whatever follows them.
@@ -90,14 +87,10 @@ proof fn stem_moves(bytes: [u8], longer: [u8], offset: Int, start: Int) {
   require appears_at(longer, bytes, offset), stored_stem(bytes, start) is not none
   claim stored_stem(longer, start + offset) == stored_stem(bytes, start)
 
-  unfold stored_stem(bytes, start)
-  unfold stored_stem(longer, start + offset)
   rest = bytes[start + 8..]
   longer_rest = longer[start + offset + 8..]
-  prove rest.is_prefix_of(longer_rest)
   end_stays(rest, longer_rest, 0)
   value_stays(rest, longer_rest, leb128.end(rest, 0))
-  prove longer.load_le64(start + offset) == bytes.load_le64(start)
 }
 
 proof fn stems_stay(bytes: [u8], longer: [u8]) {
@@ -138,12 +131,6 @@ proof fn entry_moves(other: Stems, joined: Stems, offset: Size, record: Record, 
   require moved == record + (offset << tail_bits)
   claim joined.entry(moved) == other.entry(record)
 
-  unfold other.entry(record)
-  unfold joined.entry(moved)
   stem_moves(other.bytes, joined.bytes, offset, start_of(record))
-  prove start_of(moved) == start_of(record) + offset
-  prove u8.wrap(moved) == u8.wrap(record)
-  prove u8.wrap(moved >> 8) == u8.wrap(record >> 8)
-  prove u8.wrap(moved >> 16) == u8.wrap(record >> 16)
   prove moved <<% 40 == record <<% 40
 }
