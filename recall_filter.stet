@@ -127,46 +127,31 @@ pub fn Filter.check_all(edit self, serials: [Str]) -> List<Answer> {
 
   var answers = List.filled(serials.size, Answer.safe), done = 0, window = max_window
   while done < serials.size {
-    invariant 0 <= done and window > 0 and answers.size == serials.size
-    invariant @keeps_recalls(old self) and @are_right(answers[..done], serials[..done])
-    invariant @uncounted_reads() == (old self).uncounted_reads()
+    invariant window > 0 and @has_answered(done, answers, serials, old self)
     invariant identical(self, Filter.check_each.after(done).self)
     invariant answers[..done] == Filter.check_each.after(done).answers
-    invariant every at in done..serials.size { answers[at] == :safe }
 
     (start, adaptations) = (done, @counts.adaptations)
     var end = min(start + window, serials.size)
     suspects = @screen(serials[start..end])
-    spec screened = self
+    spec screened = @table
     for next, suspect in suspects {
       invariant done == start + if next == 0 { 0 } else { suspects[next - 1].at + 1 }
-      invariant answers.size == serials.size and end == min(start + window, serials.size)
-      invariant @keeps_recalls(old self) and @are_right(answers[..done], serials[..done])
-      invariant @uncounted_reads() == (old self).uncounted_reads()
+      invariant end == min(start + window, serials.size)
+      invariant @table == screened and @counts.adaptations == adaptations
+      invariant @has_answered(done, answers, serials, old self)
       invariant identical(self, Filter.check_each.after(done).self)
       invariant answers[..done] == Filter.check_each.after(done).answers
-      invariant every at in done..serials.size { answers[at] == :safe }
-      invariant @table == screened.table
-        and @hasher == screened.hasher
-        and @counts.adaptations == adaptations
 
       at = start + suspect.at
-      prove every skipped in done..at { not @table.has_match(@hasher.hash(serials[skipped])) }
-      prove every skipped in done..at { not @is_recalled(serials[skipped]) } by {
-        recalls_match(self, serials[skipped])
-      }
-
+      proof unmatched_are_safe(self, serials, done, at)
       proof unmatched_are_skipped(old self, serials, done, at)
       @count_unread(at - done)
       prove identical(self, Filter.check_each.after(at).self)
-      prove answers[..at] == Filter.check_each.after(at).answers
-      prove suspect.hash == @hasher.hash(serials[at]) and @table.has_match(suspect.hash)
       answers[at] = @look_closely(serials[at], suspect.hash)
       proof unfold Filter.check
-      prove identical(self, Filter.check_each.after(at + 1).self)
-      prove Filter.check_each.after(at + 1).answers
-        == Filter.check_each.after(at).answers + [answers[at]]
       done = at + 1
+      prove identical(self, Filter.check_each.after(done).self)
 
       // A later question that was screened out could match the new tag, so the window ends here.
       if @counts.adaptations != adaptations {
@@ -175,15 +160,9 @@ pub fn Filter.check_all(edit self, serials: [Str]) -> List<Answer> {
       }
     }
 
-    prove every skipped in done..end { not @table.has_match(@hasher.hash(serials[skipped])) }
-    prove every skipped in done..end { not @is_recalled(serials[skipped]) } by {
-      recalls_match(self, serials[skipped])
-    }
-
+    proof unmatched_are_safe(self, serials, done, end)
     proof unmatched_are_skipped(old self, serials, done, end)
     @count_unread(end - done)
-    prove identical(self, Filter.check_each.after(end).self)
-    prove answers[..end] == Filter.check_each.after(end).answers
     done = end
 
     // If slots adapt often, a smaller window wastes less of the screening.
@@ -244,20 +223,19 @@ fn Filter.look_closely(edit self, serial: Str, hash: u64) -> Answer {
   :safe
 }
 
-// The plain version of `check_all`.
+// The plain version of `check_all`, which is proved to do the same. Keep it this plain.
 fn Filter.check_each(edit self, serials: [Str]) -> List<Answer> {
   claim @keeps_recalls(old self) and @are_right(result, serials)
   claim @uncounted_reads() == (old self).uncounted_reads()
 
   var answers = List<Answer>()
   for serial in serials { answers.push(@check(serial)) }
-
   answers
 }
 
 // Finds the questions that match some slot, and starts to load what answering them will read.
 fn Filter.screen(self, serials: [Str]) -> List<Suspect> {
-  require serials.size <= max_window
+  proved require serials.size <= max_window
   claim are_suspects(result, serials, 0, @hasher, @table)
   claim never panics
   claim terminates

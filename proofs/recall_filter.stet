@@ -16,6 +16,30 @@ proof fn recalls_match(filter: Filter, serial: Str) {
   claim if filter.is_recalled(serial) { filter.table.has_match(hash) }
 }
 
+// The first questions have been answered rightly and counted, and the other answers still say safe.
+spec fn Filter.has_answered(
+  self,
+  done: Int,
+  answers: [Answer],
+  serials: [Str],
+  before: Filter,
+) -> Bool {
+  0 <= done <= serials.size
+    and answers.size == serials.size
+    and @keeps_recalls(before)
+    and @uncounted_reads() == before.uncounted_reads()
+    and @are_right(answers[..done], serials[..done])
+    and every at in done..serials.size { answers[at] == :safe }
+}
+
+proof fn unmatched_are_safe(filter: Filter, serials: [Str], from: Size, to: Size) {
+  require from <= to <= serials.size
+  require every at in from..to { not filter.table.has_match(filter.hasher.hash(serials[at])) }
+  claim every at in from..to { not filter.is_recalled(serials[at]) } by {
+    recalls_match(filter, serials[at])
+  }
+}
+
 // What `check_each` does with a stretch of questions that match no slot.
 proof fn unmatched_are_skipped(first: Filter, serials: [Str], from: Size, to: Size) {
   spec before = Filter.check_each.given(first, serials).after(from).self
