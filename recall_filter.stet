@@ -180,6 +180,7 @@ pub fn Filter.add(edit self, serial: Str) -> Bool {
   // This number is recalled, along with every earlier one and no other.
   claim @recalls_also(serial, old self)
   claim result == not (old self).is_recalled(serial) and @size == old @size + Int(result)
+  claim if not result { @table == old @table }
 
   // Every read is counted as upkeep, and a rebuild makes one for each record.
   claim Counts { ..@counts, upkeep_reads: old @counts.upkeep_reads } == old @counts

@@ -91,6 +91,14 @@ test "recalled numbers are still found after their slots have been through every
   expect filter.counts.adaptations >= 30
 }
 
+test "a slot goes round its selectors in a circle" {
+  var filter = Filter.of(["R0"])
+  for selector in [1, 2, 3, 0, 1] {
+    expect filter.check(filter.find_mistaken()) == :safe
+    expect selector_of(filter.table.tag(0)) == selector
+  }
+}
+
 // Under this seed, the prefix cancels the hasher's key. So numbers of up to 23 bytes that have it,
 // and end in the same eight, get the same hash, and with it the same homes and fingerprints.
 const weak_seed: u64 = 139_792
