@@ -33,7 +33,7 @@ KT-2000 is safe
 | `counts` | Has `questions`, `slow_reads`, `reads_avoided`, `false_alarms` and `adaptations`, and `upkeep_reads` for the reads that `add` made. |
 | `size`, `memory_bytes()` | How many numbers are recalled, and the memory that their slots take, without the master list. |
 
-`Filter.of`, `check_all` and a rebuild use idle cores on large inputs. The answers and counts are the same on any number of cores.
+`Filter.of`, `check_all` and a rebuild use idle cores on large inputs. The answers and counts are the same on any number of cores, which test/cores.stet checks.
 
 demo/main.stet plays three days of a hotline. Build and run it with `stet build demo/main.stet -o tmp/demo && tmp/demo`.
 
@@ -70,14 +70,26 @@ A single question mostly waits for memory, for the caller's text and then for th
 | 10,000,000 | 60 ns | 7 ns | 260 ns | 20 ns | 0.8 µs |
 
 ## What's proved
-These hold for every call of `check` that returns.
-- If each number on the master list is stored with its true hash and has its fingerprint in place, none of them is called safe, and they're all still in place afterward, whatever has adapted. That `Filter.of` and `add` put them in place is only tested.
-- A recall is announced only if the master list has that number, and was read during the call.
-- After a safe answer, no slot matches that number any more, unless all four of the slot's choices would. A question that matches no slot makes no slow read.
-- `questions` goes up by one, `slow_reads` by the reads that the master list counted, and `reads_avoided` by one exactly when there were none.
+These hold for any numbers, any seed and any run of calls. proved.stet states the first, and the one on asking again, as a caller sees them.
+- **A number is called recalled exactly when it was given to `Filter.of` or `add`.** That's so for `check` and `check_all`, whatever has adapted, moved or been rebuilt. `add` returns true, and `size` goes up by one, exactly when the number is new. Adding a repeat changes no slot.
+- **A recall is announced only after a read of the master list** during that call.
+- **Each false alarm changes its slot to a fingerprint that rejects the number,** unless none of the slot's four does. Only slots that matched are changed. So with that exception, asking again right away about an innocent number costs no slow read.
+- **`check`'s counts are exact.** `questions` goes up by one, `slow_reads` by the master list's reads, `reads_avoided` by one if there were none, `false_alarms` by those reads less one for a recall, and `adaptations` by the number of slots that changed. A question that matches no slot makes no read.
+- **`add`'s reads all go to `upkeep_reads`,** and it changes no other count. A rebuild makes at least one for each record on the master list. A new filter's counts are zero.
+- **`check_all` does just what `check` would** for each number in turn: the same answers, counts and adaptations. It returns whenever those calls would.
+
+### Where the proofs stop
+- They're about calls that return. Indexes and sums that aren't proved are checked at run time, and so is the rule that a slot with a fingerprint has a record. Any of those would panic, and not give a wrong answer.
+- They assume Stet's standard library, and that a parallel loop gives the result that a plain one would.
+- A read is what src/master_list.stet counts as one. Its records are private, and each method that hands one out is proved to count it, but a new method would need its own claim. Prefetching isn't counted.
+- The claims on adapting take a number's four fingerprints, and what matches them, from src/fingerprints.stet. They'd still hold if the four were poor choices.
 
 ## What's only tested
-- `Filter.of` and `add` lose no number and invent none. Generated runs of adds and questions are compared with a plain list, and filters of several segments with a plain Set.
-- `check_all` does what `check` would.
-- The memory for each number, the rate of false alarms, and the other three counts.
-- Nothing panics and every rebuild ends. Indexes and sums that aren't proved are checked at run time.
+- Nothing panics, and every build and rebuild ends.
+- `Filter.of` finds every repeat, so that `size` starts as the count of different numbers. That it drops nothing but repeats is proved.
+- The memory for each number, and the rate of false alarms.
+- The hash spreads numbers evenly, and a slot nearly always has a fingerprint that rejects a mistaken number.
+- The order in which a slot tries its selectors.
+- Real threads change nothing. test/cores.stet plays one season on all of the machine's cores, and then on at most three, two and one, and compares the answers, counts, size and memory. test/season.stet compares filters of several segments with a plain Set.
+
+Generated runs of adds and questions are also compared with a plain list, which keeps its own tally of the counts.
