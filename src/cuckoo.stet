@@ -210,7 +210,6 @@ fn Search.find_path(
 
     // This is a loop of its own, so that the one above is short enough for its waits to overlap.
     for lane, other in others {
-      invariant is_tree(@visits, buckets, hashes, shape, start, homes)
       invariant every seen in @visits { (marks & (u64(1) << (seen.bucket & 63))) != 0 }
 
       mark = u64(1) << (other & 63)

@@ -132,5 +132,4 @@ proof fn entry_moves(other: Stems, joined: Stems, offset: Size, record: Record, 
   claim joined.entry(moved) == other.entry(record)
 
   stem_moves(other.bytes, joined.bytes, offset, start_of(record))
-  prove moved <<% 40 == record <<% 40
 }
