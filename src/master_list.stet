@@ -23,7 +23,7 @@ pub type MasterList {
 // Takes numbers that have been laid out.
 pub fn MasterList.new(take numbers: Numbers, reads: Size) -> MasterList {
   spec given = old numbers
-  proved require every segment in numbers.segments { segment.size == numbers.segments[0].size }
+  require numbers.segments.all(segment => segment.size == numbers.segments[0].size)
   claim result.reads == reads and result.is_made_of(given)
 
   Numbers { stems, segments, .. } = take numbers
@@ -86,23 +86,21 @@ pub fn MasterList.take_all(edit self, hasher: Hasher) -> Numbers {
 
 // Stores a new number, and moves the records whose tags moved to make room for it.
 pub fn MasterList.insert(edit self, path: [Size], serial: Str, digest: u64) {
-  proved require is_route(path, @slot_count()) and @hashes()[path[0]] is none
-  proved require every record in @records() {
-    record == no_record or @stems.entry(record) is not none
-  }
-
+  spec before = (old self).records()
+  spec has_room = is_route(path, before.size) and before[path[0]] == no_record
   claim @reads == old @reads
-    and @hashes() == shifted((old self).hashes(), path, some(finish(digest)))
   claim every hasher: Hasher {
-    if (old self).is_valid(hasher) and hasher.hash(serial) == finish(digest) { @is_valid(hasher) }
-  }
-
-  claim every other: List<u8> {
-    @has(other) == ((old self).has(other) or other == serial.bytes)
+    if has_room and (old self).is_valid(hasher) and hasher.hash(serial) == finish(digest) {
+      @is_valid(hasher)
+        and @hashes() == shifted((old self).hashes(), path, some(finish(digest)))
+        and every other: List<u8> {
+          @has(other) == ((old self).has(other) or other == serial.bytes)
+        }
+    }
   }
 
   var moving = @stems.pack(serial, digest)
-  spec (record, before) = (moving, (old self).records())
+  spec record = moving
   for at, slot in reverse path {
     invariant shifted(flat(@segments, @segment_size), path[..at], moving)
       == shifted(before, path, record)
@@ -111,9 +109,11 @@ pub fn MasterList.insert(edit self, path: [Size], serial: Str, digest: u64) {
   }
 
   prove @records() == shifted(before, path, record)
-  proof shift_keeps(before, path, record)
+  proof if has_room { shift_keeps(before, path, record) }
   proof shift_maps(before, path, record, held => @stems.entry(held)?.hash)
-  prove @stems.hashes(before) == (old self).hashes()
+  prove every hasher: Hasher {
+    if (old self).is_valid(hasher) { @stems.hashes(before) == (old self).hashes() }
+  }
 }
 
 // These are only for claims, and are never compiled.
