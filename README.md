@@ -90,6 +90,7 @@ These hold for any numbers, any seed and any run of calls. proved.stet states th
 - The memory for each number, and the rate of false alarms.
 - The hash spreads numbers evenly, and a slot nearly always has a fingerprint that rejects a mistaken number.
 - The order in which a slot tries its selectors.
+- An `add` that doesn't rebuild keeps what the slots have learned.
 - Real threads change nothing. test/cores.stet plays one season on all of the machine's cores, and then on at most three, two and one, and compares the answers, counts, size and memory. test/season.stet compares filters of several segments with a plain Set.
 
 Generated runs of adds and questions are also compared with a plain list, which keeps its own tally of the counts.

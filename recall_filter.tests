@@ -150,6 +150,39 @@ test "a rebuild costs one read for each number, and finding a repeat costs one" 
   expect not filter.add("R0") and filter.counts == Counts { upkeep_reads: 20 }
 }
 
+// Moves every full slot off its first fingerprint, and returns the tag that each record then has.
+fn Filter.adapt_every_slot(edit self) -> List<(Record, u16)> {
+  for slot in 0..@table.slot_count() {
+    if @table.tag(slot) == 0 { continue }
+    owner = @master.read(slot)
+    @table.adapt(slot, Fingerprints.of(@master.stems.hash(owner)).tag(slot % 3 + 1))
+  }
+
+  @tagged_records()
+}
+
+fn Filter.tagged_records(edit self) -> List<(Record, u16)> {
+  var tagged = List<(Record, u16)>()
+  for slot in 0..@table.slot_count() {
+    if @table.tag(slot) != 0 { tagged.push((@master.read(slot), @table.tag(slot))) }
+  }
+
+  tagged
+}
+
+test "an add that doesn't rebuild keeps what each slot has learned, even if its number moves" {
+  var filter = Filter.of(numbered("R", 100)), moves = 0
+  for serial in numbered("new ", 100) {
+    (learned, memory) = (filter.adapt_every_slot(), filter.memory_bytes())
+    expect filter.add(serial)
+    if filter.memory_bytes() != memory { continue }  // It rebuilt.
+    expect Set.of(filter.tagged_records()).has_all(Set.of(learned))
+    moves += filter.search.path.size - 1
+  }
+
+  expect moves >= 20
+}
+
 test "adding a number whose homes are crowded rebuilds the filter with another hasher" {
   crowd = List.filled_by(10, colliding)
   var filter = Filter.of(numbered("R", 1000), weak_seed)
