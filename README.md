@@ -45,9 +45,18 @@ It's an adaptive cuckoo filter. A number has two home buckets of four slots, and
 - `check_all` screens its list in batches that wait for memory together, and then reads for the few that matched, in order (src/screening.stet).
 - The simulated master list packs a number into 8 bytes: its last three, and a reference to the rest, which a run of numbers shares (src/stems.stet). A number that shares nothing takes its own size and 6 bytes more. The references reach a terabyte.
 
-A new filter takes 2.11 bytes for each number, and one that has grown takes up to 2.4, plus a few bytes in all. To grow, `add` reads the whole master list and rebuilds the table, which forgets what the slots had learned. That averages about 14 slow reads for each number added, so give `Filter.of` as many as you can.
+A new filter takes 2.11 bytes for each number, and one that has grown takes up to 2.4, plus a few bytes in all. To grow, `add` reads the whole master list and rebuilds the table, which forgets what the slots had learned. A new filter does that once it has grown by just 1%, and then after each further eighth or so. In the long run that averages about 15 slow reads for each number added, so give `Filter.of` as many as you can.
 
-A slot remembers only its selector. So a later false alarm can bring back a fingerprint that matches an earlier mistaken number, which then costs one more read. With a million recalls and a million callers, the first round of calls made 457 slow reads and the next six made none. With hundreds of callers for each recall, the slots take longer to settle, and a few may never settle, since each of their four choices matches some caller.
+A slot remembers only its selector. So a later false alarm can bring back a fingerprint that matches an earlier mistaken number, which then costs one more read. With a million recalls and a million callers, the first round of calls made 457 slow reads and the next six made none. But a slot never settles if each of its four choices matches some caller, so **with thousands of callers for each recall, adapting saves little or nothing.** Here a million innocent callers each ask once a round:
+
+| Recalled numbers | Slow reads in the first round | In the thirtieth |
+|-:|-:|-:|
+| 10,000 | 432 | 0 |
+| 1,000 | 467 | 32 |
+| 500 | 431 | 138 |
+| 200 | 462 | 462 |
+
+The hash isn't cryptographic. Someone who knows the seed can make up an innocent number that costs a slow read every time, or a list of recalls that builds slowly and takes more memory. The answers stay right. If numbers come from someone you don't trust, pass a random seed.
 
 ## Speed
 These times are from a shared Xeon with four cores, where they vary by up to 2x. A slow read takes no time in them.
