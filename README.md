@@ -92,14 +92,15 @@ These hold for any numbers, any seed and any run of calls. proved.stet states th
 - They assume Stet's standard library, and that a parallel loop gives the result that a plain one would.
 - A read is what src/master_list.stet counts as one. Its records are private, and each method that hands one out is proved to count it, but a new method would need its own claim. Prefetching isn't counted.
 - The claims on adapting take a number's four fingerprints, and what matches them, from src/fingerprints.stet. They'd still hold if the four were poor choices.
+- If a question about a recalled number meets a slot that can't reject it, it isn't proved that its other false alarms adapt.
 
 ## What's only tested
 - Nothing panics, and every build and rebuild ends.
 - `Filter.of` finds every repeat, so that `size` starts as the count of different numbers. That it drops nothing but repeats is proved.
-- The memory for each number, and the rate of false alarms.
+- The memory for each number, the rate of false alarms, and that `add` seldom rebuilds.
 - The hash spreads numbers evenly, and a slot nearly always has a fingerprint that rejects a mistaken number.
 - The order in which a slot tries its selectors.
-- An `add` that doesn't rebuild keeps what the slots have learned.
+- Learning lasts beyond the next question: a crowd of repeat callers stops costing reads, and an `add` that doesn't rebuild keeps what the slots have learned.
 - Real threads change nothing. test/cores.stet plays one season on all of the machine's cores, and then on at most three, two and one, and compares the answers, counts, size and memory. test/season.stet compares filters of several segments with a plain Set.
 
 Generated runs of adds and questions are also compared with a plain list, which keeps its own tally of the counts.

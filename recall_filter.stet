@@ -96,7 +96,7 @@ pub inline fn Filter.check(edit self, serial: Str) -> Answer {
     every slot in 0..@table.slot_count() { @has_learned(slot, @hasher.hash(serial)) }
   }
 
-  // Whatever the answer, each false alarm changes its slot to reject the number, if a choice does.
+  // Whatever the answer, each false alarm adapts its slot, unless some slot has no choice.
   claim @has_adapted(serial, @hasher.hash(serial), old self)
 
   // The master list is read only if some slot matches.
