@@ -1,22 +1,21 @@
 # Notes
 
 ## Open questions about the spec
-- Are `ab-100` and `AB-100` the same serial number? The spec doesn't say, so numbers are compared byte for byte. A hotline has to put the recalled numbers and its callers' numbers in one spelling, or a recalled number that's spelled another way is called safe.
-- What is a slow read "avoided"? Here it's a question that was answered with no slow read, since a hotline without the filter would make one for each question.
-- Must repeated questions stop costing slow reads even when there are thousands of callers for each recall? Here they don't, since a slot has only four choices (README.md has figures). Giving a short list more room would help, but would take over two bytes for each number.
-- May the filter forget what it has learned when it grows? Here it does, and each mistaken number can then cost a read again. Keeping that would mean storing the mistaken numbers.
-- Could callers or the recall list be hostile? Here they're taken not to be, so the default seed is 0 and runs repeat exactly. With a known seed, made-up numbers can cost time, memory and slow reads, but never change an answer.
+- Does it cost slow reads when the master list frees the memory of withdrawn numbers? Here it doesn't. That's the simulated store's own housekeeping, which tells the filter nothing and changes no slot. If it were counted, a withdrawal within the plan would now and then cost as many reads as a rebuild.
 
 ## Rules that must always hold
-1. A recalled number is never reported as safe, however many slots have adapted.
+1. A number is called recalled exactly when it has been listed or added, and not withdrawn since, however many slots have adapted. Withdrawing one number never changes the answer for another.
 2. A recall is announced only after the master list confirms it.
 3. After a false alarm, the slot takes a fingerprint that rejects the mistaken number, whenever one of its choices does. So asking again right away costs no slow read.
-4. The counts are honest: every read of the master list is counted, and a read is called avoided only if the question made none.
-5. The filter takes about two bytes for each recalled number.
+4. The counts are honest: every read of the master list is counted, and a read is called avoided only if the question made none. The reads of adds, withdrawals and bulletins all go to upkeep, and they change no other count.
+5. The filter takes about two bytes for each number recalled or planned for, whichever is more: at most 2.4 at the start and 3 after any call, plus 64 in all. Numbers crafted against the seed are excused.
+6. A bulletin takes effect whole, or not at all. One that has a number in both lists is refused, and changes not even a count.
 
 ## Other rules
 - A slot tries its selectors in a circle, starting after its current one. If none of them rejects the mistaken number, the slot stays as it is, and that number costs a slow read each time.
 - A question about a recalled number can raise a false alarm at another slot first. That slot adapts too.
 - Any text is a serial number, even an empty one.
-- A recall can't be withdrawn.
-- `add` doesn't count as a question, and a repeat that it finds adapts no slot.
+- Adds, withdrawals and bulletins adapt no slot. Unless they rebuild, every number that stays keeps what its slot has learned.
+- A bulletin rebuilds at most once, and its withdrawals make room for its recalls.
+- While the size stays within the plan, nothing rebuilds unless a number can't be placed. The plan isn't a limit, and lasts through rebuilds.
+- Adding and withdrawing a few numbers over and over doesn't keep rebuilding a list of 1,000 or more, and withdrawn numbers don't pile up in the master list's memory.
