@@ -2,12 +2,13 @@
 // proofs, and users can't import it.
 import ./recall_filter { Answer, Filter }
 
-pub type Call = add(Text) | check(Text) | check_all(List<Text>)
+pub type Call = add(Text) | withdraw(Text) | check(Text) | check_all(List<Text>)
 
-// After any calls at all, a number is called recalled exactly when it was listed or added. The
-// claim uses none of the filter's own terms, so a mistake in those can't hide one in the code.
+// After any calls at all, a number is called recalled exactly when it was listed or added, and not
+// withdrawn since. The claim uses none of the filter's own terms, so a mistake in those can't hide
+// one in the code.
 pub fn answer_after(recalled: [Str], seed: u64, calls: [Call], serial: Str) -> Answer {
-  claim (result == :recalled) == (recalled.has(serial) or was_added(serial, calls))
+  claim (result == :recalled) == is_in_force(serial, recalled, calls)
 
   var filter = filter_after(recalled, seed, calls)
   filter.check(serial)
@@ -17,7 +18,7 @@ pub fn answer_after(recalled: [Str], seed: u64, calls: [Call], serial: Str) -> A
 pub fn answers_after(recalled: [Str], seed: u64, calls: [Call], serials: [Str]) -> List<Answer> {
   claim result.size == serials.size
   claim every at, serial in serials {
-    (result[at] == :recalled) == (recalled.has(serial) or was_added(serial, calls))
+    (result[at] == :recalled) == is_in_force(serial, recalled, calls)
   }
 
   var filter = filter_after(recalled, seed, calls)
@@ -37,13 +38,14 @@ pub fn cost_of_asking_again(edit filter: Filter, serial: Str) -> Int {
 
 fn filter_after(recalled: [Str], seed: u64, calls: [Call]) -> Filter {
   claim every serial: Str {
-    result.is_recalled(serial) == (recalled.has(serial) or was_added(serial, calls))
+    result.is_recalled(serial) == is_in_force(serial, recalled, calls)
   }
 
   var filter = Filter.of(recalled, seed)
   for call in calls {
     match call {
       :add(serial) => _ = filter.add(serial)
+      :withdraw(serial) => _ = filter.withdraw(serial)
       :check(serial) => _ = filter.check(serial)
       :check_all(serials) => _ = filter.check_all(serials)
     }
@@ -52,6 +54,13 @@ fn filter_after(recalled: [Str], seed: u64, calls: [Call]) -> Filter {
   filter
 }
 
-spec fn was_added(serial: Str, calls: [Call]) -> Bool {
-  any call in calls { call is :add(added) and added == serial }
+// Whether a number's recall stands. The latest call that recalled or withdrew it decides.
+spec fn is_in_force(serial: Str, recalled: [Str], calls: [Call]) -> Bool {
+  latest = calls.last() else return recalled.has(serial)
+  was_in_force = is_in_force(serial, recalled, calls[..calls.size - 1])
+  match latest {
+    :add(added) => was_in_force or added == serial
+    :withdraw(withdrawn) => was_in_force and withdrawn != serial
+    :check(_) | :check_all(_) => was_in_force
+  }
 }

@@ -37,7 +37,7 @@ pub data Counts {
   reads_avoided: Size = 0,  // Questions that were answered with no slow read.
   false_alarms: Size = 0,   // Slow reads that found some other serial number.
   adaptations: Size = 0,    // False alarms after which the slot took another fingerprint.
-  upkeep_reads: Size = 0,   // Reads of the master list that `add` made.
+  upkeep_reads: Size = 0,   // Reads of the master list that were made to change it.
 }
 
 // The recalled numbers: their fingerprints in memory, and the simulated master list behind them.
@@ -50,9 +50,9 @@ pub type Filter {
   pub readonly counts: Counts = Counts {},
 } where counts.reads_avoided <= counts.questions
   claim @is_sound()
-  // No call withdraws a recall, or makes a read that it doesn't count.
+  // No call makes a read that it doesn't count, and only a withdrawal ends a recall.
   claim every pub method { @uncounted_reads() == (old self).uncounted_reads() }
-  claim every pub method {
+  claim every pub method except [withdraw] {
     every serial: Str {
       if (old self).is_recalled(serial) { @is_recalled(serial) }
     }
@@ -183,14 +183,13 @@ pub fn Filter.add(edit self, serial: Str) -> Bool {
   claim if not result { @table == old @table }
 
   // Every read is counted as upkeep, and a rebuild makes one for each record.
-  claim Counts { ..@counts, upkeep_reads: old @counts.upkeep_reads } == old @counts
-  claim @counts.upkeep_reads == old @counts.upkeep_reads + @reads_since(old self)
+  claim @has_counted_upkeep(old self)
   claim if Filter.rebuild_with called { @reads_since(old self) >= (old @master).record_count() }
 
   reads_before = @master.reads
   hash = @hasher.hash(serial)
   @prefetch_records(hash)
-  is_new = not @is_listed(serial, hash)
+  is_new = @find_slot(serial, hash) is none
   if is_new {
     if not @insert(serial, hash) { @rebuild_with(serial) }
     @size += 1
@@ -198,6 +197,20 @@ pub fn Filter.add(edit self, serial: Str) -> Bool {
 
   @counts.upkeep_reads += @master.reads - reads_before
   is_new
+}
+
+// Withdraws a recall. Returns false if the number wasn't recalled.
+pub fn Filter.withdraw(edit self, serial: Str) -> Bool {
+  // This number is safe, and no other's answer changes.
+  claim @recalls_all_but(serial, old self)
+  claim result == (old self).is_recalled(serial) and @size == old @size - Int(result)
+  claim if not result { @table == old @table and @keeps_recalls(old self) }
+  claim @has_counted_upkeep(old self)
+
+  reads_before = @master.reads
+  was_recalled = @remove(serial)
+  @counts.upkeep_reads += @master.reads - reads_before
+  was_recalled
 }
 
 // The memory that the fingerprints and selectors take. It leaves out the simulated master list.
@@ -338,23 +351,52 @@ fn Filter.prefetch_records(self, hash: u64) {
   @master.prefetch(homes.second * slots_per_bucket)
 }
 
-fn Filter.is_listed(edit self, serial: Str, hash: u64) -> Bool {
+// Returns a recalled number's slot. Unlike a question, it adapts none.
+fn Filter.find_slot(edit self, serial: Str, hash: u64) -> Size? {
   proved require hash == @hasher.hash(serial)
-  claim result == @is_recalled(serial) and @keeps_recalls(old self)
-  claim @reads_since(old self) >= Int(result)
+  claim (result is not none) == @is_recalled(serial) and @keeps_recalls(old self)
+  claim if result is some(slot) { @master.has_at(slot, serial) }
+  claim @reads_since(old self) >= Int(result is not none)
 
   proof recalls_match(self, serial)
-  if @table.rules_out(hash) { return false }
+  if @table.rules_out(hash) { return none }
   for slot in @table.matches(hash) {
     invariant every other in 0..@table.slot_count() {
       _rest.has_left(other) or not @master.has_at(other, serial)
     }
 
     record = @master.read(slot)
-    if @master.stems.is_same(record, serial) { return true }
+    if @master.stems.is_same(record, serial) { return slot }
   }
 
-  false
+  none
+}
+
+// Takes a number off the list, and returns whether it was on it.
+fn Filter.remove(edit self, serial: Str) -> Bool {
+  claim @recalls_all_but(serial, old self)
+  claim result == (old self).is_recalled(serial) and @size == old @size - Int(result)
+  claim if not result { @table == old @table and @keeps_recalls(old self) }
+  claim @reads_since(old self) >= Int(result)
+
+  hash = @hasher.hash(serial)
+  @prefetch_records(hash)
+
+  // Looking again seldom takes more than a glance. With it, the number ends up safe even if
+  // `Filter.of` missed a repeat.
+  var was_listed = false
+  while @find_slot(serial, hash) is some(slot) {
+    @vacate(slot)
+    was_listed = true
+  }
+
+  @size -= Int(was_listed)
+  was_listed
+}
+
+fn Filter.vacate(edit self, slot: Size) {
+  last = @table.remove(slot)
+  @master.remove(slot, last)
 }
 
 // Returns false if the table has no room.
@@ -406,10 +448,22 @@ spec fn Filter.recalls_also(self, serial: Str, before: Filter) -> Bool {
   }
 }
 
+spec fn Filter.recalls_all_but(self, serial: Str, before: Filter) -> Bool {
+  every other: Str {
+    @is_recalled(other) == (before.is_recalled(other) and other != serial)
+  }
+}
+
 spec fn Filter.reads_since(self, before: Filter) -> Int { @master.reads - before.master.reads }
 
 spec fn Filter.uncounted_reads(self) -> Int {
   @master.reads - @counts.slow_reads - @counts.upkeep_reads
+}
+
+// Every read has gone to upkeep, and no other count has changed.
+spec fn Filter.has_counted_upkeep(self, before: Filter) -> Bool {
+  Counts { ..@counts, upkeep_reads: before.counts.upkeep_reads } == before.counts
+    and @counts.upkeep_reads == before.counts.upkeep_reads + @reads_since(before)
 }
 
 // What one question does to the counts.

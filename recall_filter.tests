@@ -63,8 +63,8 @@ test "about one new innocent number in 2,000 raises a false alarm, and is still 
 fn Filter.find_mistaken(self) -> Text {
   var n = 0
   loop {
-    // The size is in the name, so that a number that's then added won't be found again.
-    serial = "innocent {@size}/{n}"
+    // Adding this number would cost a read, so with the count in its name it won't be found again.
+    serial = "innocent {@counts.upkeep_reads}/{n}"
     if @table.may_hold(@hasher.hash(serial)) { return serial }
     n += 1
   }
@@ -192,6 +192,52 @@ test "adding a number whose homes are crowded rebuilds the filter with another h
   for serial in crowd + numbered("R", 1000) { expect filter.check(serial) == :recalled }
 }
 
+test "a withdrawn number is safe until it's recalled again" {
+  var filter = Filter.of(["A", "B"])
+  expect filter.withdraw("A") and not filter.withdraw("A") and not filter.withdraw("b")
+  expect filter.size == 1 and filter.counts.upkeep_reads >= 1
+  expect filter.counts == Counts { upkeep_reads: filter.master.reads }
+  expect filter.check("A") == :safe and filter.check("B") == :recalled
+  expect filter.add("A") and filter.check("A") == :recalled
+}
+
+fn Filter.recalls_all(edit self, serials: [Str]) -> Bool {
+  serials.all(serial => @check(serial) == :recalled)
+}
+
+test "withdrawing an innocent number that matches a fingerprint changes only the upkeep count" {
+  recalled = numbered("KT-", 10_000)
+  var filter = Filter.of(recalled), second = Filter.of(recalled)
+  mistaken = second.find_mistaken()
+  expect not filter.withdraw(mistaken) and filter.table == second.table
+  expect filter.size == 10_000 and filter.counts == Counts { upkeep_reads: 1 }
+  expect second.check(mistaken) == :safe and second.counts.false_alarms == 1
+  expect filter.recalls_all(recalled)
+}
+
+test "withdrawing a number leaves the others that have the same hash" {
+  recalled = List.filled_by(3, colliding)
+  var filter = Filter.of(recalled, weak_seed)
+  gone = recalled[each(0..3)]
+  expect filter.hasher == Hasher.new(weak_seed) and not filter.withdraw(colliding(3))
+  expect filter.withdraw(gone) and not filter.withdraw(gone)
+  for serial in recalled { expect (filter.check(serial) == :safe) == (serial == gone) }
+}
+
+test "a withdrawal costs one read, and one more if another number moves into its slot" {
+  var filter = Filter.of(["A", "B", "C"])
+  expect filter.withdraw("C") and filter.counts == Counts { upkeep_reads: 1 }
+  expect filter.withdraw("A") and filter.counts == Counts { upkeep_reads: 3 }
+}
+
+test "a withdrawal that doesn't rebuild keeps what the other slots have learned" {
+  var filter = Filter.of(numbered("R", 100))
+  learned = Set.of(filter.adapt_every_slot())
+  for serial in numbered("R", 30) { expect filter.withdraw(serial) }
+  kept = Set.of(filter.tagged_records())
+  expect kept.size == 70 and learned.has_all(kept)
+}
+
 test "check_all gives the answers, counts and adaptations that check does" {
   var one_by_one = Filter.of(numbered("", 20))
   var batched = copy one_by_one
@@ -240,6 +286,15 @@ fn PlainHotline.add(edit self, edit filter: Filter, serial: Str) {
   expect filter.size == @recalled.size and filter.counts == @counts
 }
 
+fn PlainHotline.withdraw(edit self, edit filter: Filter, serial: Str) {
+  reads_before = filter.master.reads
+  expect filter.withdraw(serial) == @recalled.has(serial)
+  @recalled.retain(other => other != serial)
+  @counts.upkeep_reads += filter.master.reads - reads_before
+  expect filter.size == @recalled.size and filter.counts == @counts
+  @compare(edit filter, serial)
+}
+
 // Asks both. What a question cost is taken from the master list and the table, and not from the
 // filter's counts.
 fn PlainHotline.compare(edit self, edit filter: Filter, serial: Str) {
@@ -260,9 +315,18 @@ fn PlainHotline.compare(edit self, edit filter: Filter, serial: Str) {
   expect filter.counts == @counts
 }
 
-// Random numbers would almost never raise a false alarm, so two of the steps look for one that
+// Random numbers would almost never raise a false alarm, so some of the steps look for one that
 // does.
-type Step = add(u8) | add_lot(u8) | add_mistaken | ask(u8) | ask_mistaken_twice
+type Step =
+  | add(u8)
+  | add_lot(u8)
+  | add_mistaken
+  | withdraw(u8)
+  | withdraw_oldest(u8)
+  | withdraw_mistaken
+  | ask(u8)
+  | ask_mistaken_twice
+
 type Steps = List<Step> where it.size <= 24
 
 test "a filter agrees with a plain list" (size: u8, seed: u64, steps: Steps) {
@@ -270,9 +334,16 @@ test "a filter agrees with a plain list" (size: u8, seed: u64, steps: Steps) {
   var filter = Filter.of(plain.recalled, seed)
   for step in steps {
     match step {
+      // An empty filter has no fingerprint to mistake a number for.
+      :add_mistaken | :withdraw_mistaken | :ask_mistaken_twice if filter.size == 0 => {}
       :add(n) => plain.add(edit filter, "{n}")
       :add_lot(lot) => for serial in numbered("lot {lot}/", 9) { plain.add(edit filter, serial) }
       :add_mistaken => plain.add(edit filter, filter.find_mistaken())
+      :withdraw(n) => plain.withdraw(edit filter, "{n}")
+      :withdraw_oldest(count) => for serial in copy plain.recalled.first_items(count % 32) {
+        plain.withdraw(edit filter, serial)
+      }
+      :withdraw_mistaken => plain.withdraw(edit filter, filter.find_mistaken())
       :ask(n) => plain.compare(edit filter, "{n}")
       :ask_mistaken_twice => {
         mistaken = filter.find_mistaken()

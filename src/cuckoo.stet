@@ -1,5 +1,5 @@
 // Finds room for a tag in one of its two homes, moving others to their other homes if it has to.
-// A bucket's slots are filled in order, and never emptied.
+// A bucket's slots are filled in order, and a removal leaves no gap among them.
 
 part proofs/cuckoo
 

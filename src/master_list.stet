@@ -116,6 +116,22 @@ pub fn MasterList.insert(edit self, path: [Size], serial: Str, digest: u64) {
   }
 }
 
+// Drops a slot's record, and moves the one in `last` to its place, as their tags were. Moving a
+// record takes a slow read.
+pub fn MasterList.remove(edit self, slot: Size, last: Size) {
+  spec before = (old self).records()
+  claim slot < before.size and last < before.size
+  claim @records() == before.with_item_at(slot, before[last]).with_item_at(last, no_record)
+  claim @reads == old @reads + Int(slot != last)
+
+  if slot != last {
+    moved = @read(last)
+    @segments[slot / @segment_size][slot % @segment_size] = moved
+  }
+
+  @segments[last / @segment_size][last % @segment_size] = no_record
+}
+
 // These are only for claims, and are never compiled.
 
 // The record in each slot.

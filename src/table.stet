@@ -4,7 +4,7 @@
 import ./cuckoo {
   Homes, Search, Shape, Tenants, is_filed, is_route, shifted, slots_per_bucket, tags_of,
 }
-import ./fingerprints { Bucket, Fingerprints, Glance, Tag, tag_in, with_tag }
+import ./fingerprints { Bucket, Fingerprints, Glance, Tag, tag_in, vacant, with_tag }
 
 // Once one slot in this many has adapted, a glance fails too often to be worth its branch.
 const slots_per_adaptation = 64
@@ -134,6 +134,26 @@ pub fn Table.insert(edit self, hash: u64, edit search: Search, edit tenants: any
 
   shape = @shape()
   search.insert(edit @buckets, shape, 0, hash, edit tenants)
+}
+
+// Removes a slot's tag, and closes the gap with the last one in its bucket, since a search for room
+// looks only at a bucket's end. Returns the slot that this leaves empty.
+pub fn Table.remove(edit self, slot: Size) -> Size {
+  claim result / slots_per_bucket == slot / slots_per_bucket and @shape() == (old self).shape()
+  claim every other in 0..@slot_count() {
+    @tag(other)
+      == if other == result {
+        vacant
+      } else {
+        (old self).tag(if other == slot { result } else { other })
+      }
+  }
+
+  bucket = slot / slots_per_bucket
+  last = bucket * slots_per_bucket + (@buckets[bucket].bit_width() - 1) / 16
+  @set_tag(slot, @tag(last))
+  @set_tag(last, vacant)
+  last
 }
 
 // Whether a slot is in one of a hash's homes, and has one of its tags. This is only for claims.

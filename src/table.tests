@@ -59,6 +59,21 @@ test "inserting loses no number, and a refusal changes nothing" (seed: u64, size
   }
 }
 
+test "removing loses no other number, and leaves room that an insert finds" {
+  var tracked = Tracked.new(1), hashes: List<u64> = [1, 2, 3, 4]
+  for hash in hashes { expect tracked.insert(hash) }
+  for slot in [each(0..4), each(0..3)] {
+    hashes.retain(hash => hash != tracked.hashes[slot])
+    emptied = tracked.table.remove(slot)
+    tracked.hashes[slot] = tracked.hashes[emptied]
+    tracked.hashes[emptied] = none
+    tracked.expect_to_hold(hashes)
+  }
+
+  expect tracked.insert(5) and tracked.insert(6)
+  tracked.expect_to_hold(hashes + [5, 6])
+}
+
 test "a large table fills to 96% before it refuses a number" {
   hasher = Hasher.new(0)
   hashes = List.filled_by(9600, n => hasher.hash("{n}"))
