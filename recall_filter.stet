@@ -22,6 +22,10 @@ import ./src/table { Table, one_more_change }
 // Past this load, a search for room takes too many slow reads, so the table grows instead.
 const max_load_percent = 96
 
+// A table shrinks once it takes more than this for each number, plus the slack.
+const max_bytes_each = 3
+const slack_bytes = 64
+
 // A shorter list isn't worth screening.
 const min_screened = 8
 
@@ -178,7 +182,7 @@ pub fn Filter.check_all(edit self, serials: [Str]) -> List<Answer> {
 // its first fingerprint again. So give `Filter.of` all the numbers that you have at the start.
 pub fn Filter.add(edit self, serial: Str) -> Bool {
   // This number is recalled, along with every earlier one and no other.
-  claim @recalls_also(serial, old self)
+  claim @recalls_also([serial], old self)
   claim result == not (old self).is_recalled(serial) and @size == old @size + Int(result)
   claim if not result { @table == old @table }
 
@@ -191,7 +195,7 @@ pub fn Filter.add(edit self, serial: Str) -> Bool {
   @prefetch_records(hash)
   is_new = @find_slot(serial, hash) is none
   if is_new {
-    if not @insert(serial, hash) { @rebuild_with(serial) }
+    if not @insert(serial, hash) { @rebuild_with([serial], @size) }
     @size += 1
   }
 
@@ -200,6 +204,8 @@ pub fn Filter.add(edit self, serial: Str) -> Bool {
 }
 
 // Withdraws a recall. Returns false if the number wasn't recalled.
+//
+// As the list shrinks, this now and then rebuilds the filter to give memory back.
 pub fn Filter.withdraw(edit self, serial: Str) -> Bool {
   // This number is safe, and no other's answer changes.
   claim @recalls_all_but(serial, old self)
@@ -209,6 +215,7 @@ pub fn Filter.withdraw(edit self, serial: Str) -> Bool {
 
   reads_before = @master.reads
   was_recalled = @remove(serial)
+  if was_recalled and @is_too_large_for(@size) { @rebuild_with([], @size) }
   @counts.upkeep_reads += @master.reads - reads_before
   was_recalled
 }
@@ -402,25 +409,35 @@ fn Filter.vacate(edit self, slot: Size) {
 // Returns false if the table has no room.
 fn Filter.insert(edit self, serial: Str, hash: u64) -> Bool {
   proved require hash == @hasher.hash(serial)
-  claim if result { @recalls_also(serial, old self) } else { @keeps_recalls(old self) }
+  claim if result { @recalls_also([serial], old self) } else { @keeps_recalls(old self) }
   claim @reads_since(old self) >= 0
 
-  if (@size + 1) * 100 > @table.slot_count() * max_load_percent { return false }
+  if @is_too_small_for(@size + 1) { return false }
   has_room = @table.insert(hash, edit @search, edit @master)
   if has_room { @master.insert(@search.path, serial, @hasher.digest(serial)) }
   has_room
 }
 
-// Grows by an eighth. Doubling would rebuild less often, but leave over four bytes for each number.
-fn Filter.rebuild_with(edit self, serial: Str) {
-  claim @recalls_also(serial, old self)
+fn Filter.is_too_small_for(self, size: Size) -> Bool {
+  size * 100 > @table.slot_count() * max_load_percent
+}
+
+fn Filter.is_too_large_for(self, size: Size) -> Bool {
+  @memory_bytes() > size * max_bytes_each + slack_bytes
+}
+
+// Makes a new table for the listed numbers and these new ones, about `size` in all, with an eighth
+// to spare. The list can then grow by an eighth or shrink by a fifth before the next rebuild.
+// Doubling would rebuild less often, but leave over four bytes for each number.
+fn Filter.rebuild_with(edit self, serials: [Str], size: Size) {
+  claim @recalls_also(serials, old self)
   claim @reads_since(old self) == (old @master).record_count()
 
   var numbers = @master.take_all(@hasher)
-  numbers.push(serial)
-  numbers.regroup(segment_count_for(@size))
+  for serial in serials { numbers.push(serial) }
+  numbers.regroup(segment_count_for(size))
   @table = Table.of([0], 1)  // This frees the old table before the new one is made.
-  @table = lay_out(edit numbers, @size / 8)
+  @table = lay_out(edit numbers, size / 8)
   @hasher = numbers.hasher
   spec laid_out = numbers
   @master = MasterList.new(numbers, @master.reads)
@@ -442,9 +459,9 @@ spec fn Filter.are_right(self, answers: [Answer], serials: [Str]) -> Bool {
     and every at, serial in serials { (answers[at] == :recalled) == @is_recalled(serial) }
 }
 
-spec fn Filter.recalls_also(self, serial: Str, before: Filter) -> Bool {
+spec fn Filter.recalls_also(self, serials: [Str], before: Filter) -> Bool {
   every other: Str {
-    @is_recalled(other) == (before.is_recalled(other) or other == serial)
+    @is_recalled(other) == (before.is_recalled(other) or serials.has(other))
   }
 }
 

@@ -238,6 +238,43 @@ test "a withdrawal that doesn't rebuild keeps what the other slots have learned"
   expect kept.size == 70 and learned.has_all(kept)
 }
 
+test "a filter gives memory back as its list shrinks, and loses no number" {
+  recalled = numbered("R", 3000)
+  var filter = Filter.of(recalled)
+  for serial in recalled {
+    expect filter.withdraw(serial)
+    expect filter.memory_bytes() <= 3 * filter.size + 64
+  }
+
+  expect filter.size == 0 and filter.counts == Counts { upkeep_reads: filter.master.reads }
+  expect filter.counts.upkeep_reads < 10 * recalled.size
+  for serial in recalled { expect filter.check(serial) == :safe }
+}
+
+test "a few numbers that come and go don't rebuild a filter that has just grown or shrunk" {
+  var filter = Filter.of(numbered("R", 1500))
+  (is_growing, first_memory) = (each(true, false), filter.memory_bytes())
+  while filter.memory_bytes() == first_memory {
+    expect if is_growing {
+      filter.add("R{filter.size}")
+    } else {
+      filter.withdraw("R{filter.size - 1}")
+    }
+  }
+
+  (few, memory) = (numbered("R", 10), filter.memory_bytes())
+  for _ in 0..20 {
+    for serial in few {
+      expect filter.withdraw(serial) and filter.memory_bytes() == memory
+    }
+
+    for serial in few { expect filter.add(serial) and filter.add("new {serial}") }
+    for serial in few {
+      expect filter.memory_bytes() == memory and filter.withdraw("new {serial}")
+    }
+  }
+}
+
 test "check_all gives the answers, counts and adaptations that check does" {
   var one_by_one = Filter.of(numbered("", 20))
   var batched = copy one_by_one
@@ -355,5 +392,6 @@ test "a filter agrees with a plain list" (size: u8, seed: u64, steps: Steps) {
     }
 
     for serial in copy plain.recalled { plain.compare(edit filter, serial) }
+    expect filter.memory_bytes() <= 3 * plain.recalled.size + 64
   }
 }
