@@ -215,7 +215,11 @@ pub fn Filter.withdraw(edit self, serial: Str) -> Bool {
 
   reads_before = @master.reads
   was_recalled = @remove(serial)
-  if was_recalled and @is_too_large_for(@size) { @rebuild_with([], @size) }
+  if was_recalled {
+    if @is_too_large_for(@size) { @rebuild_with([], @size) }
+    @master.sweep()
+  }
+
   @counts.upkeep_reads += @master.reads - reads_before
   was_recalled
 }
@@ -393,17 +397,13 @@ fn Filter.remove(edit self, serial: Str) -> Bool {
   // `Filter.of` missed a repeat.
   var was_listed = false
   while @find_slot(serial, hash) is some(slot) {
-    @vacate(slot)
+    last = @table.remove(slot)
+    @master.remove(serial, slot, last)
     was_listed = true
   }
 
   @size -= Int(was_listed)
   was_listed
-}
-
-fn Filter.vacate(edit self, slot: Size) {
-  last = @table.remove(slot)
-  @master.remove(slot, last)
 }
 
 // Returns false if the table has no room.

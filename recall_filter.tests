@@ -275,6 +275,33 @@ test "a few numbers that come and go don't rebuild a filter that has just grown 
   }
 }
 
+test "withdrawn numbers don't pile up, and freeing them costs no reads and changes no slot" {
+  recalled = numbered("R", 100)
+  var filter = Filter.of(recalled + numbered("gone ", 30))
+  for serial in numbered("gone ", 30) { expect filter.withdraw(serial) }
+  learned = filter.adapt_every_slot().map(((_, tag)) => tag).sorted()
+  suffix = "-EU".repeat(each(1, 300))
+  for n in 0..1000 {
+    reads_before = filter.counts.upkeep_reads
+    expect filter.add("{n}{suffix}") and filter.withdraw("{n}{suffix}")
+    expect filter.master.stems.byte_count() < 2000
+      and filter.counts.upkeep_reads < reads_before + 50
+  }
+
+  expect filter.tagged_records().map(((_, tag)) => tag).sorted() == learned
+  expect filter.recalls_all(recalled)
+}
+
+test "withdrawn numbers don't pile up through rebuilds either" {
+  var filter = Filter.of([])
+  for lot in 0..30 {
+    serials = List.filled_by(100, n => "{lot}/{n}-EU")
+    for serial in serials { expect filter.add(serial) }
+    for serial in serials { expect filter.withdraw(serial) }
+    expect filter.master.stems.byte_count() < 300
+  }
+}
+
 test "check_all gives the answers, counts and adaptations that check does" {
   var one_by_one = Filter.of(numbered("", 20))
   var batched = copy one_by_one

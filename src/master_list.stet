@@ -116,9 +116,9 @@ pub fn MasterList.insert(edit self, path: [Size], serial: Str, digest: u64) {
   }
 }
 
-// Drops a slot's record, and moves the one in `last` to its place, as their tags were. Moving a
+// Drops a number's record, and moves the one in `last` to its place, as their tags were. Moving a
 // record takes a slow read.
-pub fn MasterList.remove(edit self, slot: Size, last: Size) {
+pub fn MasterList.remove(edit self, serial: Str, slot: Size, last: Size) {
   spec before = (old self).records()
   claim slot < before.size and last < before.size
   claim @records() == before.with_item_at(slot, before[last]).with_item_at(last, no_record)
@@ -130,6 +130,23 @@ pub fn MasterList.remove(edit self, slot: Size, last: Size) {
   }
 
   @segments[last / @segment_size][last % @segment_size] = no_record
+  @stems.release(serial)
+}
+
+// Frees the stems of withdrawn numbers, once they may take half of the list's memory. This is the
+// store's own housekeeping. It tells the caller nothing and changes no slot, so it isn't a read.
+pub fn MasterList.sweep(edit self) {
+  claim @reads == old @reads
+  claim every hasher: Hasher {
+    if (old self).is_valid(hasher) {
+      @is_valid(hasher)
+        and @hashes() == (old self).hashes()
+        and every serial: List<u8> { @has(serial) == (old self).has(serial) }
+    }
+  }
+
+  record_bytes = 8 * @segments.size * @segment_size
+  if 2 * @stems.released > record_bytes + @stems.byte_count() { @stems.keep_only(edit @segments) }
 }
 
 // These are only for claims, and are never compiled.

@@ -20,9 +20,18 @@ const tail_mask: u64 = (1 << tail_bits) - 1
 // again, so equal numbers needn't have equal records.
 const max_remembered = 1 << 15
 
+// The most that a stem's key and size can take.
+const max_header_size = 16
+
 // In `bytes`, each stem is a key, the size of its numbers, and then its own bytes. The key is those
 // numbers' digest without their tails, so a record is hashed without being unpacked.
-pub type Stems { bytes: List<u8> = [0], remembered: Map<u64, Size> = Map(), latest: Latest? = none }
+pub type Stems {
+  bytes: List<u8> = [0],
+  remembered: Map<u64, Size> = Map(),
+  latest: Latest? = none,
+  // No more bytes than this are in stems that have gone out of use.
+  pub readonly released: Size = 0,
+}
   claim @bytes.size > 0
   claim every key, start in @remembered { has_key(@bytes, start, key) }
   claim if @latest is some(latest) { has_key(@bytes, latest.start, latest.key) }
@@ -94,6 +103,44 @@ pub fn Stems.unpack(self, record: Record) -> List<u8> {
   (size, stem) = stem_at(@bytes, start_of(record))
   tail = [u8.wrap(record), u8.wrap(record >> 8), u8.wrap(record >> 16)]
   stem + tail.last_items(size)
+}
+
+pub fn Stems.byte_count(self) -> Size { @bytes.size }
+
+// Notes that a record has been dropped. Its stem has to stay, since others may share it.
+pub fn Stems.release(edit self, serial: [u8]) {
+  claim every record: Record { @entry(record) == (old self).entry(record) }
+
+  @released = min(@released + max_header_size + stem_size(serial.size), @bytes.size)
+}
+
+// Frees the stems that none of these records uses. The others move, so the records are rewritten.
+pub fn Stems.keep_only(edit self, edit segments: [List<Record>]) {
+  claim segments.size == old segments.size
+  claim every at, segment in segments { @are_adopted(segment, (old segments)[at], old self) }
+
+  source = replace(edit self, Stems.new())
+  var new_starts = Map<Size, Size>()
+  for edit segment in segments {
+    for edit record in segment {
+      if record != no_record { record = @adopt(record, source, edit new_starts) }
+    }
+  }
+}
+
+// Copies in a record's stem, unless `new_starts` says where it already is. That keeps every run's
+// stem shared, even if there are more runs than `pack` remembers.
+fn Stems.adopt(
+  edit self,
+  record: Record,
+  source: Stems,
+  edit new_starts: Map<Size, Size>,
+) -> Record {
+  start = new_starts.get_or_insert_by(start_of(record), () => {
+    @find_or_store(source.unpack(record), source.bytes.load_le64(start_of(record)))
+  })
+
+  (u64(start) << tail_bits) | (record & tail_mask)
 }
 
 fn Stems.find_or_store(edit self, serial: [u8], key: u64) -> Size {
@@ -216,5 +263,14 @@ pub spec fn Stems.has_copies(self, other: Stems, offset: Size) -> Bool {
         @entry(moved) == other.entry(record)
       }
     }
+  }
+}
+
+// Each record stands for what the one in its place did among other stems, and each gap is still
+// one.
+pub spec fn Stems.are_adopted(self, records: [Record], before: [Record], source: Stems) -> Bool {
+  records.size == before.size and every at, record in before {
+    (if record == no_record { records[at] == no_record })
+      and if source.entry(record) is not none { @entry(records[at]) == source.entry(record) }
   }
 }

@@ -61,3 +61,28 @@ test "a stem that was forgotten is stored again" {
   again = stems.pack("KT-1001", 0)
   expect again != first and stems.unpack(again) == stems.unpack(first)
 }
+
+test "the records that are kept still give back their numbers" (
+  dropped: List<Text>,
+  kept: List<Text>,
+) {
+  var stems = Stems.new(), only_kept = Stems.new()
+  _ = stems.pack_all(dropped)
+  _ = only_kept.pack_all(kept)
+  var segments: List<List<Record>> = [[no_record], stems.pack_all(kept)]
+  stems.keep_only(edit segments)
+  expect segments[0] == [no_record] and stems.byte_count() == only_kept.byte_count()
+  for at, record in segments[1] {
+    expect stems.unpack(record) == kept[at].bytes
+    expect stems.hash(record) == Hasher.new(0).hash(kept[at])
+  }
+}
+
+test "kept stems stay shared, even if there are more than can be remembered" {
+  var stems = Stems.new()
+  records = List.filled_by(max_remembered + 1, key => stems.pack("KT-1001", u64(key)))
+  var segments = [records, records]
+  byte_count = stems.byte_count()
+  stems.keep_only(edit segments)
+  expect stems.byte_count() == byte_count
+}
