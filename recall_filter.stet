@@ -22,9 +22,12 @@ import ./src/table { Table, one_more_change }
 // Past this load, a search for room takes too many slow reads, so the table grows instead.
 const max_load_percent = 96
 
-// A table shrinks once it takes more than this for each number, plus the slack.
+// A table shrinks once it takes more than this for each number recalled or planned for, plus slack.
 const max_bytes_each = 3
 const slack_bytes = 64
+
+// A plan gets room for this many more, since in a small table a few numbers often crowd together.
+const plan_margin = 16
 
 // A shorter list isn't worth screening.
 const min_screened = 8
@@ -50,6 +53,7 @@ pub type Filter {
   table: Table,
   master: MasterList,
   search: Search = Search.new(),
+  planned: Size,
   pub readonly size: Size,  // How many different numbers are recalled.
   pub readonly counts: Counts = Counts {},
 } where counts.reads_avoided <= counts.questions
@@ -64,7 +68,10 @@ pub type Filter {
 
 // Makes a filter of the recalled numbers, which may have repeats. The seed changes which numbers
 // raise false alarms, but never an answer.
-pub fn Filter.of(recalled: [Str], seed: u64 = 0) -> Filter {
+//
+// `planned` is how many recalls to keep room for, in all. It isn't a limit, but while the size
+// stays within it, only rare bad luck can bring about a rebuild.
+pub fn Filter.of(recalled: [Str], seed: u64 = 0, planned: Size = 0) -> Filter {
   // No number is lost, and none is invented.
   claim every serial: Str { result.is_recalled(serial) == recalled.has(serial) }
   claim result.counts == Counts {} and result.master.reads == 0
@@ -77,13 +84,13 @@ pub fn Filter.of(recalled: [Str], seed: u64 = 0) -> Filter {
   }
 
   size = numbers.size()
-  numbers.regroup(segment_count_for(size))
-  table = lay_out(edit numbers, 0)
+  numbers.regroup(segment_count_for(max(size, planned)))
+  table = lay_out(edit numbers, spare_for_plan(planned, size))
   hasher = numbers.hasher
   spec laid_out = numbers
   master = MasterList.new(numbers, 0)
   proof layout_carries_over(master, laid_out, table)
-  Filter { hasher, table, master, size }
+  Filter { hasher, table, master, planned, size }
 }
 
 // Answers a question. Numbers are compared byte for byte, so case and spaces matter.
@@ -423,7 +430,7 @@ fn Filter.is_too_small_for(self, size: Size) -> Bool {
 }
 
 fn Filter.is_too_large_for(self, size: Size) -> Bool {
-  @memory_bytes() > size * max_bytes_each + slack_bytes
+  @memory_bytes() > max(size, @planned) * max_bytes_each + slack_bytes
 }
 
 // Makes a new table for the listed numbers and these new ones, about `size` in all, with an eighth
@@ -435,13 +442,21 @@ fn Filter.rebuild_with(edit self, serials: [Str], size: Size) {
 
   var numbers = @master.take_all(@hasher)
   for serial in serials { numbers.push(serial) }
-  numbers.regroup(segment_count_for(size))
+  numbers.regroup(segment_count_for(max(size, @planned)))
+  spare = max(size / 8, spare_for_plan(@planned, numbers.size()))
   @table = Table.of([0], 1)  // This frees the old table before the new one is made.
-  @table = lay_out(edit numbers, size / 8)
+  @table = lay_out(edit numbers, spare)
   @hasher = numbers.hasher
   spec laid_out = numbers
   @master = MasterList.new(numbers, @master.reads)
   proof layout_carries_over(@master, laid_out, @table)
+}
+
+// The room that a plan needs beyond `size` numbers. It has an eighth to spare even once it's
+// reached, since in a nearly full table, numbers that come and go would soon meet one that can't be
+// placed.
+fn spare_for_plan(planned: Size, size: Size) -> Size {
+  if planned == 0 { 0 } else { max(planned + planned / 8 + plan_margin - size, 0) }
 }
 
 // The claims above are written in these terms, which are never compiled.

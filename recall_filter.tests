@@ -302,6 +302,57 @@ test "withdrawn numbers don't pile up through rebuilds either" {
   }
 }
 
+test "a filter starts with at most 2.4 bytes for each number recalled or planned for" (
+  size: u8,
+  planned: u8,
+  seed: u64,
+) {
+  filter = Filter.of(numbered("R", size), seed, planned)
+  expect filter.size == size and filter.counts == Counts {}
+  expect filter.memory_bytes() <= Int(max(size, planned)) * 24 / 10 + 64
+}
+
+// Whether a call rebuilt the filter, which shows even if the new table is just as large.
+fn Filter.is_rebuilt_by(edit self, call: fn(edit Filter)) -> Bool {
+  _ = @adapt_every_slot()
+  call(edit self)
+  @tagged_records().all(((_, tag)) => selector_of(tag) == 0)
+}
+
+test "within its plan, a filter fills, turns over and empties with no rebuild" {
+  planned = each(2, 5, 20, 100, 1000)
+  var filter = Filter.of(["stays"], planned: planned)
+  expect not filter.is_rebuilt_by((edit within) => {
+    for n in 1..planned { expect within.add("R{n}") }
+    for n in 1..=2000 {
+      expect within.withdraw("R{n}") and within.add("R{n + planned - 1}")
+    }
+
+    for n in 1..planned { expect within.withdraw("R{2000 + n}") }
+  })
+}
+
+test "a plan isn't a limit, and lasts through rebuilds" {
+  recalled = numbered("R", 1000)
+  var filter = Filter.of(["stays"], planned: 200)
+  for serial in recalled { expect filter.add(serial) }
+  for serial in recalled {
+    expect filter.withdraw(serial)
+    expect filter.memory_bytes() <= 3 * max(filter.size, 200) + 64
+  }
+
+  expect not filter.is_rebuilt_by((edit within) => {
+    for serial in recalled[..199] { expect within.add(serial) }
+  })
+}
+
+test "a plan lasts through a rebuild for a number that couldn't be placed" {
+  var filter = Filter.of([], weak_seed, planned: 1000)
+  memory = filter.memory_bytes()
+  for n in 0..10 { expect filter.add(colliding(n)) }
+  expect filter.hasher != Hasher.new(weak_seed) and filter.memory_bytes() >= memory
+}
+
 test "check_all gives the answers, counts and adaptations that check does" {
   var one_by_one = Filter.of(numbered("", 20))
   var batched = copy one_by_one
@@ -393,9 +444,10 @@ type Step =
 
 type Steps = List<Step> where it.size <= 24
 
-test "a filter agrees with a plain list" (size: u8, seed: u64, steps: Steps) {
+test "a filter agrees with a plain list" (size: u8, seed: u64, plan: u8?, steps: Steps) {
   var plain = PlainHotline { recalled: numbered("", size % 32 + 1) }
-  var filter = Filter.of(plain.recalled, seed)
+  planned = Int(plan else 0) % 64
+  var filter = Filter.of(plain.recalled, seed, planned)
   for step in steps {
     match step {
       // An empty filter has no fingerprint to mistake a number for.
@@ -419,6 +471,6 @@ test "a filter agrees with a plain list" (size: u8, seed: u64, steps: Steps) {
     }
 
     for serial in copy plain.recalled { plain.compare(edit filter, serial) }
-    expect filter.memory_bytes() <= 3 * plain.recalled.size + 64
+    expect filter.memory_bytes() <= 3 * max(plain.recalled.size, planned) + 64
   }
 }
