@@ -2,7 +2,12 @@
 // proofs, and users can't import it.
 import ./recall_filter { Answer, Filter }
 
-pub type Call = add(Text) | withdraw(Text) | check(Text) | check_all(List<Text>)
+pub type Call =
+  | add(Text)
+  | withdraw(Text)
+  | bulletin(List<Text>, List<Text>)
+  | check(Text)
+  | check_all(List<Text>)
 
 // After any calls at all, a number is called recalled exactly when it was listed or added, and not
 // withdrawn since. The claim uses none of the filter's own terms, so a mistake in those can't hide
@@ -46,6 +51,7 @@ fn filter_after(recalled: [Str], seed: u64, calls: [Call]) -> Filter {
     match call {
       :add(serial) => _ = filter.add(serial)
       :withdraw(serial) => _ = filter.withdraw(serial)
+      :bulletin(recalls, withdrawals) => _ = filter.apply_bulletin(recalls, withdrawals) catch _ {}
       :check(serial) => _ = filter.check(serial)
       :check_all(serials) => _ = filter.check_all(serials)
     }
@@ -61,6 +67,9 @@ spec fn is_in_force(serial: Str, recalled: [Str], calls: [Call]) -> Bool {
   match latest {
     :add(added) => was_in_force or added == serial
     :withdraw(withdrawn) => was_in_force and withdrawn != serial
+    :bulletin(recalls, withdrawals) if recalls.any(other => withdrawals.has(other)) => was_in_force
+    :bulletin(recalls, withdrawals) =>
+      recalls.has(serial) or (was_in_force and not withdrawals.has(serial))
     :check(_) | :check_all(_) => was_in_force
   }
 }

@@ -47,6 +47,20 @@ pub data Counts {
   upkeep_reads: Size = 0,   // Reads of the master list that were made to change it.
 }
 
+// What a bulletin did. A number that it repeats counts once.
+pub data BulletinReport {
+  newly_recalled: Size,
+  withdrawn: Size,
+  not_recalled: List<Text>,  // The withdrawals that weren't recalled, in order of first appearance.
+}
+
+// A bulletin was refused, because it both recalls and withdraws this number.
+pub data InBothLists { serial: Text }
+
+pub InBothLists is Shown {
+  fn text(self) -> LogLine { "the bulletin both recalls and withdraws {@serial}" }
+}
+
 // The recalled numbers: their fingerprints in memory, and the simulated master list behind them.
 pub type Filter {
   hasher: Hasher,
@@ -60,7 +74,7 @@ pub type Filter {
   claim @is_sound()
   // No call makes a read that it doesn't count, and only a withdrawal ends a recall.
   claim every pub method { @uncounted_reads() == (old self).uncounted_reads() }
-  claim every pub method except [withdraw] {
+  claim every pub method except [withdraw, apply_bulletin] {
     every serial: Str {
       if (old self).is_recalled(serial) { @is_recalled(serial) }
     }
@@ -202,7 +216,7 @@ pub fn Filter.add(edit self, serial: Str) -> Bool {
   @prefetch_records(hash)
   is_new = @find_slot(serial, hash) is none
   if is_new {
-    if not @insert(serial, hash) { @rebuild_with([serial], @size) }
+    if @is_too_small_for(@size + 1) or not @insert(serial, hash) { @rebuild_with([serial], @size) }
     @size += 1
   }
 
@@ -215,20 +229,56 @@ pub fn Filter.add(edit self, serial: Str) -> Bool {
 // As the list shrinks, this now and then rebuilds the filter to give memory back.
 pub fn Filter.withdraw(edit self, serial: Str) -> Bool {
   // This number is safe, and no other's answer changes.
-  claim @recalls_all_but(serial, old self)
+  claim @recalls_all_but([serial], old self)
   claim result == (old self).is_recalled(serial) and @size == old @size - Int(result)
   claim if not result { @table == old @table and @keeps_recalls(old self) }
   claim @has_counted_upkeep(old self)
 
   reads_before = @master.reads
   was_recalled = @remove(serial)
-  if was_recalled {
-    if @is_too_large_for(@size) { @rebuild_with([], @size) }
-    @master.sweep()
-  }
-
+  if was_recalled { @finish_change([]) }
   @counts.upkeep_reads += @master.reads - reads_before
   was_recalled
+}
+
+// Recalls some numbers and withdraws others, with at most one rebuild. If any number is in both
+// lists, it changes nothing, and fails with the first such number in `recalls`.
+pub fn Filter.apply_bulletin(edit self, recalls: [Str], withdrawals: [Str]) -> BulletinReport
+    fails InBothLists {
+  // It takes effect whole, or not at all.
+  claim if recalls.first_where(serial => withdrawals.has(serial)) is some(first) {
+    fails InBothLists { serial } and serial == first and identical(self, old self)
+  } else {
+    succeeds and every serial: Str {
+      @is_recalled(serial)
+        == (recalls.has(serial) or ((old self).is_recalled(serial) and not withdrawals.has(serial)))
+    }
+  }
+
+  // The report is exact.
+  claim if succeeds {
+    result.newly_recalled == (old self).safe_among(Set.of(recalls).keys()).size
+      and result.not_recalled == (old self).safe_among(Set.of(withdrawals).keys())
+      and result.withdrawn == Set.of(withdrawals).size - result.not_recalled.size
+      and @size == old @size + result.newly_recalled - result.withdrawn
+  }
+
+  claim @has_counted_upkeep(old self)
+  claim Filter.rebuild_with.calls.size <= 1
+
+  leaving = Set.of(withdrawals)
+  if recalls.first_where(serial => leaving.has(serial)) is some(serial) {
+    fail InBothLists { serial }
+  }
+
+  // The withdrawals come first, to make room for the recalls.
+  reads_before = @master.reads
+  not_recalled = @remove_all(leaving.keys())
+  withdrawn = leaving.size - not_recalled.size
+  newcomers = @find_unlisted(Set.of(recalls).keys())
+  if withdrawn + newcomers.size > 0 { @finish_change(newcomers) }
+  @counts.upkeep_reads += @master.reads - reads_before
+  BulletinReport { newly_recalled: newcomers.size, withdrawn, not_recalled }
 }
 
 // The memory that the fingerprints and selectors take. It leaves out the simulated master list.
@@ -390,9 +440,21 @@ fn Filter.find_slot(edit self, serial: Str, hash: u64) -> Size? {
   none
 }
 
+fn Filter.find_unlisted(edit self, serials: [Str]) -> List<Str> {
+  claim result == (old self).safe_among(serials) and @keeps_recalls(old self)
+  claim @reads_since(old self) >= 0
+
+  var unlisted = List<Str>()
+  for serial in serials {
+    if @find_slot(serial, @hasher.hash(serial)) is none { unlisted.push(serial) }
+  }
+
+  unlisted
+}
+
 // Takes a number off the list, and returns whether it was on it.
 fn Filter.remove(edit self, serial: Str) -> Bool {
-  claim @recalls_all_but(serial, old self)
+  claim @recalls_all_but([serial], old self)
   claim result == (old self).is_recalled(serial) and @size == old @size - Int(result)
   claim if not result { @table == old @table and @keeps_recalls(old self) }
   claim @reads_since(old self) >= Int(result)
@@ -413,13 +475,53 @@ fn Filter.remove(edit self, serial: Str) -> Bool {
   was_listed
 }
 
-// Returns false if the table has no room.
+// Returns the numbers that weren't on the list.
+fn Filter.remove_all(edit self, serials: [Str]) -> List<Text> {
+  proved require serials.all_distinct(serial => serial)
+  claim @recalls_all_but(serials, old self) and result == (old self).safe_among(serials)
+  claim @size == old @size - (serials.size - result.size) and @reads_since(old self) >= 0
+
+  var unlisted = List<Text>()
+  for serial in serials {
+    if not @remove(serial) { unlisted.push(serial) }
+  }
+
+  unlisted
+}
+
+// Follows any removals. It adds numbers that are all new, and gives back memory that isn't needed.
+fn Filter.finish_change(edit self, newcomers: [Str]) {
+  claim @recalls_also(newcomers, old self) and @size == old @size + newcomers.size
+  claim @reads_since(old self) >= 0
+  claim Filter.rebuild_with.calls.size <= 1
+
+  // If the table has to be rebuilt anyway, searching it for room would only waste reads.
+  size = @size + newcomers.size
+  fits = not @is_too_small_for(size) and not @is_too_large_for(size)
+  placed = if fits { @insert_some(newcomers) } else { 0 }
+  if not fits or placed < newcomers.size { @rebuild_with(newcomers[placed..], size) }
+  @size = size
+  @master.sweep()
+}
+
+// Inserts numbers until one finds no room, and returns how many went in.
+fn Filter.insert_some(edit self, serials: [Str]) -> Size {
+  claim result <= serials.size and @recalls_also(serials[..result], old self)
+  claim @reads_since(old self) >= 0
+
+  for placed, serial in serials {
+    if not @insert(serial, @hasher.hash(serial)) { return placed }
+  }
+
+  serials.size
+}
+
+// Returns false if it finds no room.
 fn Filter.insert(edit self, serial: Str, hash: u64) -> Bool {
   proved require hash == @hasher.hash(serial)
   claim if result { @recalls_also([serial], old self) } else { @keeps_recalls(old self) }
   claim @reads_since(old self) >= 0
 
-  if @is_too_small_for(@size + 1) { return false }
   has_room = @table.insert(hash, edit @search, edit @master)
   if has_room { @master.insert(@search.path, serial, @hasher.digest(serial)) }
   has_room
@@ -480,10 +582,14 @@ spec fn Filter.recalls_also(self, serials: [Str], before: Filter) -> Bool {
   }
 }
 
-spec fn Filter.recalls_all_but(self, serial: Str, before: Filter) -> Bool {
+spec fn Filter.recalls_all_but(self, serials: [Str], before: Filter) -> Bool {
   every other: Str {
-    @is_recalled(other) == (before.is_recalled(other) and other != serial)
+    @is_recalled(other) == (before.is_recalled(other) and not serials.has(other))
   }
+}
+
+spec fn Filter.safe_among(self, serials: [Str]) -> [Str] {
+  serials.filter(serial => not @is_recalled(serial))
 }
 
 spec fn Filter.reads_since(self, before: Filter) -> Int { @master.reads - before.master.reads }

@@ -353,6 +353,58 @@ test "a plan lasts through a rebuild for a number that couldn't be placed" {
   expect filter.hasher != Hasher.new(weak_seed) and filter.memory_bytes() >= memory
 }
 
+fn report(
+  newly_recalled: Size,
+  withdrawn: Size,
+  take not_recalled: List<Text> = [],
+) -> BulletinReport {
+  BulletinReport { newly_recalled, withdrawn, not_recalled }
+}
+
+test "a bulletin reports what it did, and counts repeats once" {
+  var filter = Filter.of(["A", "B", "C"])
+  expect filter.apply_bulletin(["C", "D", "D", "E"], ["Z", "A", "Y", "A", "Z"])
+    == report(2, 1, ["Z", "Y"])
+  expect filter.size == 4 and filter.counts == Counts { upkeep_reads: filter.master.reads }
+  expect filter.recalls_all(["B", "C", "D", "E"]) and filter.check("A") == :safe
+
+  before = filter
+  expect filter.apply_bulletin([], []) == report(0, 0) and filter == before
+}
+
+test "a bulletin with a number in both lists is refused, and changes nothing" {
+  var filter = Filter.of(["A", "B"])
+  before = filter
+  expect filter.apply_bulletin(["X", "Y", "B"], ["A", "B", "Y"]) fails InBothLists { serial: "Y" }
+  expect filter == before and filter.size == 2 and filter.counts == Counts {}
+  expect filter.check_all(["A", "B", "X", "Y"]) == [:recalled, :recalled, :safe, :safe]
+}
+
+expect "{InBothLists { serial: "Y" }}" == "the bulletin both recalls and withdraws Y"
+
+test "a bulletin that outgrows the table costs one read for each number that was there" {
+  var filter = Filter.of(numbered("R", 100), planned: each(0, 150))
+  expect filter.apply_bulletin(numbered("new ", 200), []) == report(200, 0)
+  expect filter.counts == Counts { upkeep_reads: 100 }
+  expect filter.recalls_all(numbered("R", 100) + numbered("new ", 200))
+}
+
+test "a bulletin's withdrawals make room for its recalls, and the rest keep what they've learned" {
+  var filter = Filter.of(numbered("R", 200), planned: each(0, 200))
+  learned = Set.of(filter.adapt_every_slot())
+  expect filter.apply_bulletin(numbered("new ", 140), numbered("R", 150)) == report(140, 150)
+  expect filter.tagged_records().count(tagged => learned.has(tagged)) == 50
+}
+
+test "a bulletin that finds no room partway still takes effect whole" {
+  recalls = numbered("early ", 10) + List.filled_by(10, colliding) + numbered("late ", 10)
+  var filter = Filter.of(numbered("R", 100), weak_seed, planned: 1000)
+  expect filter.apply_bulletin(recalls, ["R99"]) == report(30, 1)
+  expect filter.hasher != Hasher.new(weak_seed) and filter.size == 129
+  expect filter.recalls_all(recalls + numbered("R", 99)) and filter.check("R99") == :safe
+  expect filter.tagged_records().size == 129
+}
+
 test "check_all gives the answers, counts and adaptations that check does" {
   var one_by_one = Filter.of(numbered("", 20))
   var batched = copy one_by_one
@@ -410,6 +462,36 @@ fn PlainHotline.withdraw(edit self, edit filter: Filter, serial: Str) {
   @compare(edit filter, serial)
 }
 
+fn PlainHotline.apply_bulletin(
+  edit self,
+  edit filter: Filter,
+  recalls: [Text],
+  withdrawals: [Text],
+) {
+  before = filter
+  if recalls.first_where(serial => withdrawals.has(serial)) is some(first) {
+    expect filter.apply_bulletin(recalls, withdrawals) fails InBothLists { serial }
+      and serial == first
+    expect filter == before
+    return
+  }
+
+  var expected = report(0, 0), listed = @recalled.filter(serial => not withdrawals.has(serial))
+  expected.withdrawn = @recalled.size - listed.size
+  for serial in withdrawals {
+    if not @recalled.has(serial) { expected.not_recalled.push_unique(serial) }
+  }
+
+  for serial in recalls { listed.push_unique(serial) }
+  expected.newly_recalled = listed.count(serial => not @recalled.has(serial))
+  @recalled = listed
+
+  expect filter.apply_bulletin(recalls, withdrawals) == expected
+  @counts.upkeep_reads += filter.master.reads - before.master.reads
+  expect filter.size == @recalled.size and filter.counts == @counts
+  for serial in withdrawals { @compare(edit filter, serial) }
+}
+
 // Asks both. What a question cost is taken from the master list and the table, and not from the
 // filter's counts.
 fn PlainHotline.compare(edit self, edit filter: Filter, serial: Str) {
@@ -439,6 +521,8 @@ type Step =
   | withdraw(u8)
   | withdraw_oldest(u8)
   | withdraw_mistaken
+  | bulletin(List<u8>, List<u8>)
+  | replace_oldest(u8, u8)
   | ask(u8)
   | ask_mistaken_twice
 
@@ -460,6 +544,13 @@ test "a filter agrees with a plain list" (size: u8, seed: u64, plan: u8?, steps:
         plain.withdraw(edit filter, serial)
       }
       :withdraw_mistaken => plain.withdraw(edit filter, filter.find_mistaken())
+      :bulletin(recalls, withdrawals) => {
+        plain.apply_bulletin(edit filter, recalls.map(n => "{n}"), withdrawals.map(n => "{n}"))
+      }
+      :replace_oldest(count, lot) => {
+        oldest = copy plain.recalled.first_items(count % 32)
+        plain.apply_bulletin(edit filter, numbered("lot {lot}/", lot % 32), oldest)
+      }
       :ask(n) => plain.compare(edit filter, "{n}")
       :ask_mistaken_twice => {
         mistaken = filter.find_mistaken()
