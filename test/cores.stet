@@ -18,6 +18,10 @@ fn play() -> Outcome {
     panic("the season is too quiet: {filter.counts}")
   }
 
+  // This one rebuilds it with two segments.
+  _ = filter.apply_bulletin(questions[100_000..110_000], recalled[..150_000])
+  answers += filter.check_all(questions)
+
   Outcome { answers, counts: filter.counts, size: filter.size, memory_bytes: filter.memory_bytes() }
 }
 

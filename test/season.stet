@@ -44,8 +44,45 @@ fn play(listed: Size, range: Size) {
   insist(plain.all(kept => batched.check(kept) == :recalled), "no recall is lost")
 }
 
+// Bulletins take the list up to four segments, and then it's withdrawn down to a few thousand.
+fn rise_and_fall(planned: Size) {
+  var rng = random.new(2), plain = Set<Text>(), filter = Filter.of([], planned: planned)
+  everyone = List.filled_by(400_000, serial)
+  for recall_percent in [50, 70, 70, 10, 1, 1] {
+    var recalls = List<Text>(), withdrawals = List<Text>()
+    for number in everyone {
+      pick = rng.below(100)
+      if pick < recall_percent {
+        recalls.push(number)
+      } else if pick < 75 {
+        withdrawals.push(number)
+      } else if pick < 85 {
+        insist(filter.withdraw(number) == plain.swap_remove(number), "withdraw agrees with the Set")
+      }
+    }
+
+    report = filter.apply_bulletin(recalls, withdrawals)
+    insist(
+      report.not_recalled == withdrawals.filter(gone => not plain.has(gone)),
+      "it lists mistakes",
+    )
+    insist(
+      report.withdrawn == withdrawals.count(gone => plain.swap_remove(gone)),
+      "it counts withdrawals",
+    )
+    insist(report.newly_recalled == recalls.count(added => plain.add(added)), "it counts recalls")
+    insist(filter.size == plain.size, "the size is the Set's")
+    insist(filter.memory_bytes() <= 3 * max(plain.size, planned) + 64, "memory is given back")
+    for at, answer in filter.check_all(everyone) {
+      insist((answer == :recalled) == plain.has(everyone[at]), "check_all agrees with the Set")
+    }
+  }
+}
+
 fn main() {
   play(300_000, 1000)       // Removing the repeats leaves one segment.
   play(130_000, 1_000_000)  // Growing splits one segment in two.
   play(600_000, 2_000_000)
+  rise_and_fall(0)
+  rise_and_fall(150_000)
 }
