@@ -47,7 +47,8 @@ fn play(listed: Size, range: Size) {
 // Bulletins take the list up to four segments, and then it's withdrawn down to a few thousand.
 fn rise_and_fall(planned: Size) {
   var rng = random.new(2), plain = Set<Text>(), filter = Filter.of([], planned: planned)
-  everyone = List.filled_by(400_000, serial)
+  texts = List.filled_by(400_000, serial)
+  everyone = texts.map(text => text[..])
   for recall_percent in [50, 70, 70, 10, 1, 1] {
     var recalls = List<Text>(), withdrawals = List<Text>()
     for number in everyone {

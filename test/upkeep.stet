@@ -52,7 +52,8 @@ fn plan_for_a_short_list() {
   var filter = Filter.of(serials("KT", 0, 200), planned: 20_000)
   insist(filter.memory_bytes() <= 48_064, "a plan takes at most 2.4 bytes each")
 
-  callers = serials("KT", 200, 1_000_200)
+  innocent = serials("KT", 200, 1_000_200)
+  callers = innocent.map(serial => serial[..])
   for round in 1..=5 {
     reads_before = filter.counts.slow_reads
     insist(recall_count(edit filter, callers) == 0, "innocent numbers are safe")
