@@ -275,7 +275,10 @@ pub fn Filter.apply_bulletin(edit self, recalls: [Str], withdrawals: [Str]) -> B
   reads_before = @master.reads
   not_recalled = @remove_all(leaving.keys())
   withdrawn = leaving.size - not_recalled.size
-  newcomers = @find_unlisted(Set.of(recalls).keys())
+  arriving = Set.of(recalls).keys()
+  prove every serial in arriving { @is_recalled(serial) == (old self).is_recalled(serial) }
+  prove @safe_among(arriving) == (old self).safe_among(arriving)
+  newcomers = @find_unlisted(arriving)
   if withdrawn + newcomers.size > 0 { @finish_change(newcomers) }
   @counts.upkeep_reads += @master.reads - reads_before
   BulletinReport { newly_recalled: newcomers.size, withdrawn, not_recalled }
@@ -466,13 +469,34 @@ fn Filter.remove(edit self, serial: Str) -> Bool {
   // `Filter.of` missed a repeat.
   var was_listed = false
   while @find_slot(serial, hash) is some(slot) {
-    last = @table.remove(slot)
-    @master.remove(serial, slot, last)
+    invariant every other: Str {
+      other == serial or @is_recalled(other) == (old self).is_recalled(other)
+    }
+
+    invariant if was_listed {
+      (old self).is_recalled(serial)
+    } else {
+      @table == old @table and @keeps_recalls(old self)
+    }
+
+    @vacate(slot, serial)
     was_listed = true
   }
 
   @size -= Int(was_listed)
   was_listed
+}
+
+fn Filter.vacate(edit self, slot: Size, serial: Str) {
+  proved require @master.has_at(slot, serial)
+  claim every other: Str {
+    other == serial or @is_recalled(other) == (old self).is_recalled(other)
+  }
+
+  claim @reads_since(old self) >= 0
+
+  last = @table.remove(slot)
+  @master.remove(serial, slot, last)
 }
 
 // Returns the numbers that weren't on the list.
@@ -543,7 +567,14 @@ fn Filter.rebuild_with(edit self, serials: [Str], size: Size) {
   claim @reads_since(old self) == (old @master).record_count()
 
   var numbers = @master.take_all(@hasher)
-  for serial in serials { numbers.push(serial) }
+  for at, serial in serials {
+    invariant numbers.is_valid() and every other: Str {
+      numbers.has(other) == ((old self).is_recalled(other) or serials[..at].has(other))
+    }
+
+    numbers.push(serial)
+  }
+
   numbers.regroup(segment_count_for(max(size, @planned)))
   spare = max(size / 8, spare_for_plan(@planned, numbers.size()))
   @table = Table.of([0], 1)  // This frees the old table before the new one is made.
@@ -621,6 +652,7 @@ spec fn Filter.has_skipped(self, questions: Int, before: Filter) -> Bool {
     and @table == before.table
     and identical(@master, before.master)
     and @search == before.search
+    and @planned == before.planned
     and @size == before.size
     and @counts.questions == before.counts.questions + questions
     and @counts.reads_avoided == before.counts.reads_avoided + questions

@@ -121,8 +121,16 @@ pub fn MasterList.insert(edit self, path: [Size], serial: Str, digest: u64) {
 pub fn MasterList.remove(edit self, serial: Str, slot: Size, last: Size) {
   spec before = (old self).records()
   claim slot < before.size and last < before.size
-  claim @records() == before.with_item_at(slot, before[last]).with_item_at(last, no_record)
   claim @reads == old @reads + Int(slot != last)
+  claim @hashes()
+    == (old self).hashes().with_item_at(slot, (old self).hashes()[last]).with_item_at(last, none)
+  claim every hasher: Hasher {
+    if (old self).is_valid(hasher) { @is_valid(hasher) }
+  }
+
+  claim every other: List<u8> {
+    (old self).has_at(slot, other) or @has(other) == (old self).has(other)
+  }
 
   if slot != last {
     moved = @read(last)
@@ -131,6 +139,10 @@ pub fn MasterList.remove(edit self, serial: Str, slot: Size, last: Size) {
 
   @segments[last / @segment_size][last % @segment_size] = no_record
   @stems.release(serial)
+  prove @records() == before.with_item_at(slot, before[last]).with_item_at(last, no_record)
+  prove every at, record in before {
+    at == slot or @records()[if at == last { slot } else { at }] == record
+  }
 }
 
 // Frees the stems of withdrawn numbers, once they may take half of the list's memory. This is the

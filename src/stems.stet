@@ -99,6 +99,9 @@ pub fn moved_by(record: Record, offset: Size) -> Record { record + (u64(offset) 
 
 pub fn Stems.unpack(self, record: Record) -> List<u8> {
   claim if @entry(record) is some(entry) { result == entry.serial }
+  claim if stored_stem(@bytes, start_of(record)) is not none {
+    has_stem_of(@bytes, start_of(record), result)
+  }
 
   (size, stem) = stem_at(@bytes, start_of(record))
   tail = [u8.wrap(record), u8.wrap(record >> 8), u8.wrap(record >> 16)]
@@ -121,8 +124,17 @@ pub fn Stems.keep_only(edit self, edit segments: [List<Record>]) {
 
   source = replace(edit self, Stems.new())
   var new_starts = Map<Size, Size>()
-  for edit segment in segments {
-    for edit record in segment {
+  for at, edit segment in segments {
+    invariant @has_adopted(new_starts, source)
+    invariant every done in 0..at { @are_adopted(segments[done], (old segments)[done], source) }
+    invariant every later in at..segments.size { segments[later] == (old segments)[later] }
+
+    spec (before, records) = (self, segment)
+    for place, edit record in segment {
+      invariant @has_adopted(new_starts, source) and @keeps_entries(before)
+      invariant @are_adopted(segment[..place], records[..place], source)
+        and segment[place..] == records[place..]
+
       if record != no_record { record = @adopt(record, source, edit new_starts) }
     }
   }
@@ -136,10 +148,17 @@ fn Stems.adopt(
   source: Stems,
   edit new_starts: Map<Size, Size>,
 ) -> Record {
+  proved require @has_adopted(new_starts, source)
+  claim @has_adopted(new_starts, source) and @keeps_entries(old self)
+  claim if source.entry(record) is not none { @entry(result) == source.entry(record) }
+
   start = new_starts.get_or_insert_by(start_of(record), () => {
     @find_or_store(source.unpack(record), source.bytes.load_le64(start_of(record)))
   })
 
+  proof stems_stay(old @bytes, @bytes)
+  proof entries_stay(old self, self)
+  proof record_splits(start, record & tail_mask, 0)
   (u64(start) << tail_bits) | (record & tail_mask)
 }
 

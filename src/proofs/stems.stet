@@ -35,6 +35,15 @@ spec fn has_stem_of(bytes: [u8], start: Int, serial: [u8]) -> Bool {
     and stem.bytes == serial[..max(serial.size - tail_size, 0)]
 }
 
+// Each stem that's been copied from `source` is whole at its new start.
+spec fn Stems.has_adopted(self, new_starts: Map<Size, Size>, source: Stems) -> Bool {
+  every from, start in new_starts {
+    if stored_stem(source.bytes, from) is not none {
+      stored_stem(@bytes, start) == stored_stem(source.bytes, from)
+    }
+  }
+}
+
 // The bytes of a record that belong to a number of this size.
 spec fn tail_bytes(record: Record, size: Int) -> [u8] {
   [u8.wrap(record), u8.wrap(record >> 8), u8.wrap(record >> 16)][(tail_size - size).clamp(0, 3)..]
