@@ -41,6 +41,29 @@ pub fn cost_of_asking_again(edit filter: Filter, serial: Str) -> Int {
   filter.counts.slow_reads - before
 }
 
+// Nobody is told something new because someone else's unit was repaired.
+pub fn withdrawal_changes_answer(edit filter: Filter, repaired: Str, serial: Str) -> Bool {
+  claim if result { serial == repaired }
+
+  before = filter.check(serial)
+  _ = filter.withdraw(repaired)
+  filter.check(serial) != before
+}
+
+// Nor does a bulletin touch a number that it doesn't name, whether or not it's refused.
+pub fn bulletin_changes_answer(
+  edit filter: Filter,
+  recalls: [Str],
+  withdrawals: [Str],
+  serial: Str,
+) -> Bool {
+  claim if result { recalls.has(serial) or withdrawals.has(serial) }
+
+  before = filter.check(serial)
+  _ = filter.apply_bulletin(recalls, withdrawals) catch _ {}
+  filter.check(serial) != before
+}
+
 fn filter_after(recalled: [Str], seed: u64, calls: [Call]) -> Filter {
   claim every serial: Str {
     result.is_recalled(serial) == is_in_force(serial, recalled, calls)
