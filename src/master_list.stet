@@ -140,9 +140,6 @@ pub fn MasterList.remove(edit self, serial: Str, slot: Size, last: Size) {
   @segments[last / @segment_size][last % @segment_size] = no_record
   @stems.release(serial)
   prove @records() == before.with_item_at(slot, before[last]).with_item_at(last, no_record)
-  prove every at, record in before {
-    at == slot or @records()[if at == last { slot } else { at }] == record
-  }
 }
 
 // Frees the stems of withdrawn numbers, once they may take half of the list's memory. This is the

@@ -126,6 +126,8 @@ pub fn Stems.keep_only(edit self, edit segments: [List<Record>]) {
   var new_starts = Map<Size, Size>()
   for at, edit segment in segments {
     invariant @has_adopted(new_starts, source)
+
+    // The finished segments refer to the new stems, and the rest still refer to the old ones.
     invariant every done in 0..at { @are_adopted(segments[done], (old segments)[done], source) }
     invariant every later in at..segments.size { segments[later] == (old segments)[later] }
 
