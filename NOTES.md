@@ -16,6 +16,4 @@
 - A question about a recalled number can raise a false alarm at another slot first. That slot adapts too.
 - Any text is a serial number, even an empty one.
 - Adds, withdrawals and bulletins adapt no slot. Unless they rebuild, every number that stays keeps what its slot has learned.
-- A bulletin rebuilds at most once, and its withdrawals make room for its recalls.
-- While the size stays within the plan, nothing rebuilds unless a number can't be placed. The plan isn't a limit, and lasts through rebuilds.
 - Adding and withdrawing a few numbers over and over doesn't keep rebuilding a list of 1,000 or more, and withdrawn numbers don't pile up in the master list's memory.

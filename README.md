@@ -22,20 +22,60 @@ KT-2000 is safe
 1 slow read, 1 avoided
 ```
 
-**Numbers are compared byte for byte,** so put them all in one spelling first. `kt-1003` would be called safe.
+**Numbers are compared byte for byte,** so put them all in one spelling first. `kt-1003` would be called safe, and withdrawing it would leave `KT-1003` recalled.
 
 | Call | What it does |
 |-|-|
-| `Filter.of(recalled, seed = 0)` | Makes a filter. Repeats count once. The seed changes which numbers raise false alarms, but no answer. |
+| `Filter.of(recalled, seed = 0, planned = 0)` | Makes a filter. Repeats count once. The seed changes which numbers raise false alarms, but no answer. `planned` is how many recalls to keep room for. |
 | `check(serial)` | Returns `:recalled` or `:safe`, and learns from any false alarm. |
 | `check_all(serials)` | The same for a list, and faster on a long one. |
 | `add(serial)` | Recalls another number. Returns false if it was recalled already. |
-| `counts` | Has `questions`, `slow_reads`, `reads_avoided`, `false_alarms` and `adaptations`, and `upkeep_reads` for the reads that `add` made. |
+| `withdraw(serial)` | Makes a number safe until it's recalled again. Returns false if it wasn't recalled. |
+| `apply_bulletin(recalls, withdrawals)` | Recalls one list and withdraws another, whole or not at all. |
+| `counts` | Has `questions`, `slow_reads`, `reads_avoided`, `false_alarms` and `adaptations`, and `upkeep_reads` for the reads that adds, withdrawals and bulletins made. A read is avoided when a question makes none. |
 | `size`, `memory_bytes()` | How many numbers are recalled, and the memory that their slots take, without the master list. |
 
 `Filter.of`, `check_all` and a rebuild use idle cores on large inputs. The answers and counts are the same on any number of cores, which test/cores.stet checks.
 
 demo/main.stet plays three days of a hotline. Build and run it with `stet build demo/main.stet -o tmp/demo && tmp/demo`.
+
+### Bulletins
+```stet
+import hotline/recall_filter { Filter }
+
+fn main() {
+  var filter = Filter.of(["KT-1001", "KT-1002"], planned: 20_000)
+  report = filter.apply_bulletin(["KT-1003", "KT-1004"], ["KT-1001", "KT-101"]) catch refusal {
+    Console.print("Nothing changed, since {refusal.serial} is in both lists")
+    return
+  }
+
+  Console.print("{report.newly_recalled} newly recalled, {report.withdrawn} withdrawn")
+  for serial in report.not_recalled { Console.print("{serial} wasn't recalled") }
+}
+```
+```text
+2 newly recalled, 1 withdrawn
+KT-101 wasn't recalled
+```
+
+Repeats within a list count once. `not_recalled` is in order of first appearance, and is worth showing, since those are often typing mistakes. If any number is in both lists, the call fails with `InBothLists`, which names the first such number in `recalls`, and not even a count changes.
+
+A bulletin rebuilds the filter at most once, and its withdrawals make room for its recalls. Recalling a million numbers on top of a million costs 1.0 million upkeep reads, against 14.8 million one at a time.
+
+### Planning room
+While the size stays within `planned`, no call rebuilds the filter, unless by rare bad luck a number can't be placed. For a bulletin, the sizes before and after it are what count. In trials that kept a plan full, bad luck struck at most once in 250,000 adds, and never with a plan of 150 or more. The plan isn't a limit, and it lasts through rebuilds.
+
+**If a short list has many callers, plan more room than it needs.** That's the cure for false alarms that never settle. Here KT-0 to KT-199 are recalled, and the next million numbers each ask once a round:
+
+| Planned | Bytes | Slow reads in the first round | In the fifth | In the thirtieth |
+|-:|-:|-:|-:|-:|
+| none | 424 | 415 | 400 | 395 |
+| 1,000 | 2,408 | 78 | 0 | 0 |
+| 5,000 | 11,880 | 11 | 0 | 0 |
+| 20,000 | 47,408 | 1 | 0 | 0 |
+
+With the same crowd, lists of 500 and of 1,000 settled with a plan of 2,000, but not with one of 1,000.
 
 ## How it works
 It's an adaptive cuckoo filter. A number has two home buckets of four slots, and four fingerprints. A slot is 16 bits: one fingerprint of 14, and 2 that select which one it is. The master list has the whole number for each slot.
@@ -43,11 +83,13 @@ It's an adaptive cuckoo filter. A number has two home buckets of four slots, and
 - Few slots ever adapt, so a question starts with a glance that looks only for its first fingerprint, or for a slot that has adapted (src/fingerprints.stet).
 - A number's homes are both in one segment of the table, so each segment is built by one core, within its cache (src/numbers.stet, src/layout.stet).
 - `check_all` screens its list in batches that wait for memory together, and then reads for the few that matched, in order (src/screening.stet).
-- The simulated master list packs a number into 8 bytes: its last three, and a reference to the rest, which a run of numbers shares (src/stems.stet). A number that shares nothing takes its own size and 6 bytes more. The references reach a terabyte.
+- The simulated master list packs a number into 8 bytes: its last three, and a reference to the rest, which a run of numbers shares (src/stems.stet). A number that shares nothing takes its own size and 6 bytes more. The references reach a terabyte. Planned room takes 8 bytes a slot there too. The list frees what withdrawn numbers left behind once that may be half of its memory, which changes no slot and counts as no read.
 
-A new filter takes 2.11 bytes for each number, and one that has grown takes up to 2.4, plus a few bytes in all. To grow, `add` reads the whole master list and rebuilds the table, which forgets what the slots had learned. A new filter does that once it has grown by just 1%, and then after each further eighth or so. In the long run that averages about 15 slow reads for each number added, so give `Filter.of` as many as you can.
+With no plan, a new filter takes 2.11 bytes for each number, and one that has grown takes up to 2.4, plus a few bytes in all. To grow, `add` reads the whole master list and rebuilds the table, which forgets what the slots had learned. A new filter does that once it has grown by just 1%, and then after each further eighth or so. In the long run that averages about 15 slow reads for each number added, so give `Filter.of` as many as you can, plan for the rest, or add them by bulletin.
 
-A slot remembers only its selector. So a later false alarm can bring back a fingerprint that matches an earlier mistaken number, which then costs one more read. With a million recalls and a million callers, the first round of calls made 457 slow reads and the next six made none. But a slot never settles if each of its four choices matches some caller, so **with thousands of callers for each recall, adapting saves little or nothing.** Here a million innocent callers each ask once a round:
+A plan takes up to 2.4 bytes for each number planned for, plus 64. A withdrawal costs one read, and one more if another number moves into its slot. When the table would take over 3 bytes for each number recalled or planned for, whichever is more, plus 64, it's rebuilt at 2.4. So after any rebuild, the list can grow by an eighth or shrink by a fifth before the next. Withdrawing a whole list one at a time averages about 5 reads a number.
+
+A slot remembers only its selector. So a later false alarm can bring back a fingerprint that matches an earlier mistaken number, which then costs one more read. With a million recalls and a million callers, the first round of calls made 457 slow reads and the next six made none. But a slot never settles if each of its four choices matches some caller, so **with thousands of callers for each recall, adapting saves little or nothing** unless you plan more room. Here, with no plan, a million innocent callers each ask once a round:
 
 | Recalled numbers | Slow reads in the first round | In the thirtieth |
 |-:|-:|-:|
@@ -78,29 +120,35 @@ A single question mostly waits for memory, for the caller's text and then for th
 | 1,000,000 | 18 ns | 7 ns | 170 ns | 30 ns | 0.5 µs |
 | 10,000,000 | 60 ns | 7 ns | 260 ns | 20 ns | 0.8 µs |
 
+On lists of 1 to 10 million, `withdraw` takes about 0.2 µs, and a bulletin 0.1 to 0.7 µs for each number in it.
+
 ## What's proved
-These hold for any numbers, any seed and any run of calls. proved.stet states the first, and the one on asking again, as a caller sees them.
-- **A number is called recalled exactly when it was given to `Filter.of` or `add`.** That's so for `check` and `check_all`, whatever has adapted, moved or been rebuilt. `add` returns true, and `size` goes up by one, exactly when the number is new. Adding a repeat changes no slot.
+These hold for any numbers, any seed and any run of calls. proved.stet states the first two, and the one on asking again, as a caller sees them.
+- **A number is called recalled exactly when it was given to `Filter.of`, added or recalled by a bulletin, and hasn't been withdrawn since.** That's so for `check` and `check_all`, whatever has adapted, moved or been rebuilt. `add` returns true, and `size` goes up by one, exactly when the number is new. Adding a repeat changes no slot.
+- **A withdrawal or a bulletin never changes the answer for a number that it doesn't name.** `withdraw` returns true, and `size` goes down by one, exactly when the number was recalled. Otherwise it changes no slot.
+- **A bulletin takes effect whole, or not at all.** It's refused exactly when a number is in both lists, names the first such recall, and then changes nothing. Otherwise its report is exact, `size` changes by what it reports, and it rebuilds at most once.
 - **A recall is announced only after a read of the master list** during that call.
 - **Each false alarm changes its slot to a fingerprint that rejects the number,** unless none of the slot's four does. Only slots that matched are changed. So with that exception, asking again right away about an innocent number costs no slow read.
 - **`check`'s counts are exact.** `questions` goes up by one, `slow_reads` by the master list's reads, `reads_avoided` by one if there were none, `false_alarms` by those reads less one for a recall, and `adaptations` by the number of slots that changed. A question that matches no slot makes no read.
-- **`add`'s reads all go to `upkeep_reads`,** and it changes no other count. A rebuild makes at least one for each record on the master list. A new filter's counts are zero.
+- **The reads of adds, withdrawals and bulletins all go to `upkeep_reads`,** and they change no other count. A rebuild makes at least one for each record on the master list. A new filter's counts are zero.
 - **`check_all` does just what `check` would** for each number in turn: the same answers, counts and adaptations. It returns whenever those calls would.
 
 ### Where the proofs stop
 - They're about calls that return. Indexes and sums that aren't proved are checked at run time, and so is the rule that a slot with a fingerprint has a record. Any of those would panic, and not give a wrong answer.
 - They assume Stet's standard library, and that a parallel loop gives the result that a plain one would.
-- A read is what src/master_list.stet counts as one. Its records are private, and each method that hands one out is proved to count it, but a new method would need its own claim. Prefetching isn't counted.
+- A read is what src/master_list.stet counts as one. Its records are private, and each method that hands one out is proved to count it, but a new method would need its own claim. Prefetching isn't counted, and nor is freeing the memory of withdrawn numbers.
 - The claims on adapting take a number's four fingerprints, and what matches them, from src/fingerprints.stet. They'd still hold if the four were poor choices.
 - If a question about a recalled number meets a slot that can't reject it, it isn't proved that its other false alarms adapt.
 
 ## What's only tested
 - Nothing panics, and every build and rebuild ends.
 - `Filter.of` finds every repeat, so that `size` starts as the count of different numbers. That it drops nothing but repeats is proved.
-- The memory for each number, the rate of false alarms, and that `add` seldom rebuilds.
+- The memory for each number, the rate of false alarms, and that adds and withdrawals seldom rebuild.
+- Nothing rebuilds within a plan, and a plan lasts through rebuilds.
+- Withdrawn numbers don't pile up in the master list's memory. That freeing them changes no answer is proved.
 - The hash spreads numbers evenly, and a slot nearly always has a fingerprint that rejects a mistaken number.
 - The order in which a slot tries its selectors.
-- Learning lasts beyond the next question: a crowd of repeat callers stops costing reads, and an `add` that doesn't rebuild keeps what the slots have learned.
+- Learning lasts beyond the next question: a crowd of repeat callers stops costing reads, and an add, a withdrawal or a bulletin that doesn't rebuild keeps what the slots have learned.
 - Real threads change nothing. test/cores.stet plays one season on all of the machine's cores, and then on at most three, two and one, and compares the answers, counts, size and memory. test/season.stet compares filters of several segments with a plain Set.
 
-Generated runs of adds and questions are also compared with a plain list, which keeps its own tally of the counts.
+Generated runs of adds, withdrawals, bulletins and questions are also compared with a plain list, which keeps its own tally of the counts. test/upkeep.stet checks what changing long lists costs in reads and memory.

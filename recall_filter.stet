@@ -200,7 +200,7 @@ pub fn Filter.check_all(edit self, serials: [Str]) -> List<Answer> {
 // Recalls another number. Returns false if it was recalled already.
 //
 // Now and then this rebuilds the filter, which reads the whole master list and starts every slot on
-// its first fingerprint again. So give `Filter.of` all the numbers that you have at the start.
+// its first fingerprint again. So plan for the numbers that you expect, or add a lot by bulletin.
 pub fn Filter.add(edit self, serial: Str) -> Bool {
   // This number is recalled, along with every earlier one and no other.
   claim @recalls_also([serial], old self)
