@@ -15,6 +15,7 @@ import ./src/hashing { Hasher }
 import ./src/layout { lay_out }
 import ./src/master_list { MasterList, layout_carries_over }
 import ./src/numbers { Numbers, segment_count_for }
+import ./src/remembered { Remembered }
 import ./src/screening { Suspect, are_suspects, find_suspects }
 import ./src/stems { Record, no_record }
 import ./src/table { Table, one_more_change }
@@ -68,6 +69,7 @@ pub type Filter {
   master: MasterList,
   search: Search = Search.new(),
   planned: Size,
+  remembered: Remembered,
   pub readonly size: Size,  // How many different numbers are recalled.
   pub readonly counts: Counts = Counts {},
 } where counts.reads_avoided <= counts.questions
@@ -85,7 +87,10 @@ pub type Filter {
 //
 // `planned` is how many recalls to keep room for, in all. It isn't a limit, but while the size
 // stays within it, only rare bad luck can bring about a rebuild.
-pub fn Filter.of(recalled: [Str], seed: u64 = 0, planned: Size = 0) -> Filter {
+//
+// `remember` is how many confirmed recalls to remember, so that asking again about one makes no
+// slow read. Past that, the one that was last asked about longest ago is forgotten.
+pub fn Filter.of(recalled: [Str], seed: u64 = 0, planned: Size = 0, remember: Size = 0) -> Filter {
   // No number is lost, and none is invented.
   claim every serial: Str { result.is_recalled(serial) == recalled.has(serial) }
   claim result.counts == Counts {} and result.master.reads == 0
@@ -104,7 +109,7 @@ pub fn Filter.of(recalled: [Str], seed: u64 = 0, planned: Size = 0) -> Filter {
   spec laid_out = numbers
   master = MasterList.new(numbers, 0)
   proof layout_carries_over(master, laid_out, table)
-  Filter { hasher, table, master, planned, size }
+  Filter { hasher, table, master, planned, remembered: Remembered.new(remember), size }
 }
 
 // Answers a question. Numbers are compared byte for byte, so case and spaces matter.
@@ -113,8 +118,10 @@ pub inline fn Filter.check(edit self, serial: Str) -> Answer {
   claim (result == :recalled) == @is_recalled(serial)
   claim @keeps_recalls(old self)
 
-  // A recall is announced only after a read of the master list.
-  claim if result == :recalled { @master.reads > old @master.reads }
+  // A recall is announced only after a read of the master list, unless it's remembered.
+  claim if result == :recalled {
+    @master.reads > old @master.reads or (old self).remembers(serial)
+  }
 
   // After a safe answer, a slot still matches the number only if all of its choices would.
   claim if result == :safe {
@@ -124,8 +131,9 @@ pub inline fn Filter.check(edit self, serial: Str) -> Answer {
   // Whatever the answer, each false alarm adapts its slot, unless some slot has no choice.
   claim @has_adapted(serial, @hasher.hash(serial), old self)
 
-  // The master list is read only if some slot matches.
-  claim (@master.reads > old @master.reads) == (old @table).has_match(@hasher.hash(serial))
+  // The master list is read only if some slot matches, and never for a remembered number.
+  claim (@master.reads > old @master.reads)
+    == ((old @table).has_match(@hasher.hash(serial)) and not (old self).remembers(serial))
   claim if @master.reads == old @master.reads { @has_skipped(1, old self) }
 
   // The counts say what the master list and the table saw.
@@ -297,15 +305,27 @@ fn Filter.look_closely(edit self, serial: Str, hash: u64) -> Answer {
     every slot in 0..@table.slot_count() { @has_learned(slot, hash) }
   }
 
-  claim (@master.reads > old @master.reads) == (old @table).has_match(hash)
+  claim (@master.reads > old @master.reads)
+    == ((old @table).has_match(hash) and not (old self).remembers(serial))
   claim if @master.reads == old @master.reads { @has_skipped(1, old self) }
   claim @has_counted(result, old self)
   claim if @counts.adaptations == old @counts.adaptations { @table == old @table }
 
   proof recalls_match(self, serial)
-  if @table.may_hold(hash) { return @ask_master_list(serial, hash) }
-  @count_unread(1)
-  :safe
+  if not @table.may_hold(hash) {
+    @count_unread(1)
+    return :safe
+  }
+
+  // A remembered number always matches its own slot, so few safe questions get this far.
+  if @remembered.refresh(serial) {
+    @count_unread(1)
+    return :recalled
+  }
+
+  answer = @ask_master_list(serial, hash)
+  if answer == :recalled { @remembered.add(serial) }
+  answer
 }
 
 // The plain version of `check_all`, which is proved to do the same. Keep it this plain.
@@ -495,6 +515,7 @@ fn Filter.vacate(edit self, slot: Size, serial: Str) {
 
   claim @reads_since(old self) >= 0
 
+  @remembered.forget(serial)
   last = @table.remove(slot)
   @master.remove(serial, slot, last)
 }
@@ -596,6 +617,8 @@ fn spare_for_plan(planned: Size, size: Size) -> Size {
 
 pub spec fn Filter.is_recalled(self, serial: Str) -> Bool { @master.has(serial) }
 
+pub spec fn Filter.remembers(self, serial: Str) -> Bool { @remembered.has(serial) }
+
 // Each number on the master list is stored with its true hash, in one of its homes, and its slot
 // has one of its tags.
 pub spec fn Filter.is_sound(self) -> Bool {
@@ -641,12 +664,14 @@ spec fn Filter.has_counted(self, answer: Answer, before: Filter) -> Bool {
   @counts.questions == before.counts.questions + 1
     and @counts.slow_reads == before.counts.slow_reads + reads
     and @counts.reads_avoided == before.counts.reads_avoided + Int(reads == 0)
-    and @counts.false_alarms == before.counts.false_alarms + reads - Int(answer == :recalled)
+    and @counts.false_alarms
+      == before.counts.false_alarms + reads - Int(answer == :recalled and reads > 0)
     and @counts.adaptations == before.counts.adaptations + @table.changes_since(before.table)
     and @counts.upkeep_reads == before.counts.upkeep_reads
 }
 
-// Some questions were answered with no slow read, and nothing else has happened.
+// Some questions were answered with no slow read, and nothing else has happened, except perhaps to
+// the order of the remembered numbers.
 spec fn Filter.has_skipped(self, questions: Int, before: Filter) -> Bool {
   @hasher == before.hasher
     and @table == before.table

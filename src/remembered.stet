@@ -25,6 +25,11 @@ pub inline fn Remembered.forget(edit self, serial: Str) {
   if @limit > 0 { @cache.remove(serial) }
 }
 
+// This is only for claims, and is never compiled.
+pub spec fn Remembered.has(self, serial: Str) -> Bool {
+  any entry in @cache.entries { entry.key == serial }
+}
+
 // Tests use these two, to compare whole filters. They're slow.
 
 pub fn Remembered.oldest_first(self) -> List<Text> {
