@@ -503,6 +503,18 @@ test "a withdrawn number is forgotten, even if it's recalled again before anyone
   expect filter.add("A") and filter.costs_of(["A", "A"]) == [1, 0]
 }
 
+test "a long list with repeats and false alarms remembers just what single questions would" {
+  var one_by_one = Filter.of(numbered("", 20), remember: each(1, 3, 20))
+  var batched = copy one_by_one
+  mistaken = one_by_one.find_mistaken()
+  serials = List.filled_by(max_window + 130, n => {
+    if n % 200 == 50 { copy mistaken } else { "{n * n / 7 % 31}" }
+  })
+
+  expect batched.check_all(serials) == serials.map(serial => one_by_one.check(serial))
+  expect batched == one_by_one and batched.counts.adaptations > 0
+}
+
 test "only that very number is remembered, and not one with the same hash" {
   var filter = Filter.of([colliding(1), colliding(2)], weak_seed, remember: 2)
   expect filter.costs_of([colliding(2), colliding(2)]) == [2, 0]
@@ -512,8 +524,14 @@ test "only that very number is remembered, and not one with the same hash" {
   expect filter.withdraw(colliding(2)) and filter.costs_of([colliding(2)], :safe) == [1]
 }
 
-// The plain version is a list that's searched from the start, and its own tally of the counts.
-type PlainHotline { recalled: List<Text>, counts: Counts = Counts {} }
+// The plain version is a list that's searched from the start, and its own tally of the counts. It
+// remembers numbers in another list, in the order that they were last asked about.
+type PlainHotline {
+  recalled: List<Text>,
+  limit: Size,
+  remembered: List<Text> = [],
+  counts: Counts = Counts {},
+}
 
 fn PlainHotline.add(edit self, edit filter: Filter, serial: Str) {
   before = filter
@@ -530,6 +548,7 @@ fn PlainHotline.withdraw(edit self, edit filter: Filter, serial: Str) {
   reads_before = filter.master.reads
   expect filter.withdraw(serial) == @recalled.has(serial)
   @recalled.retain(other => other != serial)
+  @remembered.retain(other => other != serial)
   @counts.upkeep_reads += filter.master.reads - reads_before
   expect filter.size == @recalled.size and filter.counts == @counts
   @compare(edit filter, serial)
@@ -558,6 +577,7 @@ fn PlainHotline.apply_bulletin(
   for serial in recalls { listed.push_unique(serial) }
   expected.newly_recalled = listed.count(serial => not @recalled.has(serial))
   @recalled = listed
+  @remembered.retain(serial => not withdrawals.has(serial))
 
   expect filter.apply_bulletin(recalls, withdrawals) == expected
   @counts.upkeep_reads += filter.master.reads - before.master.reads
@@ -572,17 +592,33 @@ fn PlainHotline.compare(edit self, edit filter: Filter, serial: Str) {
   answer = filter.check(serial)
   reads = filter.master.reads - reads_before
   expect answer == if @recalled.has(serial) { :recalled } else { :safe }
-  expect answer == :safe or reads > 0
+  is_confirmed_now = answer == :recalled and not @remembered.has(serial)
+  if is_confirmed_now { expect reads > 0 }
+  if @remembered.has(serial) { expect reads == 0 and filter.table == table_before }
+  if answer == :recalled {
+    @remembered.retain(other => other != serial)
+    @remembered.push(serial)
+    if @remembered.size > @limit { _ = @remembered.remove(0) }
+  }
 
   @counts.questions += 1
   @counts.slow_reads += reads
   @counts.reads_avoided += Int(reads == 0)
-  @counts.false_alarms += reads - Int(answer == :recalled)
+  @counts.false_alarms += reads - Int(is_confirmed_now)
   for slot in 0..table_before.slot_count() {
     @counts.adaptations += Int(filter.table.tag(slot) != table_before.tag(slot))
   }
 
   expect filter.counts == @counts
+}
+
+// Asks the filter a whole list, and compares that with asking a copy of it one at a time.
+fn PlainHotline.compare_all(edit self, edit filter: Filter, serials: [Text]) {
+  var one_by_one = copy filter
+  for serial in serials { @compare(edit one_by_one, serial) }
+  expect filter.check_all(serials).map(answer => answer == :recalled)
+    == serials.map(serial => @recalled.has(serial))
+  expect filter == one_by_one
 }
 
 // Random numbers would almost never raise a false alarm, so some of the steps look for one that
@@ -597,14 +633,21 @@ type Step =
   | bulletin(List<u8>, List<u8>)
   | replace_oldest(u8, u8)
   | ask(u8)
+  | ask_list(List<u8>)
   | ask_mistaken_twice
 
 type Steps = List<Step> where it.size <= 24
 
-test "a filter agrees with a plain list" (size: u8, seed: u64, plan: u8?, steps: Steps) {
-  var plain = PlainHotline { recalled: numbered("", size % 32 + 1) }
+test "a filter agrees with a plain list" (
+  size: u8,
+  seed: u64,
+  plan: u8?,
+  remember: u8?,
+  steps: Steps,
+) {
+  var plain = PlainHotline { recalled: numbered("", size % 32 + 1), limit: (remember else 0) % 40 }
   planned = Int(plan else 0) % 64
-  var filter = Filter.of(plain.recalled, seed, planned)
+  var filter = Filter.of(plain.recalled, seed, planned, plain.limit)
   for step in steps {
     match step {
       // An empty filter has no fingerprint to mistake a number for.
@@ -625,6 +668,7 @@ test "a filter agrees with a plain list" (size: u8, seed: u64, plan: u8?, steps:
         plain.apply_bulletin(edit filter, numbered("lot {lot}/", lot % 32), oldest)
       }
       :ask(n) => plain.compare(edit filter, "{n}")
+      :ask_list(ns) => plain.compare_all(edit filter, (ns + ns).map(n => "{n % 32}"))
       :ask_mistaken_twice => {
         mistaken = filter.find_mistaken()
         plain.compare(edit filter, mistaken)
@@ -634,6 +678,7 @@ test "a filter agrees with a plain list" (size: u8, seed: u64, plan: u8?, steps:
       }
     }
 
+    expect filter.remembered.oldest_first() == plain.remembered
     for serial in copy plain.recalled { plain.compare(edit filter, serial) }
     expect filter.memory_bytes() <= 3 * max(plain.recalled.size, planned) + 64
   }
