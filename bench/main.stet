@@ -1,4 +1,5 @@
 // Times a filter at several sizes, beside a Set of the whole numbers, and checks every answer.
+import random
 import recall_filter { Filter }
 
 const question_count = 2_000_000
@@ -49,6 +50,21 @@ fn measure(size: Size) {
   time("a Set, safe", innocent.size, () => innocent.count(serial => not set.has(serial)))
 }
 
+// Times questions about recalled numbers, once the filter remembers as many as it may.
+fn measure_remembering(limit: Size) {
+  Console.print("{limit.with_commas()} remembered")
+  texts = serials(0, question_count)
+  recalled = texts.map(serial => serial[..])
+  var filter = Filter.of(recalled, remember: limit), rng = random.new(1)
+  _ = filter.check_all(recalled)
+
+  repeats = List.filled_by(question_count, _ => recalled[question_count - 1 - rng.below(limit)])
+  for (name, asked) in [("check, remembered", repeats[..]), ("check, forgotten", recalled[..])] {
+    time(name, asked.size, () => asked.count(serial => filter.check(serial) == :recalled))
+  }
+}
+
 fn main() {
   for size in [10_000, 1_000_000, 10_000_000] { measure(size) }
+  for limit in [10, 1000, 1_000_000] { measure_remembering(limit) }
 }

@@ -1,0 +1,47 @@
+// Checks what remembering recalls saves, on lists of a real size.
+import recall_filter { Counts, Filter }
+
+fn serials(count: Size) -> List<Text> { List.filled_by(count, n => "KT-{n}") }
+
+fn insist(holds: Bool, rule: Str) {
+  if not holds { panic("broken: {rule}") }
+}
+
+// Asks about recalled numbers, and returns how many of the questions needed the master list.
+fn confirmations(edit filter: Filter, asked: [Str]) -> Int {
+  avoided_before = filter.counts.reads_avoided
+  insist(filter.check_all(asked).all(answer => answer == :recalled), "no recall is lost")
+  asked.size - (filter.counts.reads_avoided - avoided_before)
+}
+
+// A thousand owners each ask five times, in turn.
+fn ask_in_rounds(remember: Size, expected: Counts) {
+  var filter = Filter.of(serials(100_000), remember: remember)
+  insist(filter.memory_bytes() == 210_528, "the limit takes none of the reported memory")
+  _ = confirmations(edit filter, List.filled(5, serials(1000)).flatten())
+  insist(filter.counts == expected, "a limit of {remember} gives {expected}")
+  insist(filter.memory_bytes() == 210_528, "remembered numbers take none of it either")
+}
+
+// This would take hours if a question's work grew with the number remembered.
+fn remember_a_million() {
+  recalled = serials(1_500_000)
+  var filter = Filter.of(recalled, remember: 1_000_000)
+  insist(confirmations(edit filter, recalled) == 1_500_000, "listing a number doesn't remember it")
+  insist(confirmations(edit filter, recalled[500_000..]) == 0, "the latest million are remembered")
+  insist(confirmations(edit filter, [recalled[499_999]]) == 1, "no more than that are")
+
+  (gone, kept, memory) = (recalled[..1_000_000], recalled[1_000_000..], filter.memory_bytes())
+  _ = filter.apply_bulletin([], gone)
+  insist(filter.memory_bytes() < memory, "the bulletin rebuilds the filter")
+  insist(filter.check_all(gone).all(answer => answer == :safe), "withdrawn numbers are safe")
+  _ = filter.apply_bulletin(gone, [])
+  insist(confirmations(edit filter, kept) == 0, "the rest are remembered through rebuilds")
+  insist(confirmations(edit filter, gone.reversed()) == gone.size, "withdrawn ones are forgotten")
+}
+
+fn main() {
+  ask_in_rounds(1000, Counts { questions: 5000, slow_reads: 1000, reads_avoided: 4000 })
+  ask_in_rounds(999, Counts { questions: 5000, slow_reads: 5000 })
+  remember_a_million()
+}
