@@ -12,21 +12,33 @@ pub type Call =
 // After any calls at all, a number is called recalled exactly when it was listed or added, and not
 // withdrawn since. The claim uses none of the filter's own terms, so a mistake in those can't hide
 // one in the code.
-pub fn answer_after(recalled: [Str], seed: u64, calls: [Call], serial: Str) -> Answer {
+pub fn answer_after(
+  recalled: [Str],
+  seed: u64,
+  remember: Size,
+  calls: [Call],
+  serial: Str,
+) -> Answer {
   claim (result == :recalled) == is_in_force(serial, recalled, calls)
 
-  var filter = filter_after(recalled, seed, calls)
+  var filter = filter_after(recalled, seed, remember, calls)
   filter.check(serial)
 }
 
 // The same is true of each number in a list.
-pub fn answers_after(recalled: [Str], seed: u64, calls: [Call], serials: [Str]) -> List<Answer> {
+pub fn answers_after(
+  recalled: [Str],
+  seed: u64,
+  remember: Size,
+  calls: [Call],
+  serials: [Str],
+) -> List<Answer> {
   claim result.size == serials.size
   claim every at, serial in serials {
     (result[at] == :recalled) == is_in_force(serial, recalled, calls)
   }
 
-  var filter = filter_after(recalled, seed, calls)
+  var filter = filter_after(recalled, seed, remember, calls)
   filter.check_all(serials)
 }
 
@@ -39,6 +51,35 @@ pub fn cost_of_asking_again(edit filter: Filter, serial: Str) -> Int {
   before = filter.counts.slow_reads
   _ = filter.check(serial)
   filter.counts.slow_reads - before
+}
+
+// After any calls at all, asking again right away about a recalled number is free exactly when the
+// caller allowed some to be remembered.
+pub fn cost_of_ringing_back(
+  recalled: [Str],
+  seed: u64,
+  remember: Size,
+  calls: [Call],
+  serial: Str,
+) -> Int {
+  claim if is_in_force(serial, recalled, calls) { (result == 0) == (remember > 0) }
+
+  var filter = filter_after(recalled, seed, remember, calls)
+  _ = filter.check(serial)
+  before = filter.counts.slow_reads
+  _ = filter.check(serial)
+  filter.counts.slow_reads - before
+}
+
+// An owner whose unit was repaired is never told the old news, and a new recall is confirmed anew.
+pub fn is_old_news_repeated(edit filter: Filter, serial: Str, is_recalled_again: Bool) -> Bool {
+  claim not result
+
+  _ = filter.check(serial)
+  _ = filter.withdraw(serial)
+  if is_recalled_again { _ = filter.add(serial) }
+  before = filter.counts.slow_reads
+  filter.check(serial) == :recalled and filter.counts.slow_reads == before
 }
 
 // Nobody is told something new because someone else's unit was repaired.
@@ -64,12 +105,15 @@ pub fn bulletin_changes_answer(
   filter.check(serial) != before
 }
 
-fn filter_after(recalled: [Str], seed: u64, calls: [Call]) -> Filter {
+fn filter_after(recalled: [Str], seed: u64, remember: Size, calls: [Call]) -> Filter {
   claim every serial: Str {
     result.is_recalled(serial) == is_in_force(serial, recalled, calls)
   }
 
-  var filter = Filter.of(recalled, seed)
+  // It never remembers more than the caller allowed.
+  claim result.may_remember() == remember and result.remembered_count() <= remember
+
+  var filter = Filter.of(recalled, seed, remember: remember)
   for call in calls {
     match call {
       :add(serial) => _ = filter.add(serial)

@@ -81,6 +81,12 @@ pub type Filter {
       if (old self).is_recalled(serial) { @is_recalled(serial) }
     }
   }
+  // Only recalled numbers are remembered. Apart from questions, only a withdrawal changes which.
+  claim every serial: Str {
+    if @remembers(serial) { @is_recalled(serial) }
+  }
+  claim every pub method { @may_remember() == (old self).may_remember() }
+  claim every pub method except [check, check_all] { @forgets_only_withdrawn(old self) }
 
 // Makes a filter of the recalled numbers, which may have repeats. The seed changes which numbers
 // raise false alarms, but never an answer.
@@ -94,6 +100,7 @@ pub fn Filter.of(recalled: [Str], seed: u64 = 0, planned: Size = 0, remember: Si
   // No number is lost, and none is invented.
   claim every serial: Str { result.is_recalled(serial) == recalled.has(serial) }
   claim result.counts == Counts {} and result.master.reads == 0
+  claim result.may_remember() == remember and result.remembered_count() == 0
 
   var numbers = Numbers.of(recalled, Hasher.new(seed), segment_count_for(recalled.size))
   while not numbers.remove_repeats() {
@@ -135,6 +142,12 @@ pub inline fn Filter.check(edit self, serial: Str) -> Answer {
   claim (@master.reads > old @master.reads)
     == ((old @table).has_match(@hasher.hash(serial)) and not (old self).remembers(serial))
   claim if @master.reads == old @master.reads { @has_skipped(1, old self) }
+
+  // A number that's called recalled is remembered, and no other is.
+  claim @has_remembered(serial, result, old self)
+  claim if not (old @table).has_match(@hasher.hash(serial)) {
+    identical(@remembered, old @remembered)
+  }
 
   // The counts say what the master list and the table saw.
   claim @has_counted(result, old self)
@@ -179,6 +192,8 @@ pub fn Filter.check_all(edit self, serials: [Str]) -> List<Answer> {
       at = start + suspect.at
       proof unmatched_are_safe(self, serials, done, at)
       proof unmatched_are_skipped(old self, serials, done, at)
+      prove Filter.check_each.reaches(at + 1)
+      prove Filter.check_each.after(at).self.counts.questions == @counts.questions + (at - done)
       @count_unread(at - done)
       prove identical(self, Filter.check_each.after(at).self)
       answers[at] = @look_closely(serials[at], suspect.hash)
@@ -284,8 +299,7 @@ pub fn Filter.apply_bulletin(edit self, recalls: [Str], withdrawals: [Str]) -> B
   not_recalled = @remove_all(leaving.keys())
   withdrawn = leaving.size - not_recalled.size
   arriving = Set.of(recalls).keys()
-  prove every serial in arriving { @is_recalled(serial) == (old self).is_recalled(serial) }
-  prove @safe_among(arriving) == (old self).safe_among(arriving)
+  proof same_are_safe(self, old self, arriving)
   newcomers = @find_unlisted(arriving)
   if withdrawn + newcomers.size > 0 { @finish_change(newcomers) }
   @counts.upkeep_reads += @master.reads - reads_before
@@ -298,8 +312,8 @@ pub fn Filter.memory_bytes(self) -> Int { @table.slot_count() * 2 }
 // Answers a question without a glance. `check_all` calls it too, which keeps it from being inlined
 // into `check`, where it would cost 8%.
 fn Filter.look_closely(edit self, serial: Str, hash: u64) -> Answer {
-  claim @keeps_recalls(old self)
-  claim if hash == @hasher.hash(serial) { (result == :recalled) == @is_recalled(serial) }
+  proved require hash == @hasher.hash(serial)
+  claim @keeps_recalls(old self) and (result == :recalled) == @is_recalled(serial)
   claim @has_adapted(serial, hash, old self)
   claim if result == :safe {
     every slot in 0..@table.slot_count() { @has_learned(slot, hash) }
@@ -308,7 +322,8 @@ fn Filter.look_closely(edit self, serial: Str, hash: u64) -> Answer {
   claim (@master.reads > old @master.reads)
     == ((old @table).has_match(hash) and not (old self).remembers(serial))
   claim if @master.reads == old @master.reads { @has_skipped(1, old self) }
-  claim @has_counted(result, old self)
+  claim @has_counted(result, old self) and @has_remembered(serial, result, old self)
+  claim if not (old @table).has_match(hash) { identical(@remembered, old @remembered) }
   claim if @counts.adaptations == old @counts.adaptations { @table == old @table }
 
   proof recalls_match(self, serial)
@@ -481,6 +496,9 @@ fn Filter.remove(edit self, serial: Str) -> Bool {
   claim result == (old self).is_recalled(serial) and @size == old @size - Int(result)
   claim if not result { @table == old @table and @keeps_recalls(old self) }
   claim @reads_since(old self) >= Int(result)
+  claim every other: Str {
+    @remembers(other) == ((old self).remembers(other) and other != serial)
+  }
 
   hash = @hasher.hash(serial)
   @prefetch_records(hash)
@@ -491,6 +509,10 @@ fn Filter.remove(edit self, serial: Str) -> Bool {
   while @find_slot(serial, hash) is some(slot) {
     invariant every other: Str {
       other == serial or @is_recalled(other) == (old self).is_recalled(other)
+    }
+
+    invariant every other: Str {
+      other == serial or @remembers(other) == (old self).remembers(other)
     }
 
     invariant if was_listed {
@@ -513,6 +535,10 @@ fn Filter.vacate(edit self, slot: Size, serial: Str) {
     other == serial or @is_recalled(other) == (old self).is_recalled(other)
   }
 
+  claim every other: Str {
+    other == serial or @remembers(other) == (old self).remembers(other)
+  }
+
   claim @reads_since(old self) >= 0
 
   @remembered.forget(serial)
@@ -525,6 +551,7 @@ fn Filter.remove_all(edit self, serials: [Str]) -> List<Text> {
   proved require serials.all_distinct(serial => serial)
   claim @recalls_all_but(serials, old self) and result == (old self).safe_among(serials)
   claim @size == old @size - (serials.size - result.size) and @reads_since(old self) >= 0
+  claim @forgets_only_withdrawn(old self)
 
   var unlisted = List<Text>()
   for serial in serials {
@@ -619,6 +646,10 @@ pub spec fn Filter.is_recalled(self, serial: Str) -> Bool { @master.has(serial) 
 
 pub spec fn Filter.remembers(self, serial: Str) -> Bool { @remembered.has(serial) }
 
+pub spec fn Filter.remembered_count(self) -> Int { @remembered.size() }
+
+pub spec fn Filter.may_remember(self) -> Int { @remembered.limit }
+
 // Each number on the master list is stored with its true hash, in one of its homes, and its slot
 // has one of its tags.
 pub spec fn Filter.is_sound(self) -> Bool {
@@ -668,6 +699,25 @@ spec fn Filter.has_counted(self, answer: Answer, before: Filter) -> Bool {
       == before.counts.false_alarms + reads - Int(answer == :recalled and reads > 0)
     and @counts.adaptations == before.counts.adaptations + @table.changes_since(before.table)
     and @counts.upkeep_reads == before.counts.upkeep_reads
+}
+
+// What one question does to the remembered numbers. Only a new one that finds no room can push
+// another out.
+spec fn Filter.has_remembered(self, serial: Str, answer: Answer, before: Filter) -> Bool {
+  is_crowded = answer == :recalled
+    and not before.remembers(serial)
+    and before.remembered_count() == before.may_remember()
+  @remembers(serial) == (answer == :recalled and before.may_remember() > 0) and every other: Str {
+    other == serial
+      or @remembers(other) == before.remembers(other)
+      or (is_crowded and not @remembers(other))
+  }
+}
+
+spec fn Filter.forgets_only_withdrawn(self, before: Filter) -> Bool {
+  every serial: Str {
+    @remembers(serial) == (before.remembers(serial) and @is_recalled(serial))
+  }
 }
 
 // Some questions were answered with no slow read, and nothing else has happened, except perhaps to

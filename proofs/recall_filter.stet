@@ -16,6 +16,17 @@ proof fn recalls_match(filter: Filter, serial: Str) {
   claim if filter.is_recalled(serial) { filter.table.has_match(hash) }
 }
 
+proof fn same_are_safe(filter: Filter, before: Filter, serials: [Str]) {
+  require every serial in serials { filter.is_recalled(serial) == before.is_recalled(serial) }
+  claim filter.safe_among(serials) == before.safe_among(serials)
+
+  filter_same(
+    serials,
+    serial => not filter.is_recalled(serial),
+    serial => not before.is_recalled(serial),
+  )
+}
+
 // The first questions have been answered rightly and counted, and the other answers still say safe.
 spec fn Filter.has_answered(
   self,
@@ -50,6 +61,10 @@ proof fn unmatched_are_skipped(first: Filter, serials: [Str], from: Size, to: Si
   decreases to - from
 
   claim Filter.check_each.given(first, serials).after(to).self.has_skipped(to - from, before)
+  claim identical(
+    Filter.check_each.given(first, serials).after(to).self.remembered,
+    before.remembered,
+  )
   claim Filter.check_each.given(first, serials).after(to).answers
     == Filter.check_each.given(first, serials).after(from).answers
       + List.filled(to - from, Answer.safe)
