@@ -19,12 +19,6 @@ proof fn recalls_match(filter: Filter, serial: Str) {
 proof fn same_are_safe(filter: Filter, before: Filter, serials: [Str]) {
   require every serial in serials { filter.is_recalled(serial) == before.is_recalled(serial) }
   claim filter.safe_among(serials) == before.safe_among(serials)
-
-  filter_same(
-    serials,
-    serial => not filter.is_recalled(serial),
-    serial => not before.is_recalled(serial),
-  )
 }
 
 // The first questions have been answered rightly and counted, and the other answers still say safe.
