@@ -1,5 +1,5 @@
 # recall_filter
-Says whether a serial number has been recalled, and seldom reads the slow master list to do it. It keeps about two bytes in memory for each recalled number, which is enough to call almost every other number safe at once. About one innocent number in 2,000 matches a fingerprint by chance. When the master list shows that up, the slot switches to another fingerprint, so an anxious owner's next call needs no slow read.
+Says whether a serial number has been recalled, and seldom reads the slow master list to do it. It keeps about two bytes in memory for each recalled number, which is enough to call almost every other number safe at once. About one innocent number in 2,000 matches a fingerprint by chance. When the master list shows that up, the slot switches to another fingerprint, so an anxious owner's next call needs no slow read. It can also remember the latest confirmed recalls, for owners who hear bad news and ring back.
 
 The master list is simulated: the package keeps it in memory too, and counts each read of it.
 
@@ -26,14 +26,14 @@ KT-2000 is safe
 
 | Call | What it does |
 |-|-|
-| `Filter.of(recalled, seed = 0, planned = 0)` | Makes a filter. Repeats count once. The seed changes which numbers raise false alarms, but no answer. `planned` is how many recalls to keep room for. |
+| `Filter.of(recalled, seed = 0, planned = 0, remember = 0)` | Makes a filter. Repeats count once. The seed changes which numbers raise false alarms, but no answer. `planned` is how many recalls to keep room for, and `remember` how many confirmed ones to remember. |
 | `check(serial)` | Returns `:recalled` or `:safe`, and learns from any false alarm. |
 | `check_all(serials)` | The same for a list, and faster on a long one. |
 | `add(serial)` | Recalls another number. Returns false if it was recalled already. |
 | `withdraw(serial)` | Makes a number safe until it's recalled again. Returns false if it wasn't recalled. |
 | `apply_bulletin(recalls, withdrawals)` | Recalls one list and withdraws another, whole or not at all. |
 | `counts` | Has `questions`, `slow_reads`, `reads_avoided`, `false_alarms` and `adaptations`, and `upkeep_reads` for the reads that adds, withdrawals and bulletins made. A read is avoided when a question makes none. |
-| `size`, `memory_bytes()` | How many numbers are recalled, and the memory that their slots take, without the master list. |
+| `size`, `memory_bytes()` | How many numbers are recalled, and the memory that their slots take, without the master list or the remembered numbers. |
 
 `Filter.of`, `check_all` and a rebuild use idle cores on large inputs. The answers and counts are the same on any number of cores, which test/cores.stet checks.
 
@@ -77,12 +77,41 @@ While the size stays within `planned`, no call rebuilds the filter, unless by ra
 
 With the same crowd, lists of 500 and of 1,000 settled with a plan of 2,000, but not with one of 1,000.
 
+### Remembering recalls
+By default, each question about a recalled number costs a slow read. With `remember`, asking again is free:
+
+```stet
+import hotline/recall_filter { Filter }
+
+fn main() {
+  var filter = Filter.of(["KT-1001", "KT-1002"], remember: 5000)
+  for _ in 0..3 { Console.print("KT-1001 is {filter.check("KT-1001")}") }
+  _ = filter.withdraw("KT-1001")
+  Console.print("After its repair, it's {filter.check("KT-1001")}")
+  Console.print("{filter.counts.slow_reads} slow read, {filter.counts.reads_avoided} avoided")
+}
+```
+```text
+KT-1001 is recalled
+KT-1001 is recalled
+KT-1001 is recalled
+After its repair, it's safe
+1 slow read, 3 avoided
+```
+
+A number is remembered when a question about it is answered "recalled", and not when it's listed or added. Asking again counts as a question and a read avoided, and changes no other count and no slot. When one more would go past the limit, the number that was last asked about longest ago is forgotten. A withdrawal forgets its number at once, alone or by bulletin. A rebuild forgets none.
+
+**Each remembered number takes about 130 bytes, plus twice its length.** A million numbers of 12 bytes took 155 MB, and a million of 40 bytes took 220 MB. That memory is outside `memory_bytes()` and its bounds. It's taken only as numbers are remembered, so a generous limit costs nothing in itself, and it stays level once the limit is reached.
+
+Allow for all of the owners who ring back. If 1,000 of them call in turn, a limit of 999 saves no read at all.
+
 ## How it works
 It's an adaptive cuckoo filter. A number has two home buckets of four slots, and four fingerprints. A slot is 16 bits: one fingerprint of 14, and 2 that select which one it is. The master list has the whole number for each slot.
 
 - Few slots ever adapt, so a question starts with a glance that looks only for its first fingerprint, or for a slot that has adapted (src/fingerprints.stet).
 - A number's homes are both in one segment of the table, so each segment is built by one core, within its cache (src/numbers.stet, src/layout.stet).
 - `check_all` screens its list in batches that wait for memory together, and then reads for the few that matched, in order (src/screening.stet).
+- Remembered numbers are kept whole, in std's LRU cache (src/remembered.stet). A question looks there only once it has matched a slot, so almost no safe one does.
 - The simulated master list packs a number into 8 bytes: its last three, and a reference to the rest, which a run of numbers shares (src/stems.stet). A number that shares nothing takes its own size and 6 bytes more. The references reach a terabyte. Planned room takes 8 bytes a slot there too. The list frees what withdrawn numbers left behind once that may be half of its memory, which changes no slot and counts as no read.
 
 With no plan, a new filter takes 2.11 bytes for each number, and one that has grown takes up to 2.4, plus a few bytes in all. To grow, `add` reads the whole master list and rebuilds the table, which forgets what the slots had learned. A new filter does that once it has grown by just 1%, and then after each further eighth or so. In the long run that averages about 15 slow reads for each number added, so give `Filter.of` as many as you can, plan for the rest, or add them by bulletin.
@@ -122,16 +151,26 @@ A single question mostly waits for memory, for the caller's text and then for th
 
 On lists of 1 to 10 million, `withdraw` takes about 0.2 µs, and a bulletin 0.1 to 0.7 µs for each number in it.
 
+Remembering does about the same work for a question whatever the limit, but a million numbers don't fit in the processor's cache. These are from bench/main.stet too, with 2 million recalled:
+
+| Remembered numbers | `check`, remembered | `check`, recalled but not remembered |
+|-:|-:|-:|
+| 10 | 40 ns | 0.5 µs |
+| 1,000 | 60 ns | 0.5 µs |
+| 1,000,000 | 500 ns | 1.1 µs |
+
 ## What's proved
-These hold for any numbers, any seed and any run of calls. proved.stet states the first two, and the one on asking again, as a caller sees them.
-- **A number is called recalled exactly when it was given to `Filter.of`, added or recalled by a bulletin, and hasn't been withdrawn since.** That's so for `check` and `check_all`, whatever has adapted, moved or been rebuilt. `add` returns true, and `size` goes up by one, exactly when the number is new. Adding a repeat changes no slot.
+These hold for any numbers, any seed, any limit on remembering and any run of calls. proved.stet states the first two, and those on asking again, as a caller sees them.
+- **A number is called recalled exactly when it was given to `Filter.of`, added or recalled by a bulletin, and hasn't been withdrawn since.** That's so for `check` and `check_all`, whatever has adapted, moved, been remembered or been rebuilt. `add` returns true, and `size` goes up by one, exactly when the number is new. Adding a repeat changes no slot.
 - **A withdrawal or a bulletin never changes the answer for a number that it doesn't name.** `withdraw` returns true, and `size` goes down by one, exactly when the number was recalled. Otherwise it changes no slot.
 - **A bulletin takes effect whole, or not at all.** It's refused exactly when a number is in both lists, names the first such recall, and then changes nothing. Otherwise its report is exact, `size` changes by what it reports, and it rebuilds at most once.
-- **A recall is announced only after a read of the master list** during that call.
+- **A recall is announced only after a read of the master list** during that call, unless the number is remembered. A number becomes remembered only when a question about it is answered "recalled", and a withdrawal forgets it.
+- **Asking again about a remembered number makes no slow read,** and changes no slot and no count but `questions` and `reads_avoided`. With a limit above 0, a number that has just been called recalled is remembered. With a limit of 0, each such answer makes a read.
+- **The filter never remembers more numbers than the caller allowed.** It forgets one only when that one is withdrawn, or when it's at its limit and has another to remember. So what's remembered lasts through adds and rebuilds.
 - **Each false alarm changes its slot to a fingerprint that rejects the number,** unless none of the slot's four does. Only slots that matched are changed. So with that exception, asking again right away about an innocent number costs no slow read.
-- **`check`'s counts are exact.** `questions` goes up by one, `slow_reads` by the master list's reads, `reads_avoided` by one if there were none, `false_alarms` by those reads less one for a recall, and `adaptations` by the number of slots that changed. A question that matches no slot makes no read.
+- **`check`'s counts are exact.** `questions` goes up by one, `slow_reads` by the master list's reads, `reads_avoided` by one if there were none, `false_alarms` by those reads less the one that confirmed a recall, and `adaptations` by the number of slots that changed. A question that matches no slot makes no read.
 - **The reads of adds, withdrawals and bulletins all go to `upkeep_reads`,** and they change no other count. A rebuild makes at least one for each record on the master list. A new filter's counts are zero.
-- **`check_all` does just what `check` would** for each number in turn: the same answers, counts and adaptations. It returns whenever those calls would.
+- **`check_all` does just what `check` would** for each number in turn: the same answers, counts, adaptations and remembered numbers. It returns whenever those calls would.
 
 ### Where the proofs stop
 - They're about calls that return. Indexes and sums that aren't proved are checked at run time, and so is the rule that a slot with a fingerprint has a record. Any of those would panic, and not give a wrong answer.
@@ -148,7 +187,8 @@ These hold for any numbers, any seed and any run of calls. proved.stet states th
 - Withdrawn numbers don't pile up in the master list's memory. That freeing them changes no answer is proved.
 - The hash spreads numbers evenly, and a slot nearly always has a fingerprint that rejects a mistaken number.
 - The order in which a slot tries its selectors.
+- At the limit, just one remembered number is forgotten, and it's the one that was last asked about longest ago.
 - Learning lasts beyond the next question: a crowd of repeat callers stops costing reads, and an add, a withdrawal or a bulletin that doesn't rebuild keeps what the slots have learned.
 - Real threads change nothing. test/cores.stet plays one season on all of the machine's cores, and then on at most three, two and one, and compares the answers, counts, size and memory. test/season.stet compares filters of several segments with a plain Set.
 
-Generated runs of adds, withdrawals, bulletins and questions are also compared with a plain list, which keeps its own tally of the counts. test/upkeep.stet checks what changing long lists costs in reads and memory.
+Generated runs of adds, withdrawals, bulletins and questions are also compared with a plain list, which keeps its own tally of the counts and its own list of remembered numbers. test/upkeep.stet checks what changing long lists costs in reads and memory, and test/remembering.stet what remembering up to a million saves. The time and memory that remembering takes were only measured.
