@@ -160,34 +160,34 @@ Remembering does about the same work for a question whatever the limit, but a mi
 | 1,000,000 | 500 ns | 1.1 µs |
 
 ## What's proved
-These hold for any numbers, any seed, any limit on remembering and any run of calls. proved.stet states the first two, and those on asking again, as a caller sees them.
+These hold for any numbers, seed, plan and limit on remembering, after any run of calls. The claims are in recall_filter.stet, and proved.stet restates the main ones as a caller sees them.
 - **A number is called recalled exactly when it was given to `Filter.of`, added or recalled by a bulletin, and hasn't been withdrawn since.** That's so for `check` and `check_all`, whatever has adapted, moved, been remembered or been rebuilt. `add` returns true, and `size` goes up by one, exactly when the number is new. Adding a repeat changes no slot.
 - **A withdrawal or a bulletin never changes the answer for a number that it doesn't name.** `withdraw` returns true, and `size` goes down by one, exactly when the number was recalled. Otherwise it changes no slot.
-- **A bulletin takes effect whole, or not at all.** It's refused exactly when a number is in both lists, names the first such recall, and then changes nothing. Otherwise its report is exact, `size` changes by what it reports, and it rebuilds at most once.
+- **A bulletin takes effect whole, or not at all.** It's refused exactly when a number is in both lists. The refusal names the first such number in `recalls`, and changes nothing. Otherwise its report is exact, `size` changes by what it reports, and it rebuilds at most once.
 - **A recall is announced only after a read of the master list** during that call, unless the number is remembered. A number becomes remembered only when a question about it is answered "recalled", and a withdrawal forgets it.
-- **Asking again about a remembered number makes no slow read,** and changes no slot and no count but `questions` and `reads_avoided`. With a limit above 0, a number that has just been called recalled is remembered. With a limit of 0, each such answer makes a read.
-- **The filter never remembers more numbers than the caller allowed.** It forgets one only when that one is withdrawn, or when it's at its limit and has another to remember. So what's remembered lasts through adds and rebuilds.
-- **Each false alarm changes its slot to a fingerprint that rejects the number,** unless none of the slot's four does. Only slots that matched are changed. So with that exception, asking again right away about an innocent number costs no slow read.
+- **Asking again about a remembered number makes no slow read,** and changes no slot and no count but `questions` and `reads_avoided`. With a limit above 0, each "recalled" answer leaves its number remembered. With a limit of 0, each one costs a read.
+- **The filter never remembers more numbers than the caller allowed.** It forgets a number only when that number is withdrawn, or to make room for another at the limit. So what's remembered lasts through adds and rebuilds. That making room forgets just one number, the one last asked about longest ago, is only tested.
+- **When a question raises a false alarm, the slot takes a fingerprint that rejects the number,** unless none of its four does. With that exception, asking again right away about an innocent number costs no slow read. A question changes only slots that matched it.
 - **`check`'s counts are exact.** `questions` goes up by one, `slow_reads` by the master list's reads, `reads_avoided` by one if there were none, `false_alarms` by those reads less the one that confirmed a recall, and `adaptations` by the number of slots that changed. A question that matches no slot makes no read.
-- **The reads of adds, withdrawals and bulletins all go to `upkeep_reads`,** and they change no other count. A rebuild makes at least one for each record on the master list. A new filter's counts are zero.
+- **The reads of adds, withdrawals and bulletins all go to `upkeep_reads`,** and they change no other count. A rebuild counts a read for each number on the master list. A new filter's counts are zero.
 - **`check_all` does just what `check` would** for each number in turn: the same answers, counts, adaptations and remembered numbers. It returns whenever those calls would.
 
 ### Where the proofs stop
-- They're about calls that return. Indexes and sums that aren't proved are checked at run time, and so is the rule that a slot with a fingerprint has a record. Any of those would panic, and not give a wrong answer.
+- They're about calls that return. Indexes and sums that aren't proved are checked at run time, and so is the rule that a slot with a fingerprint has a number on the master list. Any of those would panic, and not give a wrong answer.
 - They assume Stet's standard library, and that a parallel loop gives the result that a plain one would.
 - A read is what src/master_list.stet counts as one. Its records are private, and each method that hands one out is proved to count it, but a new method would need its own claim. Prefetching isn't counted, and nor is freeing the memory of withdrawn numbers.
 - The claims on adapting take a number's four fingerprints, and what matches them, from src/fingerprints.stet. They'd still hold if the four were poor choices.
-- If a question about a recalled number meets a slot that can't reject it, it isn't proved that its other false alarms adapt.
+- Adapting isn't proved in one rare case: a question about a recalled number that also matches another number's slot, which has no fingerprint that rejects it.
 
 ## What's only tested
 - Nothing panics, and every build and rebuild ends.
 - `Filter.of` finds every repeat, so that `size` starts as the count of different numbers. That it drops nothing but repeats is proved.
-- The memory for each number, the rate of false alarms, and that adds and withdrawals seldom rebuild.
+- The memory for each number, and the rate of false alarms.
+- Adds, withdrawals and bulletins make few reads, and seldom rebuild. The proofs count those reads, but put no limit on them.
 - Nothing rebuilds within a plan, and a plan lasts through rebuilds.
 - Withdrawn numbers don't pile up in the master list's memory. That freeing them changes no answer is proved.
 - The hash spreads numbers evenly, and a slot nearly always has a fingerprint that rejects a mistaken number.
 - The order in which a slot tries its selectors.
-- At the limit, just one remembered number is forgotten, and it's the one that was last asked about longest ago.
 - Learning lasts beyond the next question: a crowd of repeat callers stops costing reads, and an add, a withdrawal or a bulletin that doesn't rebuild keeps what the slots have learned.
 - Real threads change nothing. test/cores.stet plays one season on all of the machine's cores, and then on at most three, two and one, and compares the answers, counts, size and memory. test/season.stet compares filters of several segments with a plain Set.
 
