@@ -302,6 +302,35 @@ test "withdrawn numbers don't pile up through rebuilds either" {
   }
 }
 
+// No two of these share a stem, since they differ before their last three bytes.
+fn kettles(count: Size) -> List<Text> { List.filled_by(count, n => "KT-{n.zero_pad(7)}-KETTLE") }
+
+fn copies_of(serials: [Text], copies: Size) -> List<Str> {
+  List.filled_by(copies * serials.size, at => serials[at % serials.size][..])
+}
+
+test "copies of the starting list take little of the master list's memory" {
+  set_time_limit(120s)
+  recalled = kettles(100_000)
+  var filter = Filter.of(copies_of(recalled, each(3, 10)))
+  expect filter.size == 100_000 and filter.memory_bytes() == 210_528 and filter.counts == Counts {}
+  expect filter.master.stems.byte_count() <= 5_600_000
+  expect filter.recalls_all(recalled)
+}
+
+test "withdrawing a list that was given many times over frees all of its copies" {
+  set_time_limit(120s)
+  recalled = kettles(100_000)
+  var filter = Filter.of(copies_of(recalled, each(3, 10)))
+  if each(true, false) {
+    for serial in recalled { expect filter.withdraw(serial) }
+  } else {
+    expect filter.apply_bulletin([], recalled) == report(0, 100_000)
+  }
+
+  expect filter.size == 0 and filter.master.stems.byte_count() < 10_000
+}
+
 test "a filter starts with at most 2.4 bytes for each number recalled or planned for" (
   size: u8,
   planned: u8,
