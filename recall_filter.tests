@@ -331,6 +331,53 @@ test "withdrawing a list that was given many times over frees all of its copies"
   expect filter.size == 0 and filter.master.stems.byte_count() < 10_000
 }
 
+// How a list comes to have repeats. A growing one gains a number in each run with each copy.
+type Repeating = whole_list | each_number | growing_list
+
+type Few = Int where 2 <= it <= 5
+
+test "however a list repeats and shrinks, it takes at most twice what its numbers would alone" (
+  run_size: Few,
+  copies: Few,
+  name_size: u8,
+  stride: Few,
+) {
+  set_time_limit(120s)
+
+  // It takes lists this long to be packed in parts, or to have more stems than are remembered.
+  (repeating, run_count) = (each(Repeating.all), each(16_000, 35_000))
+  name = "K".repeat(name_size)
+  serials = List.filled_by(run_count * run_size, n => "{name}{n / run_size}-00{n % run_size}")
+  var given = List<Str>()
+  for day in 0..copies {
+    for n in 0..serials.size {
+      match repeating {
+        :whole_list => given.push(serials[n])
+        :each_number => given.push(serials[(day * serials.size + n) / copies])
+        :growing_list => if n % run_size < run_size - (copies - 1 - day) { given.push(serials[n]) }
+      }
+    }
+  }
+
+  var filter = Filter.of(given)
+  expect filter.is_near_the_memory_of(serials)
+
+  var kept = List<Str>(), withdrawn = List<Str>()
+  for n, serial in serials {
+    if n % stride == 1 { kept.push(serial) } else { withdrawn.push(serial) }
+  }
+
+  expect filter.apply_bulletin([], withdrawn) == report(0, withdrawn.size)
+  expect filter.is_near_the_memory_of(kept)
+}
+
+// Compares a filter with a new one of the same numbers. A slot takes 8 bytes in the master list.
+fn Filter.is_near_the_memory_of(self, serials: [Str]) -> Bool {
+  fresh = Filter.of(serials)
+  @size == fresh.size
+    and @master.stems.byte_count() <= 8 * @table.slot_count() + 2 * fresh.master.stems.byte_count()
+}
+
 test "a filter starts with at most 2.4 bytes for each number recalled or planned for" (
   size: u8,
   planned: u8,
