@@ -7,19 +7,20 @@ None.
 1. A number is called recalled exactly when it has been listed or added, and not withdrawn since, however many slots have adapted and whatever is remembered. Withdrawing one number never changes the answer for another.
 2. A recall is announced only after the master list confirms it: for that question, or for an earlier one whose number is still remembered.
 3. After a false alarm, the slot takes a fingerprint that rejects the mistaken number, whenever one of its choices does. So asking again right away costs no slow read.
-4. The counts are honest: every read of the master list is counted, and a read is called avoided only if the question made none. The reads of adds, withdrawals and bulletins all go to upkeep, and they change no other count. The master list's own housekeeping, which frees the memory of withdrawn numbers, is no read.
+4. The counts are honest: every read of the master list is counted, and a read is called avoided only if the question made none. The reads of adds, withdrawals and bulletins all go to upkeep, and they change no other count. The master list's own housekeeping, which frees the memory of repeats and withdrawn numbers, is no read.
 5. The filter takes about two bytes for each number recalled or planned for, whichever is more: at most 2.4 at the start and 3 after any call, plus 64 in all. Remembered numbers are outside that, and numbers crafted against the seed are excused.
 6. A bulletin takes effect whole, or not at all. One that has a number in both lists is refused, and changes not even a count.
 7. Asking again about a remembered number makes no slow read.
 8. The filter never remembers more numbers than the caller allowed.
 9. A program that doesn't ask the filter to remember gets the answers, counts and speed that it would if the filter couldn't.
+10. Repeats and withdrawn numbers never pile up in the master list's memory. Once it's made, a filter and its master list hold at most about twice what they would with each number given once, and the memory comes back as numbers are withdrawn.
 
 ## Other rules
 - A slot tries its selectors in a circle, starting after its current one. If none of them rejects the mistaken number, the slot stays as it is, and that number costs a slow read each time.
 - A question about a recalled number can raise a false alarm at another slot first. That slot adapts too. A question about a remembered number raises none.
 - Any text is a serial number, even an empty one.
 - Adds, withdrawals and bulletins adapt no slot. Unless they rebuild, every number that stays keeps what its slot has learned.
-- Adding and withdrawing a few numbers over and over doesn't keep rebuilding a list of 1,000 or more, and withdrawn numbers don't pile up in the master list's memory.
+- Adding and withdrawing a few numbers over and over doesn't keep rebuilding a list of 1,000 or more.
 - Only a question that's answered "recalled" makes its number remembered. Past the limit, the one that was last asked about longest ago is forgotten.
 - A withdrawal, alone or by bulletin, forgets its number and frees its place. If the number is recalled again, the next question about it costs a read.
 - Adds, withdrawals, bulletins and rebuilds change nothing else about what's remembered, nor its order, and they cost the same reads whatever is remembered.

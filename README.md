@@ -112,7 +112,9 @@ It's an adaptive cuckoo filter. A number has two home buckets of four slots, and
 - A number's homes are both in one segment of the table, so each segment is built by one core, within its cache (src/numbers.stet, src/layout.stet).
 - `check_all` screens its list in batches that wait for memory together, and then reads for the few that matched, in order (src/screening.stet).
 - Remembered numbers are kept whole, in std's LRU cache (src/remembered.stet). A question looks there only once it has matched a slot, so almost no safe one does.
-- The simulated master list packs a number into 8 bytes: its last three, and a reference to the rest, which a run of numbers shares (src/stems.stet). A number that shares nothing takes its own size and 6 bytes more. The references reach a terabyte. Planned room takes 8 bytes a slot there too. The list frees what withdrawn numbers left behind once that may be half of its memory, which changes no slot and counts as no read.
+- The simulated master list packs a number into 8 bytes: its last three, and a reference to the rest, which a run of numbers shares (src/stems.stet). A number that shares nothing takes its own size and 6 bytes more. The references reach a terabyte. Planned room takes 8 bytes a slot there too. The list frees what repeats and withdrawn numbers left behind once that may be half of its memory, which changes no slot and counts as no read.
+
+Repeats take memory while `Filter.of` runs. Once it returns, the filter and its master list hold at most about twice what they would with each number given once. A million numbers of 17 bytes left the process 39 MB larger, whether they were given once, ten times or thirty. That was three seconds after the call, since the allocator takes a moment to hand freed memory back.
 
 With no plan, a new filter takes 2.11 bytes for each number, and one that has grown takes up to 2.4, plus a few bytes in all. To grow, `add` reads the whole master list and rebuilds the table, which forgets what the slots had learned. A new filter does that once it has grown by just 1%, and then after each further eighth or so. In the long run that averages about 15 slow reads for each number added, so give `Filter.of` as many as you can, plan for the rest, or add them by bulletin.
 
@@ -175,7 +177,7 @@ These hold for any numbers, seed, plan and limit on remembering, after any run o
 ### Where the proofs stop
 - They're about calls that return. Indexes and sums that aren't proved are checked at run time, and so is the rule that a slot with a fingerprint has a number on the master list. Any of those would panic, and not give a wrong answer.
 - They assume Stet's standard library, and that a parallel loop gives the result that a plain one would.
-- A read is what src/master_list.stet counts as one. Its records are private, and each method that hands one out is proved to count it, but a new method would need its own claim. Prefetching isn't counted, and nor is freeing the memory of withdrawn numbers.
+- A read is what src/master_list.stet counts as one. Its records are private, and each method that hands one out is proved to count it, but a new method would need its own claim. Prefetching isn't counted, and nor is freeing the memory of repeats and withdrawn numbers.
 - The claims on adapting take a number's four fingerprints, and what matches them, from src/fingerprints.stet. They'd still hold if the four were poor choices.
 - Adapting isn't proved in one rare case: a question about a recalled number that also matches another number's slot, which has no fingerprint that rejects it.
 
@@ -185,7 +187,7 @@ These hold for any numbers, seed, plan and limit on remembering, after any run o
 - The memory for each number, and the rate of false alarms.
 - Adds, withdrawals and bulletins make few reads, and seldom rebuild. The proofs count those reads, but put no limit on them.
 - Nothing rebuilds within a plan, and a plan lasts through rebuilds.
-- Withdrawn numbers don't pile up in the master list's memory. That freeing them changes no answer is proved.
+- Repeats and withdrawn numbers don't pile up in the master list's memory. That freeing them changes no answer is proved.
 - The hash spreads numbers evenly, and a slot nearly always has a fingerprint that rejects a mistaken number.
 - The order in which a slot tries its selectors.
 - Learning lasts beyond the next question: a crowd of repeat callers stops costing reads, and an add, a withdrawal or a bulletin that doesn't rebuild keeps what the slots have learned.

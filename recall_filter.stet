@@ -114,8 +114,9 @@ pub fn Filter.of(recalled: [Str], seed: u64 = 0, planned: Size = 0, remember: Si
   table = lay_out(edit numbers, spare_for_plan(planned, size))
   hasher = numbers.hasher
   spec laid_out = numbers
-  master = MasterList.new(numbers, 0)
+  var master = MasterList.new(numbers, 0)
   proof layout_carries_over(master, laid_out, table)
+  master.sweep()
   Filter { hasher, table, master, planned, remembered: Remembered.new(remember), size }
 }
 
@@ -543,7 +544,7 @@ fn Filter.vacate(edit self, slot: Size, serial: Str) {
 
   @remembered.forget(serial)
   last = @table.remove(slot)
-  @master.remove(serial, slot, last)
+  @master.remove(slot, last)
 }
 
 // Returns the numbers that weren't on the list.

@@ -334,18 +334,13 @@ test "withdrawing a list that was given many times over frees all of its copies"
 // How a list comes to have repeats. A growing one gains a number in each run with each copy.
 type Repeating = whole_list | each_number | growing_list
 
-type Few = Int where 2 <= it <= 5
-
-test "however a list repeats and shrinks, it takes at most twice what its numbers would alone" (
-  run_size: Few,
-  copies: Few,
-  name_size: u8,
-  stride: Few,
-) {
+test "however a list repeats and shrinks, it takes at most twice what its numbers would alone" {
   set_time_limit(120s)
+  (repeating, copies) = (each(Repeating.all), each(2, 3, 5))
+  (run_size, name_size, stride) = each((2, 3, 2), (3, 20, 4), (5, 99, 5))
 
   // It takes lists this long to be packed in parts, or to have more stems than are remembered.
-  (repeating, run_count) = (each(Repeating.all), each(16_000, 35_000))
+  run_count = each(16_000, 35_000)
   name = "K".repeat(name_size)
   serials = List.filled_by(run_count * run_size, n => "{name}{n / run_size}-00{n % run_size}")
   var given = List<Str>()

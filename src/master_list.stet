@@ -118,7 +118,7 @@ pub fn MasterList.insert(edit self, path: [Size], serial: Str, digest: u64) {
 
 // Drops a number's record, and moves the one in `last` to its place, as their tags were. Moving a
 // record takes a slow read.
-pub fn MasterList.remove(edit self, serial: Str, slot: Size, last: Size) {
+pub fn MasterList.remove(edit self, slot: Size, last: Size) {
   spec before = (old self).records()
   claim slot < before.size and last < before.size
   claim @reads == old @reads + Int(slot != last)
@@ -132,18 +132,19 @@ pub fn MasterList.remove(edit self, serial: Str, slot: Size, last: Size) {
     (old self).has_at(slot, other) or @has(other) == (old self).has(other)
   }
 
+  @stems.release(@stems.bytes_of(@segments[slot / @segment_size][slot % @segment_size]))
   if slot != last {
     moved = @read(last)
     @segments[slot / @segment_size][slot % @segment_size] = moved
   }
 
   @segments[last / @segment_size][last % @segment_size] = no_record
-  @stems.release(serial)
   prove @records() == before.with_item_at(slot, before[last]).with_item_at(last, no_record)
 }
 
-// Frees the stems of withdrawn numbers, once they may take half of the list's memory. This is the
-// store's own housekeeping. It tells the caller nothing and changes no slot, so it isn't a read.
+// Frees the stems of repeats and withdrawn numbers, once they may take half of the list's memory.
+// This is the store's own housekeeping. It tells the caller nothing and changes no slot, so it
+// isn't a read.
 pub fn MasterList.sweep(edit self) {
   claim @reads == old @reads
   claim every hasher: Hasher {

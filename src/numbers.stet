@@ -54,21 +54,27 @@ pub inline fn Numbers.push(edit self, serial: [u8]) {
 
 pub fn Numbers.size(self) -> Size { @segments.sum(segment => segment.size) }
 
-// Keeps one of each number. Gives up and returns false if too many hashes collide.
+// Keeps one of each number, and releases the stems of the rest. Gives up and returns false if too
+// many hashes collide.
 pub fn Numbers.remove_repeats(edit self) -> Bool {
   claim if (old self).is_valid() { @is_valid() and @has_same_numbers(old self) }
 
-  var finished = List.filled(@segments.size, false)
+  var dropped = List<Size?>.filled(@segments.size, none)
   edit segments = @segments[..]
   stems = @stems
   parallel.each_index(segments.size, at => {
     invariant every done in 0..at { is_thinned(segments[done], (old @segments)[done], stems) }
     invariant every later in at..segments.size { segments[later] == (old @segments)[later] }
 
-    finished[at] = keep_firsts(edit segments[at], stems)
+    dropped[at] = keep_firsts(edit segments[at], stems)
   })
 
-  not finished.has(false)
+  for outcome in dropped {
+    byte_count = outcome else return false
+    @stems.release(byte_count)
+  }
+
+  true
 }
 
 // Drops the records of empty slots, which being laid out has left among the numbers.
@@ -214,11 +220,12 @@ fn join(take pieces: List<List<Record>>, offsets: [Size]) -> List<Record> {
   records
 }
 
-fn keep_firsts(edit records: List<Record>, stems: Stems) -> Bool {
+// Returns how many bytes the stems of the repeats take, or none if it gives up.
+fn keep_firsts(edit records: List<Record>, stems: Stems) -> Size? {
   claim is_thinned(records, old records, stems)
 
   // A hash set of the records that are kept.
-  var seen = List.filled(2 * records.size, no_record), kept = 0
+  var seen = List.filled(2 * records.size, no_record), kept = 0, dropped = 0
   for at in 0..records.size {
     invariant kept <= at
       and records.size == old records.size
@@ -240,14 +247,14 @@ fn keep_firsts(edit records: List<Record>, stems: Stems) -> Bool {
       probes += 1
     }
 
-    if probes > max_probes { return false }
+    if probes > max_probes { return none }
     records[kept] = record
-    kept += Int(seen[place] == no_record)
+    if seen[place] == no_record { kept += 1 } else { dropped += stems.bytes_of(record) }
     seen[place] = record
   }
 
   records.truncate(kept)
-  true
+  dropped
 }
 
 // These are only for claims, and are never compiled.

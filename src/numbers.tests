@@ -31,7 +31,7 @@ test "removing repeats gives up on a flood of equal hashes, and loses no number"
   var stems = Stems.new()
   flood = List.filled_by(2 * max_probes, n => stems.pack("{n}", 7))
   var records = flood.flat_map(record => [record, record])
-  expect not keep_firsts(edit records, stems) and Set.of(records) == Set.of(flood)
+  expect keep_firsts(edit records, stems) is none and Set.of(records) == Set.of(flood)
 }
 
 test "a table is divided only once each segment would have enough numbers" {

@@ -20,9 +20,6 @@ const tail_mask: u64 = (1 << tail_bits) - 1
 // again, so equal numbers needn't have equal records.
 const max_remembered = 1 << 15
 
-// The most that a stem's key and size can take.
-const max_header_size = 16
-
 // In `bytes`, each stem is a key, the size of its numbers, and then its own bytes. The key is those
 // numbers' digest without their tails, so a record is hashed without being unpacked.
 pub type Stems {
@@ -49,6 +46,7 @@ pub inline fn Stems.pack(edit self, serial: [u8], digest: u64) -> Record {
   start = if @latest is some(latest) and latest.key == key and fits(@bytes, latest.start, serial) {
     latest.start
   } else {
+    if @remembered.size == max_remembered { @remembered.clear() }
     @find_or_store(serial, key)
   }
 
@@ -110,14 +108,22 @@ pub fn Stems.unpack(self, record: Record) -> List<u8> {
 
 pub fn Stems.byte_count(self) -> Size { @bytes.size }
 
-// Notes that a record has been dropped. Its stem has to stay, since others may share it.
-pub fn Stems.release(edit self, serial: [u8]) {
-  claim every record: Record { @entry(record) == (old self).entry(record) }
-
-  @released = min(@released + max_header_size + stem_size(serial.size), @bytes.size)
+// How many bytes a record's stem takes, with its key and size.
+pub fn Stems.bytes_of(self, record: Record) -> Size {
+  (size, stem) = stem_at(@bytes, start_of(record))
+  8 + max(size.bit_width().ceil_div(7), 1) + stem.size
 }
 
-// Frees the stems that none of these records uses. The others move, so the records are rewritten.
+// Notes that records whose stems take this many bytes have been dropped. The stems have to stay,
+// since others may share them.
+pub fn Stems.release(edit self, byte_count: Size) {
+  claim every record: Record { @entry(record) == (old self).entry(record) }
+
+  @released = min(@released + byte_count, @bytes.size)
+}
+
+// Frees the stems that none of these records uses, and keeps one copy of each that they do. Those
+// move, so the records are rewritten.
 pub fn Stems.keep_only(edit self, edit segments: [List<Record>]) {
   claim segments.size == old segments.size
   claim every at, segment in segments { @are_adopted(segment, (old segments)[at], old self) }
@@ -140,10 +146,13 @@ pub fn Stems.keep_only(edit self, edit segments: [List<Record>]) {
       if record != no_record { record = @adopt(record, source, edit new_starts) }
     }
   }
+
+  // This may have grown past `max_remembered`, and clearing it would keep its memory.
+  @remembered = Map()
 }
 
-// Copies in a record's stem, unless `new_starts` says where it already is. That keeps every run's
-// stem shared, even if there are more runs than `pack` remembers.
+// Copies in a record's stem, unless it's here already. Unlike `pack`, this forgets none, so a run
+// shares one stem however many runs there are. `new_starts` spares it unpacking the rest of a run.
 fn Stems.adopt(
   edit self,
   record: Record,
@@ -168,7 +177,6 @@ fn Stems.find_or_store(edit self, serial: [u8], key: u64) -> Size {
   claim has_key(@bytes, result, key) and has_stem_of(@bytes, result, serial)
   claim (old @bytes).is_prefix_of(@bytes)
 
-  if @remembered.size == max_remembered { @remembered.clear() }
   edit start = @remembered.get_or_insert(key, 0)
   if start == 0 or not fits(@bytes, start, serial) {
     start = @bytes.size

@@ -54,6 +54,12 @@ test "a run of numbers shares its stems, in any order" {
   expect stems.bytes.size < 400
 }
 
+test "a stem's bytes are counted exactly" {
+  var stems = Stems.new()
+  record = stems.pack("K".repeat(each(0, 3, 4, 127, 128, 16_383, 16_384)), 0)
+  expect stems.bytes_of(record) == stems.byte_count() - Stems.new().byte_count()
+}
+
 test "a stem that was forgotten is stored again" {
   var stems = Stems.new()
   first = stems.pack("KT-1001", 0)
@@ -85,4 +91,14 @@ test "kept stems stay shared, even if there are more than can be remembered" {
   byte_count = stems.byte_count()
   stems.keep_only(edit segments)
   expect stems.byte_count() == byte_count
+}
+
+test "a stem that was stored twice is kept once" {
+  var stems = Stems.new()
+  first = List.filled_by(max_remembered + 1, key => stems.pack("KT-1001", u64(key)))
+  byte_count = stems.byte_count()
+  var segments = [first, List.filled_by(first.size, key => stems.pack("KT-1001", u64(key)))]
+  expect stems.byte_count() > byte_count
+  stems.keep_only(edit segments)
+  expect stems.byte_count() == byte_count and stems.remembered.size <= max_remembered
 }
