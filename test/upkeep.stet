@@ -29,6 +29,14 @@ fn double_by_bulletin() {
   insist(recall_count(edit filter, serials("KT", 0, 200_000)) == 200_000, "no recall is lost")
 }
 
+// Every number finds room here, so these figures don't depend on how another hasher is chosen.
+fn double_one_at_a_time() {
+  var filter = Filter.of(serials("KT", 0, 100_000))
+  for serial in serials("KT", 100_000, 200_000) { insist(filter.add(serial), "a number is added") }
+  insist(filter.counts.upkeep_reads == 1_450_095, "ordinary growth costs what it always has")
+  insist(filter.memory_bytes() == 454_528, "ordinary growth takes the memory that it always has")
+}
+
 fn shrink_to_a_tenth() {
   recalled = serials("KT", 0, 100_000)
   var filter = Filter.of(recalled)
@@ -100,6 +108,7 @@ fn turn_over_a_large_plan() {
 
 fn main() {
   double_by_bulletin()
+  double_one_at_a_time()
   shrink_to_a_tenth()
   plan_for_a_short_list()
   outgrow_a_plan_and_return()

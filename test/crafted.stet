@@ -1,0 +1,56 @@
+// Checks that recalls which were made up against the default seed don't stall a list of a million.
+import recall_filter { Filter }
+
+// Each nine of these had one hash, under one of the first 100 hashers that a filter used to try.
+const crafted_text: Str = embed "crafted.txt"
+
+fn serials(from: Size, to: Size) -> List<Text> { List.filled_by(to - from, n => "KT-{from + n}") }
+
+fn insist(holds: Bool, rule: Str) {
+  if not holds { panic("broken: {rule}") }
+}
+
+fn insist_recalled(edit filter: Filter, recalled: [Str]) {
+  insist(filter.size == 1_000_900, "each number is counted")
+  insist(filter.check_all(recalled).all(answer => answer == :recalled), "no recall is lost")
+}
+
+fn start_with_them(recalled: [Str]) {
+  start = Clock.monotonic()
+  var filter = Filter.of(recalled)
+  insist(Clock.monotonic() - start < 3s, "a start is quick")
+  insist(filter.memory_bytes() <= 2_402_224, "a start takes 2.4 bytes each")
+
+  var second = Filter.of(recalled)
+  innocent = serials(1_000_000, 2_000_000)
+  insist(filter.check_all(innocent) == second.check_all(innocent), "the answers are repeatable")
+  insist(filter.counts == second.counts, "the counts are repeatable")
+  insist_recalled(edit filter, recalled)
+}
+
+fn add_them(ordinary: [Str], crafted: [Str]) {
+  var filter = Filter.of(ordinary, planned: 2_000_000)
+  for serial in crafted {
+    insist(filter.add(serial), "a new number is added")
+    insist(filter.counts.upkeep_reads < 3_100_000, "adds rebuild a few times at most")
+  }
+
+  insist_recalled(edit filter, ordinary + crafted)
+}
+
+fn recall_them_by_bulletin(ordinary: [Str], crafted: [Str]) {
+  var filter = Filter.of(ordinary, planned: 2_000_000)
+  start = Clock.monotonic()
+  insist(filter.apply_bulletin(crafted, []).newly_recalled == 900, "a bulletin counts its recalls")
+  insist(Clock.monotonic() - start < 3s, "a bulletin is quick")
+  insist(filter.counts.upkeep_reads < 1_100_000, "a bulletin rebuilds once at most")
+  insist_recalled(edit filter, ordinary + crafted)
+}
+
+fn main() {
+  texts = serials(0, 1_000_000)
+  (ordinary, crafted) = (texts.map(serial => serial[..]), crafted_text.lines())
+  add_them(ordinary, crafted)
+  start_with_them(ordinary + crafted)
+  recall_them_by_bulletin(ordinary, crafted)
+}
