@@ -1,3 +1,6 @@
+import random
+import ./src/hashing { finish }
+
 fn numbered(prefix: Str, count: Size) -> List<Text> { List.filled_by(count, n => "{prefix}{n}") }
 
 test "a recalled number takes one slow read, and a safe one takes none" {
@@ -190,6 +193,82 @@ test "adding a number whose homes are crowded rebuilds the filter with another h
   for serial in crowd { expect filter.add(serial) }
   expect filter.hasher != Hasher.new(weak_seed)
   for serial in crowd + numbered("R", 1000) { expect filter.check(serial) == :recalled }
+}
+
+// Makes up numbers that all have one digest, by choosing their last eight bytes.
+fn Hasher.forge(self, digest: u64, count: Size) -> List<Text> {
+  var forged = List<Text>(), n = 0
+  while forged.size < count {
+    start = "F{n.zero_pad(14)}"
+    end = @digest(start + "\0\0\0\0\0\0\0\0") ^ digest
+    if end.le_bytes().is_ascii() { forged.push(start + end.le_bytes().utf8_lossy()) }
+    n += 1
+  }
+
+  forged
+}
+
+// Nine numbers with one hash fit in no table. Thirteen that share three buckets don't fit in this
+// one, but may in one of another size.
+type Crowd = one_hash | three_buckets
+
+fn Filter.forge(self, crowd: Crowd, edit rng: random.Rng) -> List<Text> {
+  digest = rng.next()
+  if crowd == :one_hash { return @hasher.forge(digest, 9) }
+  loop {
+    other = rng.next()
+    if @table.homes(finish(other)).first == @table.homes(finish(digest)).first {
+      return @hasher.forge(digest, 7) + @hasher.forge(other, 6)
+    }
+  }
+}
+
+// Makes up recalls against a filter of the forger's own numbers, which shows what any hasher will
+// be that doesn't depend on the list. The best crowds are those that leave the hasher as it was.
+fn forge_against(take decoy: Filter, crowd: Crowd) -> List<Text> {
+  var forged = List<Text>(), rng = random.new(0)
+  for _ in 0..10 {
+    for tries in 1..=4 {
+      serials = decoy.forge(crowd, edit rng)
+      var trial = copy decoy
+      for serial in serials { expect trial.add(serial) }
+      if crowd == :one_hash or trial.hasher == decoy.hasher or tries == 4 {
+        decoy = trial
+        forged += serials
+        break
+      }
+    }
+  }
+
+  forged
+}
+
+test "recalls that are made up from the seed and the list's size cost few rebuilds" (seed: u64) {
+  (recalled, planned) = (numbered("KT-", 1500), each(0, 2000))
+  decoys = numbered("decoy ", recalled.size)
+  forged = forge_against(Filter.of(decoys, seed, planned), each(Crowd.all))
+
+  // Only a rebuild reads as many records as there are.
+  var added = Filter.of(recalled, seed, planned), rebuilds = 0
+  for serial in forged {
+    reads_before = added.counts.upkeep_reads
+    expect added.add(serial)
+    rebuilds += Int(added.counts.upkeep_reads - reads_before >= recalled.size)
+  }
+
+  expect rebuilds <= 3
+
+  // Each hasher that a build gives up on makes the table a bucket of 8 bytes larger.
+  ordinary = numbered("LOT-", forged.size)
+  var started = Filter.of(recalled + forged, seed, planned)
+  expect started.memory_bytes() <= Filter.of(recalled + ordinary, seed, planned).memory_bytes() + 24
+
+  var told = Filter.of(recalled, seed, planned), told_ordinary = copy told
+  expect told.apply_bulletin(forged, []) == told_ordinary.apply_bulletin(ordinary, [])
+  expect told.memory_bytes() <= told_ordinary.memory_bytes() + 24
+
+  all = recalled + forged
+  expect added.recalls_all(all) and started.recalls_all(all) and told.recalls_all(all)
 }
 
 test "a withdrawn number is safe until it's recalled again" {
