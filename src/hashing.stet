@@ -15,8 +15,9 @@ pub fn Hasher.new(seed: u64) -> Hasher {
   Hasher { left_key, right_key: fold(left_key ^ 0x1319_8a2e_0370_7344, golden_ratio) }
 }
 
-// Returns a hasher with other keys, for when this one crowds too many numbers together.
-pub fn Hasher.next(self) -> Hasher { Hasher.new(@right_key) }
+// Returns a hasher with other keys, for when this one crowds too many numbers together. Only
+// someone who knows the salt can make up numbers against it.
+pub fn Hasher.next(self, salt: u64) -> Hasher { Hasher.new(@right_key ^ salt) }
 
 pub inline fn Hasher.hash(self, serial: [u8]) -> u64 {
   claim never panics

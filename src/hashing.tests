@@ -27,7 +27,8 @@ test "consecutive numbers spread evenly over each byte of the hash" {
   }
 }
 
-test "the next hasher gives other hashes" (seed: u64, serial: Text) {
+test "the next hasher gives other hashes" (seed: u64, salt: u64, serial: Text) {
   hasher = Hasher.new(seed)
-  expect hasher.hash(serial) != hasher.next().hash(serial)
+  expect hasher.hash(serial) != hasher.next(salt).hash(serial)
+  expect hasher.next(salt).hash(serial) != hasher.next(salt ^ 1).hash(serial)
 }

@@ -4,6 +4,7 @@
 part proofs/numbers
 
 import parallel
+import sha256 { Sha256 }
 import ./hashing { Hasher, finish }
 import ./stems { Record, Stems, is_moved_by, moved_by, no_record }
 
@@ -107,11 +108,11 @@ pub fn Numbers.regroup(edit self, segment_count: Size) {
   }
 }
 
-// Moves on to the next hasher.
+// Moves on to a hasher that depends on every number, so that the seed alone doesn't foretell it.
 pub fn Numbers.rehash(edit self) {
   claim if (old self).is_valid() { @is_valid() and @has_same_numbers(old self) }
 
-  fresh = pack_part([], @hasher.next(), @segments.size)
+  fresh = pack_part([], @hasher.next(@checksum()), @segments.size)
   Numbers { stems, segments, .. } = take replace(edit self, fresh)
   for done, segment in take segments {
     invariant if (old self).is_valid() {
@@ -132,6 +133,21 @@ pub fn Numbers.rehash(edit self) {
       @push(stems.unpack(record))
     }
   }
+}
+
+// This reads the numbers' own bytes, with a cryptographic hash. With a weaker one, made-up numbers
+// could cancel the rest of the list, or steer the result to a hasher that they were made for.
+fn Numbers.checksum(self) -> u64 {
+  var sha = Sha256.new()
+  for segment in @segments {
+    for record in segment {
+      serial = @stems.unpack(record)
+      sha.add(u64(serial.size).le_bytes())
+      sha.add(serial)
+    }
+  }
+
+  sha.digest().load_le64(0)
 }
 
 fn segment_of(hash: u64, segment_count: Size) -> Size { Int(hash.mul_high(u64(segment_count))) }

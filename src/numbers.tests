@@ -24,7 +24,18 @@ test "each step keeps the numbers, in the segments of their hashes" (texts: List
   numbers.expect_to_be(different)
   numbers.rehash()
   numbers.expect_to_be(different)
-  expect numbers.segments.size == 4 and numbers.hasher == Hasher.new(0).next()
+  expect numbers.segments.size == 4 and numbers.hasher != Hasher.new(0)
+}
+
+test "the next hasher depends on every number, and on where each one ends" {
+  lists: List<List<Str>> = [[], [""], ["A"], ["A", "BC"], ["AB", "C"], ["A", "BD"], ["Z", "BC"]]
+  hashes = lists.map(serials => {
+    var numbers = Numbers.of(serials, Hasher.new(0), 1)
+    numbers.rehash()
+    numbers.hasher.hash("KT-1")
+  })
+
+  expect Set.of(hashes).size == lists.size
 }
 
 test "removing repeats gives up on a flood of equal hashes, and loses no number" {
