@@ -1,4 +1,5 @@
 import random
+import ./src/cuckoo { Shape }
 import ./src/hashing { finish }
 
 fn numbered(prefix: Str, count: Size) -> List<Text> { List.filled_by(count, n => "{prefix}{n}") }
@@ -208,36 +209,28 @@ fn Hasher.forge(self, digest: u64, count: Size) -> List<Text> {
   forged
 }
 
-// Nine numbers with one hash fit in no table. Thirteen that share three buckets don't fit in this
-// one, but may in one of another size.
-type Crowd = one_hash | three_buckets
+// Nine numbers with one hash fit in no table. Five don't fit in this one if their two homes are the
+// same bucket, but they do in nearly any other if those fall at its opposite ends.
+type Crowd = for_any_table | for_this_table
 
 fn Filter.forge(self, crowd: Crowd, edit rng: random.Rng) -> List<Text> {
-  digest = rng.next()
-  if crowd == :one_hash { return @hasher.forge(digest, 9) }
+  if crowd == :for_any_table { return @hasher.forge(rng.next(), 9) }
+  tenths = Shape { ..@table.shape(), bucket_count: 10 * @table.shape().bucket_count }
   loop {
-    other = rng.next()
-    if @table.homes(finish(other)).first == @table.homes(finish(digest)).first {
-      return @hasher.forge(digest, 7) + @hasher.forge(other, 6)
-    }
+    digest = rng.next()
+    homes = tenths.homes(finish(digest))
+    if homes.first % 10 == 0 and homes.second == homes.first + 9 { return @hasher.forge(digest, 5) }
   }
 }
 
 // Makes up recalls against a filter of the forger's own numbers, which shows what any hasher will
-// be that doesn't depend on the list. The best crowds are those that leave the hasher as it was.
+// be that doesn't depend on the list.
 fn forge_against(take decoy: Filter, crowd: Crowd) -> List<Text> {
   var forged = List<Text>(), rng = random.new(0)
-  for _ in 0..10 {
-    for tries in 1..=4 {
-      serials = decoy.forge(crowd, edit rng)
-      var trial = copy decoy
-      for serial in serials { expect trial.add(serial) }
-      if crowd == :one_hash or trial.hasher == decoy.hasher or tries == 4 {
-        decoy = trial
-        forged += serials
-        break
-      }
-    }
+  for _ in 0..8 {
+    serials = decoy.forge(crowd, edit rng)
+    for serial in serials { expect decoy.add(serial) }
+    forged += serials
   }
 
   forged
