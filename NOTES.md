@@ -14,6 +14,8 @@ None.
 8. The filter never remembers more numbers than the caller allowed.
 9. A program that doesn't ask the filter to remember gets the answers, counts and speed that it would if the filter couldn't.
 10. Repeats and withdrawn numbers never pile up in the master list's memory. Once it's made, a filter and its master list hold at most about twice what they would with each number given once, and the memory comes back as numbers are withdrawn.
+11. No list that's made up from the seed alone makes the filter rebuild over and over. It costs a few rebuilds at most, however long it is. Someone who also knows the whole list is excused.
+12. The same calls with the same seed give the same counts on every run.
 
 ## Other rules
 - A slot tries its selectors in a circle, starting after its current one. If none of them rejects the mistaken number, the slot stays as it is, and that number costs a slow read each time.

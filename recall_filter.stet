@@ -240,7 +240,8 @@ pub fn Filter.add(edit self, serial: Str) -> Bool {
   @prefetch_records(hash)
   is_new = @find_slot(serial, hash) is none
   if is_new {
-    if @is_too_small_for(@size + 1) or not @insert(serial, hash) { @rebuild_with([serial], @size) }
+    fits = not @is_too_small_for(@size + 1)
+    if not fits or not @insert(serial, hash) { @rebuild_with([serial], @size, is_crowded: fits) }
     @size += 1
   }
 
@@ -572,7 +573,10 @@ fn Filter.finish_change(edit self, newcomers: [Str]) {
   size = @size + newcomers.size
   fits = not @is_too_small_for(size) and not @is_too_large_for(size)
   placed = if fits { @insert_some(newcomers) } else { 0 }
-  if not fits or placed < newcomers.size { @rebuild_with(newcomers[placed..], size) }
+  if not fits or placed < newcomers.size {
+    @rebuild_with(newcomers[placed..], size, is_crowded: fits)
+  }
+
   @size = size
   @master.sweep()
 }
@@ -611,7 +615,10 @@ fn Filter.is_too_large_for(self, size: Size) -> Bool {
 // Makes a new table for the listed numbers and these new ones, about `size` in all, with an eighth
 // to spare. The list can then grow by an eighth or shrink by a fifth before the next rebuild.
 // Doubling would rebuild less often, but leave over four bytes for each number.
-fn Filter.rebuild_with(edit self, serials: [Str], size: Size) {
+//
+// `is_crowded` says that a number found no room in a table that wasn't full. The hasher then has to
+// go even if it would do for the new table, since whoever crowded this one could do it again.
+fn Filter.rebuild_with(edit self, serials: [Str], size: Size, is_crowded: Bool) {
   claim @recalls_also(serials, old self)
   claim @reads_since(old self) == (old @master).record_count()
 
@@ -625,6 +632,7 @@ fn Filter.rebuild_with(edit self, serials: [Str], size: Size) {
   }
 
   numbers.regroup(segment_count_for(max(size, @planned)))
+  if is_crowded { numbers.rehash() }
   spare = max(size / 8, spare_for_plan(@planned, numbers.size()))
   @table = Table.of([0], 1)  // This frees the old table before the new one is made.
   @table = lay_out(edit numbers, spare)
