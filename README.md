@@ -129,7 +129,15 @@ A slot remembers only its selector. So a later false alarm can bring back a fing
 | 500 | 431 | 138 |
 | 200 | 462 | 462 |
 
-The hash isn't cryptographic. Someone who knows the seed can make up an innocent number that costs a slow read every time, or a list of recalls that builds slowly and takes more memory. The answers stay right. If numbers come from someone you don't trust, pass a random seed.
+### Made-up numbers
+The hash isn't cryptographic. Someone who knows the seed can make up an innocent number that costs a slow read every time, or recalls that crowd together until one can't be placed. The answers stay right. **If numbers come from someone you don't trust, pass a random seed.**
+
+When a number can't be placed, the filter moves to a hash that's chosen by the SHA-256 of the whole list. So recalls that are made up from the seed alone cost a few rebuilds at most, and usually one, however many there are. Such a rebuild takes about 0.25 s on a list of a million.
+
+Someone who also knows the whole list and the calls that made it can work out each new hash. That includes someone who supplied every number. They can still do this:
+- **To a start:** make it throw away its first try, which takes a million from 0.04 s to 0.25 s. Their own numbers change the hash that comes next, so only luck can spoil that one too.
+- **To adds:** bring about a rebuild for every five or so, without end, even within a plan. Each reads the whole master list, and forgets what the slots had learned.
+- **To bulletins:** make every one of them rebuild, though still only once. So take numbers that you don't trust in a few large bulletins, and not one at a time.
 
 ## Speed
 These times are from a shared Xeon with four cores, where they vary by up to 2x. A slow read takes no time in them.
@@ -186,6 +194,7 @@ These hold for any numbers, seed, plan and limit on remembering, after any run o
 - `Filter.of` finds every repeat, so that `size` starts as the count of different numbers. That it drops nothing but repeats is proved.
 - The memory for each number, and the rate of false alarms.
 - Adds, withdrawals and bulletins make few reads, and seldom rebuild. The proofs count those reads, but put no limit on them.
+- Recalls that are made up from the seed cost few rebuilds. test/crafted.stet tries 900 on a list of a million, and a generated test forges them for any seed. That nobody can steer the next hash rests on SHA-256, and isn't tested.
 - Nothing rebuilds within a plan, and a plan lasts through rebuilds.
 - Repeats and withdrawn numbers don't pile up in the master list's memory. That freeing them changes no answer is proved.
 - The hash spreads numbers evenly, and a slot nearly always has a fingerprint that rejects a mistaken number.
