@@ -25,4 +25,5 @@ None.
 - Adding and withdrawing a few numbers over and over doesn't keep rebuilding a list of 1,000 or more.
 - Only a question that's answered "recalled" makes its number remembered. Past the limit, the one that was last asked about longest ago is forgotten.
 - A withdrawal, alone or by bulletin, forgets its number and frees its place. If the number is recalled again, the next question about it costs a read.
-- Adds, withdrawals, bulletins and rebuilds change nothing else about what's remembered, nor its order, and they cost the same reads whatever is remembered.
+- Adds, withdrawals, bulletins and rebuilds change nothing else about what's remembered, nor its order.
+- Adds, withdrawals and bulletins read every slot that they need to, whether or not its number is remembered. Their reads can still depend on what's remembered, since a remembered question adapts no slot. Another number's slot may then go on matching, and cost a withdrawal up to two more reads.

@@ -118,7 +118,11 @@ Repeats take memory while `Filter.of` runs. Once it returns, the filter and its 
 
 With no plan, a new filter takes 2.11 bytes for each number, and one that has grown takes up to 2.4, plus a few bytes in all. To grow, `add` reads the whole master list and rebuilds the table, which forgets what the slots had learned. A new filter does that once it has grown by just 1%, and then after each further eighth or so. In the long run that averages about 15 slow reads for each number added, so give `Filter.of` as many as you can, plan for the rest, or add them by bulletin.
 
-A plan takes up to 2.4 bytes for each number planned for, plus 64. A withdrawal costs one read, and one more if another number moves into its slot. When the table would take over 3 bytes for each number recalled or planned for, whichever is more, plus 64, it's rebuilt at 2.4. So after a rebuild, the list can grow by about an eighth or shrink by a fifth before the next. Withdrawing a whole list one at a time averages about 5 reads a number.
+A plan takes up to 2.4 bytes for each number planned for, plus 64. When the table would take over 3 bytes for each number recalled or planned for, whichever is more, plus 64, it's rebuilt at 2.4. So after a rebuild, the list can grow by about an eighth or shrink by a fifth before the next.
+
+A withdrawal usually costs one read, and one more if another number moves into its slot. Two things can make it cost more:
+- **Another number's slot may match it too,** by the same chance as a false alarm. Each such slot costs up to two more reads, one in finding the number and one in making sure that it's gone. An earlier question may have adapted that slot, but one that was answered from the remembered numbers adapts none. So a withdrawal that costs 2 with nothing remembered can cost 4 with `remember`.
+- **It may shrink the table,** and that rebuild reads the whole master list. Withdrawing a whole list one at a time averages about 5 reads a number.
 
 A slot remembers only its selector. So a later false alarm can bring back a fingerprint that matches an earlier mistaken number, which then costs one more read. With a million recalls and a million callers, the first round of calls made 457 slow reads and the next six made none. But a slot never settles if each of its four choices matches some caller, so **with thousands of callers for each recall, adapting saves little or nothing** unless you plan more room. Here, with no plan, a million innocent callers each ask once a round:
 

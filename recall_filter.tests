@@ -296,10 +296,21 @@ test "withdrawing a number leaves the others that have the same hash" {
   for serial in recalled { expect (filter.check(serial) == :safe) == (serial == gone) }
 }
 
-test "a withdrawal costs one read, and one more if another number moves into its slot" {
+test "a withdrawal usually costs one read, and one more if another number moves into its slot" {
   var filter = Filter.of(["A", "B", "C"])
   expect filter.withdraw("C") and filter.counts == Counts { upkeep_reads: 1 }
   expect filter.withdraw("A") and filter.counts == Counts { upkeep_reads: 3 }
+}
+
+test "a withdrawal costs two more reads for a matching slot that remembering left unadapted" {
+  (remember, reads) = each((0, 2), (1, 4))
+  var filter = Filter.of(["KT-A", "KT-7335"], remember: remember)
+  expect filter.check("KT-7335") == :recalled and filter.add("LOT-0") and filter.add("LOT-1")
+  expect filter.check("KT-7335") == :recalled
+
+  reads_before = filter.counts.upkeep_reads
+  expect filter.withdraw("KT-7335") and filter.counts.upkeep_reads == reads_before + reads
+  expect filter.check("KT-7335") == :safe and filter.check("KT-A") == :recalled
 }
 
 test "a withdrawal that doesn't rebuild keeps what the other slots have learned" {
