@@ -163,7 +163,14 @@ A single question mostly waits for memory, for the caller's text and then for th
 | 1,000,000 | 18 ns | 7 ns | 170 ns | 30 ns | 0.5 µs |
 | 10,000,000 | 60 ns | 7 ns | 260 ns | 20 ns | 0.8 µs |
 
-On lists of 1 to 10 million, `withdraw` takes about 0.2 µs, and a bulletin 0.1 to 0.7 µs for each number in it.
+On lists of 1 to 10 million, `withdraw` takes about 0.2 µs. Where the table has room, a bulletin takes 0.1 to 0.7 µs for each number in it. In a nearly full table, each recall has to search for room, and a new filter with no plan is nearly full. **A plan is the cure.** Here bench/main.stet recalls 1% more by bulletin, on a new filter:
+
+| Recalled numbers | Planned | Time for each recall | Upkeep reads for each |
+|-:|-:|-:|-:|
+| 1,000,000 | none | 3 µs | 26 |
+| 1,000,000 | 1,100,000 | 0.4 µs | 0.2 |
+| 10,000,000 | none | 4.6 µs | 25 |
+| 10,000,000 | 11,000,000 | 0.5 µs | 0.2 |
 
 Remembering does about the same work for a question whatever the limit, but a million numbers don't fit in the processor's cache. These are from bench/main.stet too, with 2 million recalled:
 

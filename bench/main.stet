@@ -64,7 +64,25 @@ fn measure_remembering(limit: Size) {
   }
 }
 
+// Times a bulletin that recalls 1% more. With no plan, that's nearly all that a new filter can
+// take.
+fn measure_bulletin(size: Size, planned: Size) {
+  Console.print("{size.with_commas()} recalled numbers, {planned.with_commas()} planned")
+  recalled = List.filled_by(size, n => "KT-{n}")
+  lot = List.filled_by(size / 100, n => "LOT-{n}")
+  var filter = Filter.of(recalled, planned: planned)
+  time("apply_bulletin", lot.size, () => {
+    report = filter.apply_bulletin(lot, []) catch _ { return 0 }
+    report.newly_recalled
+  })
+
+  print_memory(filter)
+}
+
 fn main() {
   for size in [10_000, 1_000_000, 10_000_000] { measure(size) }
   for limit in [10, 1000, 1_000_000] { measure_remembering(limit) }
+  for size in [1_000_000, 10_000_000] {
+    for planned in [0, size + size / 10] { measure_bulletin(size, planned) }
+  }
 }
