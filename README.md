@@ -103,6 +103,8 @@ A number is remembered when a question about it is answered "recalled", and not 
 
 **Each remembered number takes about 130 bytes, plus twice its length.** A million numbers of 12 bytes took 155 MB, and a million of 40 bytes took 220 MB. That memory is outside `memory_bytes()` and its bounds. It's taken only as numbers are remembered, so a generous limit costs nothing in itself, and it stays level once the limit is reached.
 
+**Withdrawing remembered numbers gives little of that back.** About 115 bytes are kept for each of the most that were ever remembered at once, until the filter itself is dropped. Numbers that are remembered later reuse that room. Only a number's own text is freed, and the allocator may take a few seconds to hand it back. When those million numbers of 12 bytes were all withdrawn, the process was no smaller at first, and 33 MB smaller after three seconds. So set the limit by the memory that you can spare for good.
+
 Allow for all of the owners who ring back. If 1,000 of them call in turn, a limit of 999 saves no read at all.
 
 ## How it works
