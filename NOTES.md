@@ -1,7 +1,7 @@
 # Notes
 
 ## Open questions about the spec
-None.
+- **Should rule 10 hold even at the cost of a slower start?** One order of list breaks its "twice". If a list goes round just under 32,768 runs in turn, a few repeats from other runs in each round stop those runs from sharing their stems. A million numbers then held 35 MB in place of 17, and longer numbers would do worse. No number ever takes more than one that shares nothing. Catching this would mean repacking any shuffled list that has a repeat, which takes several times as long as its start, so it's left.
 
 ## Rules that must always hold
 1. A number is called recalled exactly when it has been listed or added, and not withdrawn since, however many slots have adapted and whatever is remembered. Withdrawing one number never changes the answer for another.

@@ -116,7 +116,7 @@ It's an adaptive cuckoo filter. A number has two home buckets of four slots, and
 - Remembered numbers are kept whole, in std's LRU cache (src/remembered.stet). A question looks there only once it has matched a slot, so almost no safe one does.
 - The simulated master list packs a number into 8 bytes: its last three, and a reference to the rest, which a run of numbers shares (src/stems.stet). A number that shares nothing takes its own size and 6 bytes more. The references reach a terabyte. Planned room takes 8 bytes a slot there too. The list frees what repeats and withdrawn numbers left behind once that may be half of its memory, which changes no slot and counts as no read.
 
-Repeats take memory while `Filter.of` runs. Once it returns, the filter and its master list hold at most about twice what they would with each number given once. A million numbers of 17 bytes left the process 39 MB larger, whether they were given once, ten times or thirty. That was three seconds after the call, since the allocator takes a moment to hand freed memory back.
+Repeats take memory while `Filter.of` runs. Once it returns, the filter and its master list hold at most about twice what they would with each number given once. A million numbers of 17 bytes left the process 39 MB larger, whether they were given once, ten times or thirty. That was three seconds after the call, since the allocator takes a moment to hand freed memory back. There's one exception: in a list that goes round tens of thousands of runs in turn, repeats can stop the runs from being shared, and each number then takes what one that shares nothing does.
 
 With no plan, a new filter takes 2.11 bytes for each number, and one that has grown takes up to 2.4, plus a few bytes in all. To grow, `add` reads the whole master list and rebuilds the table, which forgets what the slots had learned. A new filter does that once it has grown by just 1%, and then after each further eighth or so. In the long run that averages about 15 slow reads for each number added, so give `Filter.of` as many as you can, plan for the rest, or add them by bulletin.
 
