@@ -1,4 +1,5 @@
 // Checks that recalls which were made up against the default seed don't stall a list of a million.
+import cores
 import recall_filter { Filter }
 
 // Each nine of these had one hash, under one of the first 100 hashers that a filter used to try.
@@ -21,6 +22,8 @@ fn start_with_them(recalled: [Str]) {
   insist(Clock.monotonic() - start < 3s, "a start is quick")
   insist(filter.memory_bytes() <= 2_402_224, "a start takes 2.4 bytes each")
 
+  // The new hasher depends on the order of the packed numbers, which mustn't depend on the cores.
+  cores.at_most(1)
   var second = Filter.of(recalled)
   innocent = serials(1_000_000, 2_000_000)
   insist(filter.check_all(innocent) == second.check_all(innocent), "the answers are repeatable")
@@ -51,6 +54,6 @@ fn main() {
   texts = serials(0, 1_000_000)
   (ordinary, crafted) = (texts.map(serial => serial[..]), crafted_text.lines())
   add_them(ordinary, crafted)
-  start_with_them(ordinary + crafted)
   recall_them_by_bulletin(ordinary, crafted)
+  start_with_them(ordinary + crafted)
 }
