@@ -154,6 +154,16 @@ test "a rebuild costs one read for each number, and finding a repeat costs one" 
   expect not filter.add("R0") and filter.counts == Counts { upkeep_reads: 20 }
 }
 
+test "an add that grows the table leaves a little less room than a bulletin would" {
+  var added = Filter.of(numbered("KT-", 110))
+  expect added.add("KT-110") and added.memory_bytes() == 232 and added.counts.upkeep_reads == 0
+
+  var told = copy added
+  expect added.add("KT-111") and added.memory_bytes() == 264
+  expect told.apply_bulletin(["KT-111"], []) == report(1, 0) and told.memory_bytes() == 272
+  expect added.counts.upkeep_reads == 111 and told.counts.upkeep_reads == 111
+}
+
 // Moves every full slot off its first fingerprint, and returns the tag that each record then has.
 fn Filter.adapt_every_slot(edit self) -> List<(Record, u16)> {
   for slot in 0..@table.slot_count() {
@@ -334,6 +344,19 @@ test "a filter gives memory back as its list shrinks, and loses no number" {
   for serial in recalled { expect filter.check(serial) == :safe }
 }
 
+test "a table shrinks just when it would take over 3 bytes for each number, plus 64" {
+  recalled = numbered("KT-", 1000)
+  var filter = Filter.of(recalled)
+  for serial in recalled[..1000 - 517] {
+    expect filter.withdraw(serial)
+    expect filter.memory_bytes() == match filter.size {
+      683..=999 => 2112
+      518..=682 => 1616
+      else => 1224
+    }
+  }
+}
+
 test "a few numbers that come and go don't rebuild a filter that has just grown or shrunk" {
   var filter = Filter.of(numbered("R", 1500))
   (is_growing, first_memory) = (each(true, false), filter.memory_bytes())
@@ -498,6 +521,15 @@ test "a plan isn't a limit, and lasts through rebuilds" {
   expect not filter.is_rebuilt_by((edit within) => {
     for serial in recalled[..199] { expect within.add(serial) }
   })
+}
+
+test "a plan that's smaller than the list takes no memory until the list shrinks" {
+  (planned, memory_when_empty) = each((100, 272), (0, 8))
+  recalled = numbered("KT-", 1000)
+  var filter = Filter.of(recalled, planned: planned)
+  expect filter.memory_bytes() == 2112
+  expect filter.apply_bulletin([], recalled) == report(0, 1000)
+  expect filter.memory_bytes() == memory_when_empty
 }
 
 test "a plan lasts through a rebuild for a number that couldn't be placed" {
@@ -676,6 +708,38 @@ test "only that very number is remembered, and not one with the same hash" {
 
   // The other slot still matches it, so the filter does look among the remembered numbers.
   expect filter.withdraw(colliding(2)) and filter.costs_of([colliding(2)], :safe) == [1]
+}
+
+test "the empty text is recalled, remembered and withdrawn like any other number" {
+  var filter = Filter.of([], remember: 1)
+  expect filter.add("") and filter.recalls_all(["", ""]) and filter.check(" ") == :safe
+  expect filter.apply_bulletin([], [""]) == report(0, 1) and filter.check("") == :safe
+  expect filter.counts == Counts { questions: 4, slow_reads: 1, reads_avoided: 3, upkeep_reads: 1 }
+}
+
+test "a refused bulletin leaves the remembered numbers as they were, and in their order" {
+  var filter = Filter.of(["A", "B", "C"], remember: 2)
+  expect filter.recalls_all(["A", "B"])
+  expect filter.apply_bulletin(["A"], ["A", "B"]) fails InBothLists { serial: "A" }
+  expect filter.costs_of(["C", "B", "A"]) == [1, 0, 1]
+}
+
+test "a bulletin that recalls a remembered number again reads its slot, and leaves it remembered" {
+  var filter = Filter.of(["A", "B"], remember: 1)
+  expect filter.check("A") == :recalled
+  expect filter.apply_bulletin(["B", "A"], ["Z"]) == report(0, 0, ["Z"])
+  expect filter.counts.upkeep_reads == 2 and filter.costs_of(["A"]) == [0]
+}
+
+test "changing a copy leaves the original's recalls, remembered numbers and counts alone" {
+  var original = Filter.of(["A", "B"], remember: 2)
+  expect original.check("A") == :recalled
+
+  var changed = copy original
+  expect changed.withdraw("A") and changed.add("C")
+  expect changed.check("A") == :safe and changed.check("C") == :recalled
+  expect original.check("A") == :recalled and original.check("C") == :safe
+  expect original.counts == Counts { questions: 3, slow_reads: 1, reads_avoided: 2 }
 }
 
 // The plain version is a list that's searched from the start, and its own tally of the counts. It

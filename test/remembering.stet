@@ -40,8 +40,30 @@ fn remember_a_million() {
   insist(confirmations(edit filter, gone.reversed()) == gone.size, "withdrawn ones are forgotten")
 }
 
+// Repeats, a seed, long lists of questions and a bulletin that rebuilds, with every count exact.
+fn ask_around_a_bulletin() {
+  (recalled, asked) = (serials(200_000), serials(1_000_000))
+  var filter = Filter.of(recalled + recalled, seed: 7, remember: 1000)
+  insist(filter.check_all(asked).count(answer => answer == :recalled) == 200_000, "all are found")
+  lot = List.filled_by(50_000, n => "LOT-{n}")
+  _ = filter.apply_bulletin(lot, recalled[..150_000])
+  insist(filter.check_all(asked).count(answer => answer == :recalled) == 50_000, "the rest are")
+  insist(filter.size == 100_000 and filter.memory_bytes() == 236_848, "the table fits the list")
+  expected = Counts {
+    questions: 2_000_000,
+    slow_reads: 250_819,
+    reads_avoided: 1_749_226,
+    false_alarms: 819,
+    adaptations: 819,
+    upkeep_reads: 291_196,
+  }
+
+  insist(filter.counts == expected, "the counts are {expected}")
+}
+
 fn main() {
   ask_in_rounds(1000, Counts { questions: 5000, slow_reads: 1000, reads_avoided: 4000 })
   ask_in_rounds(999, Counts { questions: 5000, slow_reads: 5000 })
   remember_a_million()
+  ask_around_a_bulletin()
 }
