@@ -9,26 +9,17 @@ pub module
 
 part proofs/recall_filter
 
+import ./src/building { Built, build }
 import ./src/cuckoo { Search, Tenants, slots_per_bucket }
 import ./src/fingerprints { Fingerprints, selector_of }
 import ./src/hashing { Hasher }
-import ./src/layout { lay_out }
-import ./src/master_list { MasterList, layout_carries_over }
+import ./src/master_list { MasterList }
 import ./src/numbers { Numbers, segment_count_for }
 import ./src/remembered { Remembered }
 import ./src/screening { Suspect, are_suspects, find_suspects }
+import ./src/sizing { is_too_large, is_too_small, room_at_rebuild, room_at_start }
 import ./src/stems { Record, no_record }
 import ./src/table { Table, one_more_change }
-
-// Past this load, a search for room takes too many slow reads, so the table grows instead.
-const max_load_percent = 96
-
-// A table shrinks once it takes more than this for each number recalled or planned for, plus slack.
-const max_bytes_each = 3
-const slack_bytes = 64
-
-// A plan gets room for this many more, since in a small table a few numbers often crowd together.
-const plan_margin = 16
 
 // A shorter list isn't worth screening.
 const min_screened = 8
@@ -110,13 +101,9 @@ pub fn Filter.of(recalled: [Str], seed: u64 = 0, planned: Size = 0, remember: Si
   }
 
   size = numbers.size()
-  numbers.regroup(segment_count_for(max(size, planned)))
-  table = lay_out(edit numbers, spare_for_plan(planned, size))
-  hasher = numbers.hasher
-  spec laid_out = numbers
-  var master = MasterList.new(numbers, 0)
-  proof layout_carries_over(master, laid_out, table)
-  master.sweep()
+  var built = build(numbers, room_at_start(size, planned), needs_new_hasher: false, reads: 0)
+  built.master.sweep()
+  Built { hasher, table, master } = take built
   Filter { hasher, table, master, planned, remembered: Remembered.new(remember), size }
 }
 
@@ -240,7 +227,7 @@ pub fn Filter.add(edit self, serial: Str) -> Bool {
   @prefetch_records(hash)
   is_new = @find_slot(serial, hash) is none
   if is_new {
-    fits = not @is_too_small_for(@size + 1)
+    fits = not is_too_small(@table, @size + 1)
     if not fits or not @insert(serial, hash) { @rebuild_with([serial], @size, is_crowded: fits) }
     @size += 1
   }
@@ -309,7 +296,7 @@ pub fn Filter.apply_bulletin(edit self, recalls: [Str], withdrawals: [Str]) -> B
 }
 
 // The memory that the fingerprints and selectors take. It leaves out the simulated master list.
-pub fn Filter.memory_bytes(self) -> Int { @table.slot_count() * 2 }
+pub fn Filter.memory_bytes(self) -> Int { @table.memory_bytes() }
 
 // Answers a question without a glance. `check_all` calls it too, which keeps it from being inlined
 // into `check`, where it would cost 8%.
@@ -571,7 +558,7 @@ fn Filter.finish_change(edit self, newcomers: [Str]) {
 
   // If the table has to be rebuilt anyway, searching it for room would only waste reads.
   size = @size + newcomers.size
-  fits = not @is_too_small_for(size) and not @is_too_large_for(size)
+  fits = not is_too_small(@table, size) and not is_too_large(@table, size, @planned)
   placed = if fits { @insert_some(newcomers) } else { 0 }
   if not fits or placed < newcomers.size {
     @rebuild_with(newcomers[placed..], size, is_crowded: fits)
@@ -604,17 +591,7 @@ fn Filter.insert(edit self, serial: Str, hash: u64) -> Bool {
   has_room
 }
 
-fn Filter.is_too_small_for(self, size: Size) -> Bool {
-  size * 100 > @table.slot_count() * max_load_percent
-}
-
-fn Filter.is_too_large_for(self, size: Size) -> Bool {
-  @memory_bytes() > max(size, @planned) * max_bytes_each + slack_bytes
-}
-
-// Makes a new table for the listed numbers and these new ones, about `size` in all, with an eighth
-// to spare. The list can then grow by an eighth or shrink by a fifth before the next rebuild.
-// Doubling would rebuild less often, but leave over four bytes for each number.
+// Makes a new table for the listed numbers and these new ones, about `size` in all.
 //
 // `is_crowded` says that a number found no room in a table that wasn't full. The hasher then has to
 // go even if it would do for the new table, since whoever crowded this one could do it again.
@@ -631,22 +608,10 @@ fn Filter.rebuild_with(edit self, serials: [Str], size: Size, is_crowded: Bool) 
     numbers.push(serial)
   }
 
-  numbers.regroup(segment_count_for(max(size, @planned)))
-  if is_crowded { numbers.rehash() }
-  spare = max(size / 8, spare_for_plan(@planned, numbers.size()))
+  room = room_at_rebuild(numbers.size(), size, @planned)
   @table = Table.of([0], 1)  // This frees the old table before the new one is made.
-  @table = lay_out(edit numbers, spare)
-  @hasher = numbers.hasher
-  spec laid_out = numbers
-  @master = MasterList.new(numbers, @master.reads)
-  proof layout_carries_over(@master, laid_out, @table)
-}
-
-// The room that a plan needs beyond `size` numbers. It has an eighth to spare even once it's
-// reached, since in a nearly full table, numbers that come and go would soon meet one that can't be
-// placed.
-fn spare_for_plan(planned: Size, size: Size) -> Size {
-  if planned == 0 { 0 } else { max(planned + planned / 8 + plan_margin - size, 0) }
+  Built { hasher, table, master } = build(numbers, room, is_crowded, @master.reads)
+  (@hasher, @table, @master) = (hasher, table, master)
 }
 
 // The claims above are written in these terms, which are never compiled.

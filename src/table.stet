@@ -23,6 +23,9 @@ pub fn Table.of(take buckets: List<Bucket>, segment_count: Size) -> Table {
 
 pub fn Table.slot_count(self) -> Int { @buckets.size * slots_per_bucket }
 
+// A tag takes two bytes.
+pub fn Table.memory_bytes(self) -> Int { @slot_count() * 2 }
+
 pub fn Table.tag(self, slot: Size) -> Tag {
   tag_in(@buckets[slot / slots_per_bucket], slot % slots_per_bucket)
 }
