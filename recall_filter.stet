@@ -12,7 +12,7 @@ part proofs/recall_filter
 import ./src/building { Built, build }
 import ./src/cuckoo { Search, Tenants, slots_per_bucket }
 import ./src/fingerprints { Fingerprints, selector_of }
-import ./src/hashing { Hasher }
+import ./src/hashing { Hasher, finish }
 import ./src/master_list { MasterList }
 import ./src/numbers { Numbers, segment_count_for }
 import ./src/remembered { Remembered }
@@ -226,12 +226,7 @@ pub fn Filter.add(edit self, serial: Str) -> Bool {
   hash = @hasher.hash(serial)
   @prefetch_records(hash)
   is_new = @find_slot(serial, hash) is none
-  if is_new {
-    fits = not is_too_small(@table, @size + 1)
-    if not fits or not @insert(serial, hash) { @rebuild_with([serial], @size, is_crowded: fits) }
-    @size += 1
-  }
-
+  if is_new { @finish_change(:add, [serial]) }
   @counts.upkeep_reads += @master.reads - reads_before
   is_new
 }
@@ -248,7 +243,7 @@ pub fn Filter.withdraw(edit self, serial: Str) -> Bool {
 
   reads_before = @master.reads
   was_recalled = @remove(serial)
-  if was_recalled { @finish_change([]) }
+  if was_recalled { @finish_change(:withdrawal, []) }
   @counts.upkeep_reads += @master.reads - reads_before
   was_recalled
 }
@@ -290,7 +285,7 @@ pub fn Filter.apply_bulletin(edit self, recalls: [Str], withdrawals: [Str]) -> B
   arriving = Set.of(recalls).keys()
   proof same_are_safe(self, old self, arriving)
   newcomers = @find_unlisted(arriving)
-  if withdrawn + newcomers.size > 0 { @finish_change(newcomers) }
+  if withdrawn + newcomers.size > 0 { @finish_change(:bulletin, newcomers) }
   @counts.upkeep_reads += @master.reads - reads_before
   BulletinReport { newly_recalled: newcomers.size, withdrawn, not_recalled }
 }
@@ -550,52 +545,73 @@ fn Filter.remove_all(edit self, serials: [Str]) -> List<Text> {
   unlisted
 }
 
-// Follows any removals. It adds numbers that are all new, and gives back memory that isn't needed.
-fn Filter.finish_change(edit self, newcomers: [Str]) {
+// The call that is changing the list. Only one that can withdraw numbers gives memory back.
+table Change | can_withdraw: Bool {
+  add        | false
+  withdrawal | true
+  bulletin   | true
+}
+
+type RebuildCause =
+  | wrong_size  // The table would be too full or too empty.
+  | no_room     // A number couldn't be placed, though the table wasn't full.
+
+// Ends every change, after any removals. It inserts the newcomers, which aren't listed yet, or else
+// rebuilds the filter with them.
+inline fn Filter.finish_change(edit self, change: Change, newcomers: [Str]) {
   claim @recalls_also(newcomers, old self) and @size == old @size + newcomers.size
   claim @reads_since(old self) >= 0
   claim Filter.rebuild_with.calls.size <= 1
-
-  // If the table has to be rebuilt anyway, searching it for room would only waste reads.
-  size = @size + newcomers.size
-  fits = not is_too_small(@table, size) and not is_too_large(@table, size, @planned)
-  placed = if fits { @insert_some(newcomers) } else { 0 }
-  if not fits or placed < newcomers.size {
-    @rebuild_with(newcomers[placed..], size, is_crowded: fits)
+  claim if newcomers.size == 1 and Filter.rebuild_with called {
+    @reads_since(old self) >= (old @master).record_count()
   }
 
-  @size = size
-  @master.sweep()
+  size_after = @size + newcomers.size
+
+  // An add sizes a new table by the list before it, and the other calls by the list after. That
+  // shows in `memory_bytes`: a 112th number leaves 264 bytes if it's added, and 272 by bulletin.
+  nominal_size = if change == :add { @size } else { size_after }
+
+  // If the table has to be rebuilt anyway, searching it for room would only waste reads.
+  if is_too_small(@table, size_after)
+      or (change.can_withdraw and is_too_large(@table, size_after, @planned)) {
+    @rebuild_with(newcomers, nominal_size, :wrong_size)
+  } else {
+    placed = @insert_some(newcomers)
+    if placed < newcomers.size { @rebuild_with(newcomers[placed..], nominal_size, :no_room) }
+  }
+
+  @size = size_after
+  if change.can_withdraw { @master.sweep() }
 }
 
 // Inserts numbers until one finds no room, and returns how many went in.
 fn Filter.insert_some(edit self, serials: [Str]) -> Size {
   claim result <= serials.size and @recalls_also(serials[..result], old self)
+  claim if result == 0 { @keeps_recalls(old self) }
   claim @reads_since(old self) >= 0
 
   for placed, serial in serials {
-    if not @insert(serial, @hasher.hash(serial)) { return placed }
+    if not @insert(serial) { return placed }
   }
 
   serials.size
 }
 
 // Returns false if it finds no room.
-fn Filter.insert(edit self, serial: Str, hash: u64) -> Bool {
-  proved require hash == @hasher.hash(serial)
+fn Filter.insert(edit self, serial: Str) -> Bool {
   claim if result { @recalls_also([serial], old self) } else { @keeps_recalls(old self) }
   claim @reads_since(old self) >= 0
 
-  has_room = @table.insert(hash, edit @search, edit @master)
-  if has_room { @master.insert(@search.path, serial, @hasher.digest(serial)) }
+  digest = @hasher.digest(serial)
+  has_room = @table.insert(finish(digest), edit @search, edit @master)
+  if has_room { @master.insert(@search.path, serial, digest) }
   has_room
 }
 
-// Makes a new table for the listed numbers and these new ones, about `size` in all.
-//
-// `is_crowded` says that a number found no room in a table that wasn't full. The hasher then has to
-// go even if it would do for the new table, since whoever crowded this one could do it again.
-fn Filter.rebuild_with(edit self, serials: [Str], size: Size, is_crowded: Bool) {
+// Makes a new table for the listed numbers and these new ones. `nominal_size` decides how much room
+// it has to spare.
+fn Filter.rebuild_with(edit self, serials: [Str], nominal_size: Size, cause: RebuildCause) {
   claim @recalls_also(serials, old self)
   claim @reads_since(old self) == (old @master).record_count()
 
@@ -608,9 +624,12 @@ fn Filter.rebuild_with(edit self, serials: [Str], size: Size, is_crowded: Bool) 
     numbers.push(serial)
   }
 
-  room = room_at_rebuild(numbers.size(), size, @planned)
+  // After a number found no room, the hasher has to go even if it would do for the new table, since
+  // whoever crowded this one could do it again.
+  needs_new_hasher = cause == :no_room
+  room = room_at_rebuild(numbers.size(), nominal_size, @planned)
   @table = Table.of([0], 1)  // This frees the old table before the new one is made.
-  Built { hasher, table, master } = build(numbers, room, is_crowded, @master.reads)
+  Built { hasher, table, master } = build(numbers, room, needs_new_hasher, @master.reads)
   (@hasher, @table, @master) = (hasher, table, master)
 }
 
