@@ -1,6 +1,5 @@
 import random
 import ./src/cuckoo { Shape }
-import ./src/hashing { finish }
 
 fn numbered(prefix: Str, count: Size) -> List<Text> { List.filled_by(count, n => "{prefix}{n}") }
 
