@@ -151,55 +151,7 @@ pub fn Filter.check_all(edit self, serials: [Str]) -> List<Answer> {
   claim same as Filter.check_each
   claim @keeps_recalls(old self) and @are_right(result, serials)
 
-  if serials.size < min_screened { return @check_each(serials) }
-
-  var answers = List.filled(serials.size, Answer.safe), done = 0, window = max_window
-  while done < serials.size {
-    invariant window > 0 and @has_answered(done, answers, serials, old self)
-    invariant identical(self, Filter.check_each.after(done).self)
-    invariant answers[..done] == Filter.check_each.after(done).answers
-
-    (start, adaptations) = (done, @counts.adaptations)
-    var end = min(start + window, serials.size)
-    suspects = @screen(serials[start..end])
-    spec screened = @table
-    for next, suspect in suspects {
-      invariant done == start + if next == 0 { 0 } else { suspects[next - 1].at + 1 }
-      invariant end == min(start + window, serials.size)
-      invariant @table == screened and @counts.adaptations == adaptations
-      invariant @has_answered(done, answers, serials, old self)
-      invariant identical(self, Filter.check_each.after(done).self)
-      invariant answers[..done] == Filter.check_each.after(done).answers
-
-      at = start + suspect.at
-      proof unmatched_are_safe(self, serials, done, at)
-      proof unmatched_are_skipped(old self, serials, done, at)
-      prove Filter.check_each.reaches(at + 1)
-      prove Filter.check_each.after(at).self.counts.questions == @counts.questions + (at - done)
-      @count_unread(at - done)
-      prove identical(self, Filter.check_each.after(at).self)
-      answers[at] = @look_closely(serials[at], suspect.hash)
-      proof unfold Filter.check
-      done = at + 1
-      prove identical(self, Filter.check_each.after(done).self)
-
-      // A later question that was screened out could match the new tag, so the window ends here.
-      if @counts.adaptations != adaptations {
-        end = done
-        break
-      }
-    }
-
-    proof unmatched_are_safe(self, serials, done, end)
-    proof unmatched_are_skipped(old self, serials, done, end)
-    @count_unread(end - done)
-    done = end
-
-    // If slots adapt often, a smaller window wastes less of the screening.
-    window = min(4 * (end - start), max_window)
-  }
-
-  answers
+  if serials.size < min_screened { @check_each(serials) } else { @check_in_windows(serials) }
 }
 
 // Recalls another number. Returns false if it was recalled already.
