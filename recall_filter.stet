@@ -113,26 +113,12 @@ pub inline fn Filter.check(edit self, serial: Str) -> Answer {
   }
 
   // After a safe answer, a slot still matches the number only if all of its choices would.
-  claim if result == :safe {
-    every slot in 0..@table.slot_count() { @has_learned(slot, @hasher.hash(serial)) }
-  }
+  claim if result == :safe { @has_learned_to_reject(@hasher.hash(serial)) }
 
-  // Whatever the answer, each false alarm adapts its slot, unless some slot has no choice.
-  claim @has_adapted(serial, @hasher.hash(serial), old self)
-
-  // The master list is read only if some slot matches, and never for a remembered number.
-  claim (@master.reads > old @master.reads)
-    == ((old @table).has_match(@hasher.hash(serial)) and not (old self).remembers(serial))
-  claim if @master.reads == old @master.reads { @has_skipped(1, old self) }
-
-  // A number that's called recalled is remembered, and no other is.
-  claim @has_remembered(serial, result, old self)
-  claim if not (old @table).has_match(@hasher.hash(serial)) {
-    identical(@remembered, old @remembered)
-  }
-
-  // The counts say what the master list and the table saw.
-  claim @has_counted(result, old self)
+  // Whatever the answer, each false alarm adapts its slot, unless some slot has no choice. The
+  // master list is read only if some slot matches, and never for a remembered number. A number
+  // that's called recalled is remembered, and no other is. The counts say what happened.
+  claim @has_answered_one(serial, result, old self)
 
   // This is inlined into the caller's loop, where every instruction shows in the time.
   hash = @hasher.hash(serial)

@@ -17,17 +17,9 @@ const max_window = 4096
 // into `check`, where it would cost 8%.
 fn Filter.look_closely(edit self, serial: Str, hash: u64) -> Answer {
   proved require hash == @hasher.hash(serial)
-  claim @keeps_recalls(old self) and (result == :recalled) == @is_recalled(serial)
-  claim @has_adapted(serial, hash, old self)
-  claim if result == :safe {
-    every slot in 0..@table.slot_count() { @has_learned(slot, hash) }
-  }
+  claim @has_answered_one(serial, result, old self)
 
-  claim (@master.reads > old @master.reads)
-    == ((old @table).has_match(hash) and not (old self).remembers(serial))
-  claim if @master.reads == old @master.reads { @has_skipped(1, old self) }
-  claim @has_counted(result, old self) and @has_remembered(serial, result, old self)
-  claim if not (old @table).has_match(hash) { identical(@remembered, old @remembered) }
+  // `check_in_windows` relies on this to keep its screening.
   claim if @counts.adaptations == old @counts.adaptations { @table == old @table }
 
   proof recalls_match(self, serial)
@@ -88,6 +80,9 @@ inline fn Filter.check_in_windows(edit self, serials: [Str]) -> List<Answer> {
       prove Filter.check_each.after(at).self.counts.questions == @counts.questions + (at - done)
       @count_unread(at - done)
       prove identical(self, Filter.check_each.after(at).self)
+
+      // A suspect matches some slot, so `check` would get past its glance and look closely too.
+      prove suspect.hash == @hasher.hash(serials[at]) and not @table.rules_out(suspect.hash)
       answers[at] = @look_closely(serials[at], suspect.hash)
       proof unfold Filter.check
       done = at + 1

@@ -34,6 +34,15 @@ spec fn Filter.recalls_all_but(self, serials: [Str], before: Filter) -> Bool {
   }
 }
 
+// Every number but this one is recalled, and remembered, just if it was before.
+spec fn Filter.keeps_others(self, serial: Str, before: Filter) -> Bool {
+  every other: Str {
+    other == serial
+      or (@is_recalled(other) == before.is_recalled(other)
+        and @remembers(other) == before.remembers(other))
+  }
+}
+
 spec fn Filter.safe_among(self, serials: [Str]) -> [Str] {
   serials.filter(serial => not @is_recalled(serial))
 }
@@ -48,6 +57,22 @@ spec fn Filter.uncounted_reads(self) -> Int {
 spec fn Filter.has_counted_upkeep(self, before: Filter) -> Bool {
   Counts { ..@counts, upkeep_reads: before.counts.upkeep_reads } == before.counts
     and @counts.upkeep_reads == before.counts.upkeep_reads + @reads_since(before)
+}
+
+// All that one question does: its answer, and what becomes of the slots, the master list, the
+// remembered numbers and the counts.
+spec fn Filter.has_answered_one(self, serial: Str, answer: Answer, before: Filter) -> Bool {
+  hash = @hasher.hash(serial)
+  is_matched = before.table.has_match(hash)
+  (answer == :recalled) == @is_recalled(serial)
+    and @keeps_recalls(before)
+    and (if answer == :safe { @has_learned_to_reject(hash) })
+    and @has_adapted(serial, hash, before)
+    and (@reads_since(before) > 0) == (is_matched and not before.remembers(serial))
+    and (if @reads_since(before) == 0 { @has_skipped(1, before) })
+    and @has_remembered(serial, answer, before)
+    and (if not is_matched { identical(@remembered, before.remembered) })
+    and @has_counted(answer, before)
 }
 
 // What one question does to the counts.
@@ -115,6 +140,11 @@ spec fn Filter.is_stuck_with(self, slot: Int, hash: u64) -> Bool {
 
 spec fn Filter.has_learned(self, slot: Int, hash: u64) -> Bool {
   if @table.matches_at(slot, hash) { @is_stuck_with(slot, hash) }
+}
+
+// A slot still matches a hash only if all of its choices would.
+spec fn Filter.has_learned_to_reject(self, hash: u64) -> Bool {
+  every slot in 0..@table.slot_count() { @has_learned(slot, hash) }
 }
 
 // Some other number's slot matches this one, and has no choice that would reject it.

@@ -49,13 +49,10 @@ fn Filter.find_unlisted(edit self, serials: [Str]) -> List<Str> {
 
 // Takes a number off the list, and returns whether it was on it.
 fn Filter.remove(edit self, serial: Str) -> Bool {
-  claim @recalls_all_but([serial], old self)
+  claim @keeps_others(serial, old self) and not @is_recalled(serial) and not @remembers(serial)
   claim result == (old self).is_recalled(serial) and @size == old @size - Int(result)
   claim if not result { @table == old @table and @keeps_recalls(old self) }
   claim @reads_since(old self) >= Int(result)
-  claim every other: Str {
-    @remembers(other) == ((old self).remembers(other) and other != serial)
-  }
 
   hash = @hasher.hash(serial)
   @prefetch_records(hash)
@@ -64,14 +61,7 @@ fn Filter.remove(edit self, serial: Str) -> Bool {
   // `Filter.of` missed a repeat.
   var was_listed = false
   while @find_slot(serial, hash) is some(slot) {
-    invariant every other: Str {
-      other == serial or @is_recalled(other) == (old self).is_recalled(other)
-    }
-
-    invariant every other: Str {
-      other == serial or @remembers(other) == (old self).remembers(other)
-    }
-
+    invariant @keeps_others(serial, old self)
     invariant if was_listed {
       (old self).is_recalled(serial)
     } else {
@@ -88,16 +78,10 @@ fn Filter.remove(edit self, serial: Str) -> Bool {
 
 fn Filter.vacate(edit self, slot: Size, serial: Str) {
   proved require @master.has_at(slot, serial)
-  claim every other: Str {
-    other == serial or @is_recalled(other) == (old self).is_recalled(other)
-  }
+  claim @keeps_others(serial, old self) and @reads_since(old self) >= 0
 
-  claim every other: Str {
-    other == serial or @remembers(other) == (old self).remembers(other)
-  }
-
-  claim @reads_since(old self) >= 0
-
+  // Filter's claim that only recalled numbers are remembered has to hold whenever a method returns,
+  // even this one, so the number is forgotten along with its record.
   @remembered.forget(serial)
   last = @table.remove(slot)
   @master.remove(slot, last)
