@@ -111,7 +111,7 @@ fn filter_after(recalled: [Str], seed: u64, remember: Size, calls: [Call]) -> Fi
   }
 
   // It never remembers more than the caller allowed.
-  claim result.may_remember() == remember and result.remembered_count() <= remember
+  claim result.remember_limit() == remember and result.remembered_count() <= remember
 
   var filter = Filter.of(recalled, seed, remember: remember)
   for call in calls {

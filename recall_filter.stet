@@ -70,7 +70,7 @@ pub type Filter {
   claim every serial: Str {
     if @remembers(serial) { @is_recalled(serial) }
   }
-  claim every pub method { @may_remember() == (old self).may_remember() }
+  claim every pub method { @remember_limit() == (old self).remember_limit() }
   claim every pub method except [check, check_all] { @forgets_only_withdrawn(old self) }
 
 // Makes a filter of the recalled numbers, which may have repeats. The seed changes which numbers
@@ -85,7 +85,7 @@ pub fn Filter.of(recalled: [Str], seed: u64 = 0, planned: Size = 0, remember: Si
   // No number is lost, and none is invented.
   claim every serial: Str { result.is_recalled(serial) == recalled.has(serial) }
   claim result.counts == Counts {} and result.master.reads == 0
-  claim result.may_remember() == remember and result.remembered_count() == 0
+  claim result.remember_limit() == remember and result.remembered_count() == 0
 
   var numbers = Numbers.of(recalled, Hasher.new(seed), segment_count_for(recalled.size))
   while not numbers.remove_repeats() {
@@ -222,5 +222,6 @@ pub fn Filter.apply_bulletin(edit self, recalls: [Str], withdrawals: [Str]) -> B
   BulletinReport { newly_recalled: newcomers.size, withdrawn, not_recalled }
 }
 
-// The memory that the fingerprints and selectors take. It leaves out the simulated master list.
+// The memory that the fingerprints and selectors take. It leaves out the remembered numbers and the
+// simulated master list.
 pub fn Filter.memory_bytes(self) -> Int { @table.memory_bytes() }

@@ -1,7 +1,8 @@
 // Turns a serial number into 64 bits, from which its buckets and its fingerprints are taken.
 //
 // This isn't a cryptographic hash, which would double the time that a question takes. No answer
-// depends on its strength: two numbers that collide only cost a slow read.
+// depends on its strength, but costs do. An innocent number that collides with a recalled one costs
+// a slow read each time, and a few recalled numbers that collide can force a rebuild.
 
 const golden_ratio: u64 = 0x9e37_79b9_7f4a_7c15
 

@@ -132,7 +132,7 @@ pub fn MasterList.remove(edit self, slot: Size, last: Size) {
     (old self).has_at(slot, other) or @has(other) == (old self).has(other)
   }
 
-  @stems.release(@stems.bytes_of(@segments[slot / @segment_size][slot % @segment_size]))
+  @stems.release(@stems.stored_size(@segments[slot / @segment_size][slot % @segment_size]))
   if slot != last {
     moved = @read(last)
     @segments[slot / @segment_size][slot % @segment_size] = moved

@@ -258,14 +258,14 @@ fn keep_firsts(edit records: List<Record>, stems: Stems) -> Size? {
     record = records[at]
     home = Int(stems.hash(record).rotate_left(32).mul_high(u64(seen.size)))
     var place = home, probes = 0
-    while seen[place] != no_record and not stems.are_same(seen[place], record) {
+    while seen[place] != no_record and not stems.have_same_serial(seen[place], record) {
       place = if place + 1 < seen.size { place + 1 } else { 0 }
       probes += 1
     }
 
     if probes > max_probes { return none }
     records[kept] = record
-    if seen[place] == no_record { kept += 1 } else { dropped += stems.bytes_of(record) }
+    if seen[place] == no_record { kept += 1 } else { dropped += stems.stored_size(record) }
     seen[place] = record
   }
 

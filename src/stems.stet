@@ -67,13 +67,15 @@ pub inline fn Stems.prefetch(self, record: Record) {
   @bytes.prefetch(start_of(record) + 24)
 }
 
-pub fn Stems.is_same(self, record: Record, serial: [u8]) -> Bool {
+// Whether a record stands for this number.
+pub fn Stems.has_serial(self, record: Record, serial: [u8]) -> Bool {
   claim if @entry(record) is some(entry) { result == (entry.serial == serial) }
 
   has_tail(record, serial) and fits(@bytes, start_of(record), serial)
 }
 
-pub inline fn Stems.are_same(self, record: Record, other: Record) -> Bool {
+// Whether two records stand for one number, which they can even if they differ.
+pub inline fn Stems.have_same_serial(self, record: Record, other: Record) -> Bool {
   claim if @entry(record) is some(first) and @entry(other) is some(second) {
     result == (first.serial == second.serial)
   }
@@ -109,7 +111,7 @@ pub fn Stems.unpack(self, record: Record) -> List<u8> {
 pub fn Stems.byte_count(self) -> Size { @bytes.size }
 
 // How many bytes a record's stem takes, with its key and size.
-pub fn Stems.bytes_of(self, record: Record) -> Size {
+pub fn Stems.stored_size(self, record: Record) -> Size {
   (size, stem) = stem_at(@bytes, start_of(record))
   8 + max(size.bit_width().ceil_div(7), 1) + stem.size
 }

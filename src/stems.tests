@@ -8,7 +8,7 @@ test "a record gives back its number and its hash, and is no other number's" (se
     expect record != no_record and stems.unpack(record) == serials[at].bytes
     expect stems.hash(record) == Hasher.new(0).hash(serials[at])
     for other in serials {
-      expect stems.is_same(record, other) == (other == serials[at])
+      expect stems.has_serial(record, other) == (other == serials[at])
     }
   }
 }
@@ -29,7 +29,7 @@ test "numbers with one digest are told apart, by any byte or by their size" {
   for serial in serials {
     record = stems.pack(serial, 7)
     expect stems.unpack(record) == serial and stems.hash(record) == finish(7)
-    expect serials.count(other => stems.is_same(record, other)) == 1
+    expect serials.count(other => stems.has_serial(record, other)) == 1
   }
 }
 
@@ -40,7 +40,7 @@ test "two records are the same exactly when their numbers are, wherever their st
   offset = stems.append(other_stems)
   for at, record in records {
     for other_at, other in others {
-      expect stems.are_same(record, moved_by(other, offset)) == (at == other_at)
+      expect stems.have_same_serial(record, moved_by(other, offset)) == (at == other_at)
     }
   }
 }
@@ -57,7 +57,7 @@ test "a run of numbers shares its stems, in any order" {
 test "a stem's bytes are counted exactly" {
   var stems = Stems.new()
   record = stems.pack("K".repeat(each(0, 3, 4, 127, 128, 16_383, 16_384)), 0)
-  expect stems.bytes_of(record) == stems.byte_count() - Stems.new().byte_count()
+  expect stems.stored_size(record) == stems.byte_count() - Stems.new().byte_count()
 }
 
 test "a stem that was forgotten is stored again" {

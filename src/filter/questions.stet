@@ -174,7 +174,7 @@ fn Filter.ask_master_list(edit self, serial: Str, hash: u64) -> Answer {
     slot = matches.next() else return :safe
     @counts.slow_reads += 1
     owner = @master.read(slot)
-    if @master.stems.is_same(owner, serial) { return :recalled }
+    if @master.stems.has_serial(owner, serial) { return :recalled }
     @counts.false_alarms += 1
     spec before = @table
     @adapt(slot, owner, hash)

@@ -9,7 +9,7 @@ pub spec fn Filter.remembers(self, serial: Str) -> Bool { @remembered.has(serial
 
 pub spec fn Filter.remembered_count(self) -> Int { @remembered.size() }
 
-pub spec fn Filter.may_remember(self) -> Int { @remembered.limit }
+pub spec fn Filter.remember_limit(self) -> Int { @remembered.limit }
 
 // Each number on the master list is stored with its true hash, in one of its homes, and its slot
 // has one of its tags.
@@ -90,13 +90,13 @@ spec fn Filter.has_counted(self, answer: Answer, before: Filter) -> Bool {
 // What one question does to the remembered numbers. Only a new one that finds no room can push
 // another out.
 spec fn Filter.has_remembered(self, serial: Str, answer: Answer, before: Filter) -> Bool {
-  is_crowded = answer == :recalled
+  may_push_one_out = answer == :recalled
     and not before.remembers(serial)
-    and before.remembered_count() == before.may_remember()
-  @remembers(serial) == (answer == :recalled and before.may_remember() > 0) and every other: Str {
+    and before.remembered_count() == before.remember_limit()
+  @remembers(serial) == (answer == :recalled and before.remember_limit() > 0) and every other: Str {
     other == serial
       or @remembers(other) == before.remembers(other)
-      or (is_crowded and not @remembers(other))
+      or (may_push_one_out and not @remembers(other))
   }
 }
 

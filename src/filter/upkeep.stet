@@ -29,7 +29,7 @@ fn Filter.find_slot(edit self, serial: Str, hash: u64) -> Size? {
     }
 
     record = @master.read(slot)
-    if @master.stems.is_same(record, serial) { return slot }
+    if @master.stems.has_serial(record, serial) { return slot }
   }
 
   none
