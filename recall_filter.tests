@@ -444,7 +444,7 @@ test "however a list repeats and shrinks, it takes at most twice what its number
   (repeating, copies) = (each(Repeating.all), each(2, 3, 5))
   (run_size, name_size, stride) = each((2, 3, 2), (3, 20, 4), (5, 99, 5))
 
-  // It takes lists this long to be packed in parts, or to have more stems than are remembered.
+  // It takes lists this long to be packed in parts, or to have more stems than their index holds.
   run_count = each(16_000, 35_000)
   name = "K".repeat(name_size)
   serials = List.filled_by(run_count * run_size, n => "{name}{n / run_size}-00{n % run_size}")

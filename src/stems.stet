@@ -16,21 +16,24 @@ const tail_size = 3
 const tail_bits = 8 * tail_size
 const tail_mask: u64 = (1 << tail_bits) - 1
 
-// Remembering more would slow down numbers that share nothing. A stem that's forgotten is stored
-// again, so equal numbers needn't have equal records.
-const max_remembered = 1 << 15
+// A larger index would slow down numbers that share nothing. A stem that has left the index is
+// stored again, so equal numbers needn't have equal records.
+const max_indexed = 1 << 15
+
+// Where the stem with each key starts.
+type StemIndex = Map<u64, Size>
 
 // In `bytes`, each stem is a key, the size of its numbers, and then its own bytes. The key is those
 // numbers' digest without their tails, so a record is hashed without being unpacked.
 pub type Stems {
   bytes: List<u8> = [0],
-  remembered: Map<u64, Size> = Map(),
+  index: StemIndex = Map(),  // The stems that `pack` has met lately.
   latest: Latest? = none,
   // No more bytes than this are in stems that have gone out of use.
   pub readonly released: Size = 0,
 }
   claim @bytes.size > 0
-  claim every key, start in @remembered { has_key(@bytes, start, key) }
+  claim @index.size <= max_indexed and is_index_of(@index, @bytes)
   claim if @latest is some(latest) { has_key(@bytes, latest.start, latest.key) }
 
 data Latest { key: u64, start: Size }
@@ -46,8 +49,10 @@ pub inline fn Stems.pack(edit self, serial: [u8], digest: u64) -> Record {
   start = if @latest is some(latest) and latest.key == key and fits(@bytes, latest.start, serial) {
     latest.start
   } else {
-    if @remembered.size == max_remembered { @remembered.clear() }
-    @find_or_store(serial, key)
+    if @index.size == max_indexed { @index.clear() }
+    found = find_or_store(edit @bytes, edit @index, serial, key)
+    @latest = Latest { key, start: found }
+    found
   }
 
   proof record_splits(start, tail, digest)
@@ -131,9 +136,9 @@ pub fn Stems.keep_only(edit self, edit segments: [List<Record>]) {
   claim every at, segment in segments { @are_adopted(segment, (old segments)[at], old self) }
 
   source = replace(edit self, Stems.new())
-  var new_starts = Map<Size, Size>()
+  var adopted = Adopted {}
   for at, edit segment in segments {
-    invariant @has_adopted(new_starts, source)
+    invariant @has_adopted(adopted, source)
 
     // The finished segments refer to the new stems, and the rest still refer to the old ones.
     invariant every done in 0..at { @are_adopted(segments[done], (old segments)[done], source) }
@@ -141,32 +146,29 @@ pub fn Stems.keep_only(edit self, edit segments: [List<Record>]) {
 
     spec (before, records) = (self, segment)
     for place, edit record in segment {
-      invariant @has_adopted(new_starts, source) and @keeps_entries(before)
+      invariant @has_adopted(adopted, source) and @keeps_entries(before)
       invariant @are_adopted(segment[..place], records[..place], source)
         and segment[place..] == records[place..]
 
-      if record != no_record { record = @adopt(record, source, edit new_starts) }
+      if record != no_record { record = @adopt(record, source, edit adopted) }
     }
   }
-
-  // This may have grown past `max_remembered`, and clearing it would keep its memory.
-  @remembered = Map()
 }
 
-// Copies in a record's stem, unless it's here already. Unlike `pack`, this forgets none, so a run
-// shares one stem however many runs there are. `new_starts` spares it unpacking the rest of a run.
-fn Stems.adopt(
-  edit self,
-  record: Record,
-  source: Stems,
-  edit new_starts: Map<Size, Size>,
-) -> Record {
-  proved require @has_adopted(new_starts, source)
-  claim @has_adopted(new_starts, source) and @keeps_entries(old self)
+// The stems that `keep_only` has copied so far. This index has no limit, so a run shares one stem
+// however many runs there are. `new_starts`, by each stem's old start, spares unpacking the rest of
+// a run.
+data Adopted { index: StemIndex = Map(), new_starts: Map<Size, Size> = Map() }
+
+// Copies in a record's stem, unless it's here already.
+fn Stems.adopt(edit self, record: Record, source: Stems, edit adopted: Adopted) -> Record {
+  proved require @has_adopted(adopted, source)
+  claim @has_adopted(adopted, source) and @keeps_entries(old self)
   claim if source.entry(record) is not none { @entry(result) == source.entry(record) }
 
-  start = new_starts.get_or_insert_by(start_of(record), () => {
-    @find_or_store(source.unpack(record), source.bytes.load_le64(start_of(record)))
+  start = adopted.new_starts.get_or_insert_by(start_of(record), () => {
+    key = source.bytes.load_le64(start_of(record))
+    find_or_store(edit @bytes, edit adopted.index, source.unpack(record), key)
   })
 
   proof stems_stay(old @bytes, @bytes)
@@ -175,21 +177,23 @@ fn Stems.adopt(
   (u64(start) << tail_bits) | (record & tail_mask)
 }
 
-fn Stems.find_or_store(edit self, serial: [u8], key: u64) -> Size {
-  claim has_key(@bytes, result, key) and has_stem_of(@bytes, result, serial)
-  claim (old @bytes).is_prefix_of(@bytes)
+// Returns where a number's stem starts. It's stored anew unless the index leads to it.
+fn find_or_store(edit bytes: List<u8>, edit index: StemIndex, serial: [u8], key: u64) -> Size {
+  proved require bytes.size > 0 and is_index_of(index, bytes)
+  claim has_key(bytes, result, key) and has_stem_of(bytes, result, serial)
+  claim (old bytes).is_prefix_of(bytes)
+  claim is_index_of(index, bytes) and index.size <= old index.size + 1
 
-  edit start = @remembered.get_or_insert(key, 0)
-  if start == 0 or not fits(@bytes, start, serial) {
-    start = @bytes.size
-    @bytes.put_le64(key)
-    leb128.put(edit @bytes, u64(serial.size))
-    @bytes.extend(serial[..stem_size(serial.size)])
-    proof stem_reads_back(@bytes, start, key, serial)
-    proof stems_stay(old @bytes, @bytes)
+  edit start = index.get_or_insert(key, 0)
+  if start == 0 or not fits(bytes, start, serial) {
+    start = bytes.size
+    bytes.put_le64(key)
+    leb128.put(edit bytes, u64(serial.size))
+    bytes.extend(serial[..stem_size(serial.size)])
+    proof stem_reads_back(bytes, start, key, serial)
+    proof stems_stay(old bytes, bytes)
   }
 
-  @latest = Latest { key, start }
   start
 }
 

@@ -60,10 +60,10 @@ test "a stem's bytes are counted exactly" {
   expect stems.stored_size(record) == stems.byte_count() - Stems.new().byte_count()
 }
 
-test "a stem that was forgotten is stored again" {
+test "a stem that has left the index is stored again" {
   var stems = Stems.new()
   first = stems.pack("KT-1001", 0)
-  for key in 1..=max_remembered { _ = stems.pack("KT-1001", u64(key)) }
+  for key in 1..=max_indexed { _ = stems.pack("KT-1001", u64(key)) }
   again = stems.pack("KT-1001", 0)
   expect again != first and stems.unpack(again) == stems.unpack(first)
 }
@@ -84,9 +84,9 @@ test "the records that are kept still give back their numbers" (
   }
 }
 
-test "kept stems stay shared, even if there are more than can be remembered" {
+test "kept stems stay shared, even if there are more than the index holds" {
   var stems = Stems.new()
-  records = List.filled_by(max_remembered + 1, key => stems.pack("KT-1001", u64(key)))
+  records = List.filled_by(max_indexed + 1, key => stems.pack("KT-1001", u64(key)))
   var segments = [records, records]
   byte_count = stems.byte_count()
   stems.keep_only(edit segments)
@@ -95,10 +95,10 @@ test "kept stems stay shared, even if there are more than can be remembered" {
 
 test "a stem that was stored twice is kept once" {
   var stems = Stems.new()
-  first = List.filled_by(max_remembered + 1, key => stems.pack("KT-1001", u64(key)))
+  first = List.filled_by(max_indexed + 1, key => stems.pack("KT-1001", u64(key)))
   byte_count = stems.byte_count()
   var segments = [first, List.filled_by(first.size, key => stems.pack("KT-1001", u64(key)))]
   expect stems.byte_count() > byte_count
   stems.keep_only(edit segments)
-  expect stems.byte_count() == byte_count and stems.remembered.size <= max_remembered
+  expect stems.byte_count() == byte_count and stems.index.size <= max_indexed
 }

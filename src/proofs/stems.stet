@@ -35,9 +35,13 @@ spec fn has_stem_of(bytes: [u8], start: Int, serial: [u8]) -> Bool {
     and stem.bytes == serial[..max(serial.size - tail_size, 0)]
 }
 
+spec fn is_index_of(index: StemIndex, bytes: [u8]) -> Bool {
+  every key, start in index { has_key(bytes, start, key) }
+}
+
 // Each stem that's been copied from `source` is whole at its new start.
-spec fn Stems.has_adopted(self, new_starts: Map<Size, Size>, source: Stems) -> Bool {
-  every from, start in new_starts {
+spec fn Stems.has_adopted(self, adopted: Adopted, source: Stems) -> Bool {
+  is_index_of(adopted.index, @bytes) and every from, start in adopted.new_starts {
     if stored_stem(source.bytes, from) is not none {
       stored_stem(@bytes, start) == stored_stem(source.bytes, from)
     }
