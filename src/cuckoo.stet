@@ -3,7 +3,7 @@
 
 part proofs/cuckoo
 
-import ./fingerprints { Bucket, Fingerprints, Tag, first_tag, tag_in, vacant, with_tag }
+import ./fingerprints { Bucket, Fingerprints, Tag, first_tag, tag_count, tag_in, vacant, with_tag }
 
 pub const slots_per_bucket = 4
 
@@ -249,7 +249,7 @@ inline fn vacancy(buckets: [Bucket], bucket: Size) -> Size? {
   }
 
   if tag_in(buckets[bucket], slots_per_bucket - 1) != vacant { return none }
-  bucket * slots_per_bucket + (buckets[bucket].bit_width() + 15) / 16
+  bucket * slots_per_bucket + tag_count(buckets[bucket])
 }
 
 // These are only for claims, and are never compiled.

@@ -15,6 +15,7 @@ pub type Lane = Int where 0 <= it < 4
 // What an empty slot holds. No serial number has this tag.
 pub const vacant: Tag = 0
 
+const tag_bits = 16
 const first_fingerprint_bits: u64 = 0x3fff
 const fingerprint_bits: u64 = 0x3fff_3fff_3fff_3fff
 const selector_bits: u64 = 0xc000_8000_4000_0000
@@ -142,14 +143,18 @@ inline fn zero_lanes(word: u64) -> u64 {
 
 pub fn selector_of(tag: Tag) -> Selector { Int(tag >> 14) }
 
-pub fn tag_in(bucket: Bucket, lane: Lane) -> Tag { u16.wrap(bucket >> (16 * lane)) }
+pub fn tag_in(bucket: Bucket, lane: Lane) -> Tag { u16.wrap(bucket >> (tag_bits * lane)) }
+
+// How many of a bucket's slots have a tag. They're filled from the lowest bits up, with no gaps,
+// and only an empty slot is all zeros, so the highest bit that's set is in the last tag.
+pub fn tag_count(bucket: Bucket) -> Int { (bucket.bit_width() + tag_bits - 1) / tag_bits }
 
 pub fn with_tag(bucket: Bucket, lane: Lane, tag: Tag) -> Bucket {
   claim every other in 0..4 {
     tag_in(result, other) == if other == lane { tag } else { tag_in(bucket, other) }
   }
 
-  (bucket & ~(u64(0xffff) << (16 * lane))) | (u64(tag) << (16 * lane))
+  (bucket & ~(u64(0xffff) << (tag_bits * lane))) | (u64(tag) << (tag_bits * lane))
 }
 
 // The rest proves `matches_in` and `rules_out`, and is never compiled.

@@ -24,6 +24,13 @@ test "a tag that's one bit off isn't found, even if that bit is a selector's" {
   expect not fingerprints.matches_in(bucket, bucket)
 }
 
+test "a bucket's tags are counted, however few bits the last one has" {
+  (count, last) = (each(0..=4), each(u16(1), 0xffff))
+  var bucket: Bucket = 0
+  for lane in 0..count { bucket = with_tag(bucket, lane, last) }
+  expect tag_count(bucket) == count
+}
+
 test "adapting takes the next selector that rejects the mistaken number" {
   owner = Fingerprints.of(12_345)
   current = each(0..4)

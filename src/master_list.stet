@@ -8,7 +8,7 @@ import ./cuckoo { Tenants, is_route, shift_keeps, shift_maps, shifted, slots_per
 import ./hashing { Hasher, finish }
 import ./layout { is_laid_out }
 import ./numbers { Numbers, has_record, record_count }
-import ./stems { Record, Stems, no_record }
+import ./stems { Record, Stems, bytes_per_record, no_record }
 import ./table { Table }
 
 // Each segment has a list of its own, so that a rebuild can replace them one by one.
@@ -155,7 +155,7 @@ pub fn MasterList.sweep(edit self) {
     }
   }
 
-  record_bytes = 8 * @segments.size * @segment_size
+  record_bytes = bytes_per_record * @segments.size * @segment_size
   if 2 * @stems.released > record_bytes + @stems.byte_count() { @stems.keep_only(edit @segments) }
 }
 

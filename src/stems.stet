@@ -9,12 +9,22 @@ import ./hashing { Hasher, finish }
 // Where a number's stem starts, above the bytes of its tail.
 pub type Record = u64
 
+pub const bytes_per_record = 8
+
 // No stem starts at 0, so no number has this record.
 pub const no_record: Record = 0
 
 const tail_size = 3
 const tail_bits = 8 * tail_size
 const tail_mask: u64 = (1 << tail_bits) - 1
+
+// A stem is stored as its key, then the size of its numbers as a varint, and then its own bytes.
+// The key is those numbers' digest without their tails, so a record is hashed without being
+// unpacked. Only `put_stem`, `key_at` and `stem_at` know that layout.
+const key_size = 8
+
+// A stem often crosses into the next cache line, so a prefetch also loads what's this far into it.
+const prefetch_reach = 24
 
 // A larger index would slow down numbers that share nothing. A stem that has left the index is
 // stored again, so equal numbers needn't have equal records.
@@ -23,8 +33,6 @@ const max_indexed = 1 << 15
 // Where the stem with each key starts.
 type StemIndex = Map<u64, Size>
 
-// In `bytes`, each stem is a key, the size of its numbers, and then its own bytes. The key is those
-// numbers' digest without their tails, so a record is hashed without being unpacked.
 pub type Stems {
   bytes: List<u8> = [0],
   index: StemIndex = Map(),  // The stems that `pack` has met lately.
@@ -64,12 +72,12 @@ pub inline fn Stems.pack(edit self, serial: [u8], digest: u64) -> Record {
 pub fn Stems.hash(self, record: Record) -> u64 {
   claim if @entry(record) is some(entry) { result == entry.hash }
 
-  finish(toggle_tail(@bytes.load_le64(start_of(record)), record))
+  finish(toggle_tail(key_at(@bytes, start_of(record)), record))
 }
 
 pub inline fn Stems.prefetch(self, record: Record) {
   @bytes.prefetch(start_of(record))
-  @bytes.prefetch(start_of(record) + 24)
+  @bytes.prefetch(start_of(record) + prefetch_reach)
 }
 
 // Whether a record stands for this number.
@@ -85,8 +93,9 @@ pub inline fn Stems.have_same_serial(self, record: Record, other: Record) -> Boo
     result == (first.serial == second.serial)
   }
 
-  (record & tail_mask) == (other & tail_mask)
-    and stem_at(@bytes, start_of(record)) == stem_at(@bytes, start_of(other))
+  if (record & tail_mask) != (other & tail_mask) { return false }
+  (stem, other_stem) = (stem_at(@bytes, start_of(record)), stem_at(@bytes, start_of(other)))
+  stem.serial_size == other_stem.serial_size and stem.bytes == other_stem.bytes
 }
 
 // Copies in other stems, and returns how far their records have to be moved to refer to the copies.
@@ -108,17 +117,17 @@ pub fn Stems.unpack(self, record: Record) -> List<u8> {
     has_stem_of(@bytes, start_of(record), result)
   }
 
-  (size, stem) = stem_at(@bytes, start_of(record))
+  stem = stem_at(@bytes, start_of(record))
   tail = [u8.wrap(record), u8.wrap(record >> 8), u8.wrap(record >> 16)]
-  stem + tail.last_items(size)
+  stem.bytes + tail.last_items(stem.serial_size)
 }
 
 pub fn Stems.byte_count(self) -> Size { @bytes.size }
 
 // How many bytes a record's stem takes, with its key and size.
 pub fn Stems.stored_size(self, record: Record) -> Size {
-  (size, stem) = stem_at(@bytes, start_of(record))
-  8 + max(size.bit_width().ceil_div(7), 1) + stem.size
+  start = start_of(record)
+  stem_at(@bytes, start).end - start
 }
 
 // Notes that records whose stems take this many bytes have been dropped. The stems have to stay,
@@ -167,7 +176,7 @@ fn Stems.adopt(edit self, record: Record, source: Stems, edit adopted: Adopted) 
   claim if source.entry(record) is not none { @entry(result) == source.entry(record) }
 
   start = adopted.new_starts.get_or_insert_by(start_of(record), () => {
-    key = source.bytes.load_le64(start_of(record))
+    key = key_at(source.bytes, start_of(record))
     find_or_store(edit @bytes, edit adopted.index, source.unpack(record), key)
   })
 
@@ -187,9 +196,7 @@ fn find_or_store(edit bytes: List<u8>, edit index: StemIndex, serial: [u8], key:
   edit start = index.get_or_insert(key, 0)
   if start == 0 or not fits(bytes, start, serial) {
     start = bytes.size
-    bytes.put_le64(key)
-    leb128.put(edit bytes, u64(serial.size))
-    bytes.extend(serial[..stem_size(serial.size)])
+    put_stem(edit bytes, serial, key)
     proof stem_reads_back(bytes, start, key, serial)
     proof stems_stay(old bytes, bytes)
   }
@@ -201,19 +208,30 @@ fn find_or_store(edit bytes: List<u8>, edit index: StemIndex, serial: [u8], key:
 inline fn fits(bytes: [u8], start: Size, serial: [u8]) -> Bool {
   claim if stored_stem(bytes, start) is not none { result == has_stem_of(bytes, start, serial) }
 
-  (size, stem) = stem_at(bytes, start)
-  size == serial.size and stem == serial[..stem.size]
+  stem = stem_at(bytes, start)
+  stem.serial_size == serial.size and stem.bytes == serial[..stem.bytes.size]
 }
 
-// Returns the size of a stem's numbers, and the stem.
-inline fn stem_at(bytes: [u8], start: Size) -> (Size, [u8]) {
+inline fn put_stem(edit bytes: List<u8>, serial: [u8], key: u64) {
+  bytes.put_le64(key)
+  leb128.put(edit bytes, u64(serial.size))
+  bytes.extend(serial[..stem_size(serial.size)])
+}
+
+inline fn key_at(bytes: [u8], start: Size) -> u64 { bytes.load_le64(start) }
+
+// `end` is where the next stem starts.
+data StemView { serial_size: Size, bytes: [u8], end: Size }
+
+inline fn stem_at(bytes: [u8], start: Size) -> StemView {
   claim if stored_stem(bytes, start) is some(stem) {
-    result.0 == stem.size and result.1 == stem.bytes
+    result.serial_size == stem.size and result.bytes == stem.bytes
   }
 
-  var at = start + 8
-  size = Size(leb128.read(bytes, edit at) else panic("a stem has a size"))
-  (size, bytes[at..at + stem_size(size)])
+  var at = start + key_size
+  serial_size = Size(leb128.read(bytes, edit at) else panic("a stem has a size"))
+  end = at + stem_size(serial_size)
+  StemView { serial_size, bytes: bytes[at..end], end }
 }
 
 fn start_of(record: Record) -> Size { Int(record >> tail_bits) }

@@ -4,7 +4,7 @@
 import ./cuckoo {
   Homes, Search, Shape, Tenants, is_filed, is_route, shifted, slots_per_bucket, tags_of,
 }
-import ./fingerprints { Bucket, Fingerprints, Glance, Tag, tag_in, vacant, with_tag }
+import ./fingerprints { Bucket, Fingerprints, Glance, Tag, tag_count, tag_in, vacant, with_tag }
 
 // Once one slot in this many has adapted, a glance fails too often to be worth its branch.
 const slots_per_adaptation = 64
@@ -142,6 +142,7 @@ pub fn Table.insert(edit self, hash: u64, edit search: Search, edit tenants: any
 // Removes a slot's tag, and closes the gap with the last one in its bucket, since a search for room
 // looks only at a bucket's end. Returns the slot that this leaves empty.
 pub fn Table.remove(edit self, slot: Size) -> Size {
+  proved require slot < @slot_count() and @tag(slot) != vacant
   claim result / slots_per_bucket == slot / slots_per_bucket and @shape() == (old self).shape()
   claim every other in 0..@slot_count() {
     @tag(other)
@@ -153,7 +154,7 @@ pub fn Table.remove(edit self, slot: Size) -> Size {
   }
 
   bucket = slot / slots_per_bucket
-  last = bucket * slots_per_bucket + (@buckets[bucket].bit_width() - 1) / 16
+  last = bucket * slots_per_bucket + tag_count(@buckets[bucket]) - 1
   @set_tag(slot, @tag(last))
   @set_tag(last, vacant)
   last
