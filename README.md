@@ -213,6 +213,6 @@ These hold for any numbers, seed, plan and limit on remembering, after any run o
 - The hash spreads numbers evenly, and a slot nearly always has a fingerprint that rejects a mistaken number.
 - The order in which a slot tries its selectors.
 - Learning lasts beyond the next question: a crowd of repeat callers stops costing reads, and an add, a withdrawal or a bulletin that doesn't rebuild keeps what the slots have learned.
-- Real threads change nothing. test/cores.stet plays one season on all of the machine's cores, and then on at most three, two and one, and compares the answers, counts, size and memory. test/season.stet compares filters of several segments with a plain Set.
+- Real threads change nothing. test/cores.stet plays one season on all of the machine's cores, and then on at most three, two and one, and compares the answers, counts, size and memory. test/against_a_set.stet compares filters of several segments with a plain Set.
 
 Generated runs of adds, withdrawals, bulletins and questions are also compared with a plain list, which keeps its own tally of the counts and its own list of remembered numbers. test/upkeep.stet checks what changing long lists costs in reads and memory, and test/remembering.stet what remembering up to a million saves. The time and memory that remembering takes were only measured.

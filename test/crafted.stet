@@ -1,15 +1,10 @@
 // Checks that recalls which were made up against the default seed don't stall a list of a million.
 import cores
 import recall_filter { Filter }
+import ./support { insist, serials }
 
 // Each nine of these had one hash, under one of the first 100 hashers that a filter used to try.
 const crafted_text: Str = embed "crafted.txt"
-
-fn serials(from: Size, to: Size) -> List<Text> { List.filled_by(to - from, n => "KT-{from + n}") }
-
-fn insist(holds: Bool, rule: Str) {
-  if not holds { panic("broken: {rule}") }
-}
 
 fn insist_recalled(edit filter: Filter, recalled: [Str]) {
   insist(filter.size == 1_000_900, "each number is counted")
@@ -25,7 +20,7 @@ fn start_with_them(recalled: [Str]) {
   // The new hasher depends on the order of the packed numbers, which mustn't depend on the cores.
   cores.at_most(1)
   var second = Filter.of(recalled)
-  innocent = serials(1_000_000, 2_000_000)
+  innocent = serials("KT", 1_000_000, 2_000_000)
   insist(filter.check_all(innocent) == second.check_all(innocent), "the answers are repeatable")
   insist(filter.counts == second.counts, "the counts are repeatable")
   insist_recalled(edit filter, recalled)
@@ -51,7 +46,7 @@ fn recall_them_by_bulletin(ordinary: [Str], crafted: [Str]) {
 }
 
 fn main() {
-  texts = serials(0, 1_000_000)
+  texts = serials("KT", 0, 1_000_000)
   (ordinary, crafted) = (texts.map(serial => serial[..]), crafted_text.lines())
   add_them(ordinary, crafted)
   recall_them_by_bulletin(ordinary, crafted)

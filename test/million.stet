@@ -1,17 +1,10 @@
 // Runs a filter of a million recalled numbers through a week of repeated questions.
 import recall_filter { Filter }
-
-fn serials(from: Size, count: Size) -> List<Text> {
-  List.filled_by(count, n => "KT-{(from + n).zero_pad(9)}")
-}
-
-fn insist(holds: Bool, rule: Str) {
-  if not holds { panic("broken: {rule}") }
-}
+import ./support { insist, serials }
 
 fn main() {
-  recalled = serials(0, 1_000_000)
-  innocent = serials(1_000_000, 1_000_000)
+  recalled = serials("KT", 0, 1_000_000, digits: 9)
+  innocent = serials("KT", 1_000_000, 2_000_000, digits: 9)
   var filter = Filter.of(recalled[..950_000])
   insist(filter.memory_bytes() * 100 <= filter.size * 211, "a new filter takes 2.11 bytes each")
   for serial in recalled[950_000..] { insist(filter.add(serial), "a new number is added") }
@@ -34,7 +27,7 @@ fn main() {
   insist(recalled.all(serial => filter.check(serial) == :recalled), "no recall is lost")
 
   // This many buckets use bits of the hash that a smaller table leaves to the fingerprints.
-  var large = Filter.of(serials(2_000_000, 5_000_000))
+  var large = Filter.of(serials("KT", 2_000_000, 7_000_000, digits: 9))
   insist(
     large.check_all(questions).all(answer => answer == :safe),
     "they're safe in a large filter",

@@ -1,11 +1,6 @@
 // Checks what remembering recalls saves, on lists of a real size.
 import recall_filter { Counts, Filter }
-
-fn serials(count: Size) -> List<Text> { List.filled_by(count, n => "KT-{n}") }
-
-fn insist(holds: Bool, rule: Str) {
-  if not holds { panic("broken: {rule}") }
-}
+import ./support { insist, recall_count, serials }
 
 // Asks about recalled numbers, and returns how many of the questions needed the master list.
 fn confirmations(edit filter: Filter, asked: [Str]) -> Int {
@@ -16,16 +11,16 @@ fn confirmations(edit filter: Filter, asked: [Str]) -> Int {
 
 // A thousand owners each ask five times, in turn.
 fn ask_in_rounds(remember: Size, expected: Counts) {
-  var filter = Filter.of(serials(100_000), remember: remember)
+  var filter = Filter.of(serials("KT", 0, 100_000), remember: remember)
   insist(filter.memory_bytes() == 210_528, "the limit takes none of the reported memory")
-  _ = confirmations(edit filter, List.filled(5, serials(1000)).flatten())
+  _ = confirmations(edit filter, List.filled(5, serials("KT", 0, 1000)).flatten())
   insist(filter.counts == expected, "a limit of {remember} gives {expected}")
   insist(filter.memory_bytes() == 210_528, "remembered numbers take none of it either")
 }
 
 // This would take hours if a question's work grew with the number remembered.
 fn remember_a_million() {
-  recalled = serials(1_500_000)
+  recalled = serials("KT", 0, 1_500_000)
   var filter = Filter.of(recalled, remember: 1_000_000)
   insist(confirmations(edit filter, recalled) == 1_500_000, "listing a number doesn't remember it")
   insist(confirmations(edit filter, recalled[500_000..]) == 0, "the latest million are remembered")
@@ -42,12 +37,11 @@ fn remember_a_million() {
 
 // Repeats, a seed, long lists of questions and a bulletin that rebuilds, with every count exact.
 fn ask_around_a_bulletin() {
-  (recalled, asked) = (serials(200_000), serials(1_000_000))
+  (recalled, asked) = (serials("KT", 0, 200_000), serials("KT", 0, 1_000_000))
   var filter = Filter.of(recalled + recalled, seed: 7, remember: 1000)
-  insist(filter.check_all(asked).count(answer => answer == :recalled) == 200_000, "all are found")
-  lot = List.filled_by(50_000, n => "LOT-{n}")
-  _ = filter.apply_bulletin(lot, recalled[..150_000])
-  insist(filter.check_all(asked).count(answer => answer == :recalled) == 50_000, "the rest are")
+  insist(recall_count(edit filter, asked) == 200_000, "all are found")
+  _ = filter.apply_bulletin(serials("LOT", 0, 50_000), recalled[..150_000])
+  insist(recall_count(edit filter, asked) == 50_000, "the rest are")
   insist(filter.size == 100_000 and filter.memory_bytes() == 236_848, "the table fits the list")
   expected = Counts {
     questions: 2_000_000,

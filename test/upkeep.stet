@@ -1,17 +1,6 @@
 // Checks what withdrawals, bulletins and plans cost in reads and memory, on lists of a real size.
 import recall_filter { Filter }
-
-fn serials(prefix: Str, from: Size, to: Size) -> List<Text> {
-  List.filled_by(to - from, n => "{prefix}-{from + n}")
-}
-
-fn insist(holds: Bool, rule: Str) {
-  if not holds { panic("broken: {rule}") }
-}
-
-fn recall_count(edit filter: Filter, asked: [Str]) -> Int {
-  filter.check_all(asked).count(answer => answer == :recalled)
-}
+import ./support { insist, recall_count, serials }
 
 // `change` has to return true. A rebuild would read every number, and may change the memory.
 fn without_rebuild(edit filter: Filter, change: fn(edit Filter) -> Bool) {

@@ -1,10 +1,7 @@
 // Compares a filter with a plain Set, at sizes where it's built in segments and uses threads.
 import random
 import recall_filter { Filter }
-
-fn insist(holds: Bool, rule: Str) {
-  if not holds { panic("broken: {rule}") }
-}
+import ./support { insist }
 
 // Runs of 500, in sizes from 1 byte to over 40. In every seventh run the count isn't at the end.
 fn serial(n: Int) -> Text {
