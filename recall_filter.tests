@@ -1,7 +1,66 @@
+// The only test helpers that look inside a filter. The tests are in tests/, with a file for each
+// subject.
 import random
 import ./src/cuckoo { Shape }
+import ./tests/helpers { colliding, numbered, recalls_all, report, weak_seed }
 
-fn numbered(prefix: Str, count: Size) -> List<Text> { List.filled_by(count, n => "{prefix}{n}") }
+pub const longest_window = max_window
+pub const shortest_screened = min_screened
+
+pub fn hasher_of(filter: Filter) -> Hasher { filter.hasher }
+
+pub fn table_of(filter: Filter) -> read Table { filter.table }
+
+// The master list's own tally, which the filter's counts have to agree with.
+pub fn master_reads(filter: Filter) -> Size { filter.master.reads }
+
+// The master list's memory, apart from its records.
+pub fn stem_bytes(filter: Filter) -> Size { filter.master.stems.byte_count() }
+
+pub fn moves_of_last_insert(filter: Filter) -> Int { filter.search.path.size - 1 }
+
+pub fn remembered_oldest_first(filter: Filter) -> List<Text> { filter.remembered.oldest_first() }
+
+// Returns a number that isn't recalled, but that the filter would read the master list for.
+pub fn find_mistaken(filter: Filter) -> Text {
+  var n = 0
+  loop {
+    // Adding this number would cost a read, so with the count in its name it won't be found again.
+    serial = "innocent {filter.counts.upkeep_reads}/{n}"
+    if filter.table.may_hold(filter.hasher.hash(serial)) { return serial }
+    n += 1
+  }
+}
+
+// Moves every full slot off its first fingerprint, and returns the tag that each record then has.
+pub fn adapt_every_slot(edit filter: Filter) -> List<(Record, u16)> {
+  for slot in 0..filter.table.slot_count() {
+    if filter.table.tag(slot) == 0 { continue }
+    owner = filter.master.read(slot)
+    filter.table.adapt(slot, Fingerprints.of(filter.master.stems.hash(owner)).tag(slot % 3 + 1))
+  }
+
+  tagged_records(edit filter)
+}
+
+// The record and the tag in each full slot. Reading them shows in `master_reads`, but in no count.
+pub fn tagged_records(edit filter: Filter) -> List<(Record, u16)> {
+  var tagged = List<(Record, u16)>()
+  for slot in 0..filter.table.slot_count() {
+    if filter.table.tag(slot) != 0 {
+      tagged.push((filter.master.read(slot), filter.table.tag(slot)))
+    }
+  }
+
+  tagged
+}
+
+// Whether a call rebuilt the filter, which shows even if the new table is just as large.
+pub fn is_rebuilt_by(edit filter: Filter, call: fn(edit Filter)) -> Bool {
+  _ = adapt_every_slot(edit filter)
+  call(edit filter)
+  tagged_records(edit filter).all(((_, tag)) => selector_of(tag) == 0)
+}
 
 test "a recalled number takes one slow read, and a safe one takes none" {
   var filter = Filter.of(["KT-1001", "KT-1002"])
@@ -44,7 +103,7 @@ test "small lists fit, even those that need another hasher" {
     var filter = Filter.of(recalled)
     for serial in recalled { expect filter.check(serial) == :recalled }
     expect filter.memory_bytes() <= size * 211 / 100 + 32
-    reseeded += Int(filter.hasher != Hasher.new(0))
+    reseeded += Int(hasher_of(filter) != Hasher.new(0))
   }
 
   expect reseeded > 0
@@ -58,24 +117,13 @@ test "about one new innocent number in 2,000 raises a false alarm, and is still 
   // 200,000 questions meet 7.6 tags each, so the mean is 93, with a standard deviation of 10.
   expect 53 <= filter.counts.false_alarms <= 133
   expect filter.counts.slow_reads == filter.counts.false_alarms
-  expect filter.counts.slow_reads == filter.master.reads
+  expect filter.counts.slow_reads == master_reads(filter)
   expect filter.memory_bytes() == 21_056
-}
-
-// Returns a number that isn't recalled, but that the filter would read the master list for.
-fn Filter.find_mistaken(self) -> Text {
-  var n = 0
-  loop {
-    // Adding this number would cost a read, so with the count in its name it won't be found again.
-    serial = "innocent {@counts.upkeep_reads}/{n}"
-    if @table.may_hold(@hasher.hash(serial)) { return serial }
-    n += 1
-  }
 }
 
 test "an innocent number costs one slow read, however often it's asked about" {
   var filter = Filter.of(numbered("R", 100))
-  mistaken = filter.find_mistaken()
+  mistaken = find_mistaken(filter)
   for _ in 0..10 { expect filter.check(mistaken) == :safe }
   expect filter.counts
     == Counts { questions: 10, slow_reads: 1, reads_avoided: 9, false_alarms: 1, adaptations: 1 }
@@ -85,9 +133,9 @@ test "recalled numbers are still found after their slots have been through every
   recalled = ["R0", "R1", "R2"]
   var filter = Filter.of(recalled)
   for _ in 0..30 {
-    mistaken = filter.find_mistaken()
+    mistaken = find_mistaken(filter)
     expect filter.check(mistaken) == :safe
-    expect not filter.table.may_hold(filter.hasher.hash(mistaken))
+    expect not table_of(filter).may_hold(hasher_of(filter).hash(mistaken))
     for serial in recalled { expect filter.check(serial) == :recalled }
   }
 
@@ -97,23 +145,17 @@ test "recalled numbers are still found after their slots have been through every
 test "a slot goes round its selectors in a circle" {
   var filter = Filter.of(["R0"])
   for selector in [1, 2, 3, 0, 1] {
-    expect filter.check(filter.find_mistaken()) == :safe
-    expect selector_of(filter.table.tag(0)) == selector
+    expect filter.check(find_mistaken(filter)) == :safe
+    expect selector_of(table_of(filter).tag(0)) == selector
   }
 }
 
-// Under this seed, the prefix cancels the hasher's key. So numbers of up to 23 bytes that have it,
-// and end in the same eight, get the same hash, and with it the same homes and fingerprints.
-const weak_seed: u64 = 139_792
-
-fn colliding(n: Int) -> Text { "iFNC9zDi{n}-kettles" }
-
 test "when no fingerprint rejects the mistaken number, the slot stays and the answers are right" {
   var filter = Filter.of([colliding(1)], weak_seed)
-  before = filter.table
+  before = copy table_of(filter)
   for _ in 0..3 { expect filter.check(colliding(2)) == :safe }
   expect filter.counts == Counts { questions: 3, slow_reads: 3, false_alarms: 3 }
-  expect filter.table == before and filter.check(colliding(1)) == :recalled
+  expect table_of(filter) == before and filter.check(colliding(1)) == :recalled
 }
 
 test "recalled numbers with the same hash are all found, even more than two buckets can hold" {
@@ -124,7 +166,7 @@ test "recalled numbers with the same hash are all found, even more than two buck
 
 test "a number that was called safe is recalled once it's added, even after a slot adapted to it" {
   var filter = Filter.of(numbered("R", each(1, 100)))
-  mistaken = filter.find_mistaken()
+  mistaken = find_mistaken(filter)
   if each(false, true) { expect filter.check(mistaken) == :safe }
   expect filter.add(mistaken) and filter.check(mistaken) == :recalled
   expect not filter.add(mistaken)
@@ -138,7 +180,7 @@ test "a filter that grows from nothing loses no number, and stays under 2.4 byte
     expect filter.memory_bytes() <= filter.size * 24 / 10 + 32
   }
 
-  expect filter.size == 5000 and filter.counts == Counts { upkeep_reads: filter.master.reads }
+  expect filter.size == 5000 and filter.counts == Counts { upkeep_reads: master_reads(filter) }
   expect filter.counts.upkeep_reads < 20 * filter.size
   for serial in recalled { expect filter.check(serial) == :recalled }
 }
@@ -163,34 +205,14 @@ test "an add that grows the table leaves a little less room than a bulletin woul
   expect added.counts.upkeep_reads == 111 and told.counts.upkeep_reads == 111
 }
 
-// Moves every full slot off its first fingerprint, and returns the tag that each record then has.
-fn Filter.adapt_every_slot(edit self) -> List<(Record, u16)> {
-  for slot in 0..@table.slot_count() {
-    if @table.tag(slot) == 0 { continue }
-    owner = @master.read(slot)
-    @table.adapt(slot, Fingerprints.of(@master.stems.hash(owner)).tag(slot % 3 + 1))
-  }
-
-  @tagged_records()
-}
-
-fn Filter.tagged_records(edit self) -> List<(Record, u16)> {
-  var tagged = List<(Record, u16)>()
-  for slot in 0..@table.slot_count() {
-    if @table.tag(slot) != 0 { tagged.push((@master.read(slot), @table.tag(slot))) }
-  }
-
-  tagged
-}
-
 test "an add that doesn't rebuild keeps what each slot has learned, even if its number moves" {
   var filter = Filter.of(numbered("R", 100)), moves = 0
   for serial in numbered("new ", 100) {
-    (learned, memory) = (filter.adapt_every_slot(), filter.memory_bytes())
+    (learned, memory) = (adapt_every_slot(edit filter), filter.memory_bytes())
     expect filter.add(serial)
     if filter.memory_bytes() != memory { continue }  // It rebuilt.
-    expect Set.of(filter.tagged_records()).has_all(Set.of(learned))
-    moves += filter.search.path.size - 1
+    expect Set.of(tagged_records(edit filter)).has_all(Set.of(learned))
+    moves += moves_of_last_insert(filter)
   }
 
   expect moves >= 20
@@ -199,9 +221,9 @@ test "an add that doesn't rebuild keeps what each slot has learned, even if its 
 test "adding a number whose homes are crowded rebuilds the filter with another hasher" {
   crowd = List.filled_by(10, colliding)
   var filter = Filter.of(numbered("R", 1000), weak_seed)
-  expect filter.hasher == Hasher.new(weak_seed)
+  expect hasher_of(filter) == Hasher.new(weak_seed)
   for serial in crowd { expect filter.add(serial) }
-  expect filter.hasher != Hasher.new(weak_seed)
+  expect hasher_of(filter) != Hasher.new(weak_seed)
   for serial in crowd + numbered("R", 1000) { expect filter.check(serial) == :recalled }
 }
 
@@ -223,12 +245,18 @@ fn Hasher.forge(self, digest: u64, count: Size) -> List<Text> {
 type Crowd = for_any_table | for_this_table
 
 fn Filter.forge(self, crowd: Crowd, edit rng: random.Rng) -> List<Text> {
-  if crowd == :for_any_table { return @hasher.forge(rng.next(), 9) }
-  tenths = Shape { ..@table.shape(), bucket_count: 10 * @table.shape().bucket_count }
+  if crowd == :for_any_table { return hasher_of(self).forge(rng.next(), 9) }
+  tenths = Shape {
+    ..table_of(self).shape(),
+    bucket_count: 10 * table_of(self).shape().bucket_count,
+  }
+
   loop {
     digest = rng.next()
     homes = tenths.homes(finish(digest))
-    if homes.first % 10 == 0 and homes.second == homes.first + 9 { return @hasher.forge(digest, 5) }
+    if homes.first % 10 == 0 and homes.second == homes.first + 9 {
+      return hasher_of(self).forge(digest, 5)
+    }
   }
 }
 
@@ -270,37 +298,35 @@ test "recalls that are made up from the seed and the list's size cost few rebuil
   expect told.memory_bytes() <= told_ordinary.memory_bytes() + 24
 
   all = recalled + forged
-  expect added.recalls_all(all) and started.recalls_all(all) and told.recalls_all(all)
+  expect recalls_all(edit added, all)
+    and recalls_all(edit started, all)
+    and recalls_all(edit told, all)
 }
 
 test "a withdrawn number is safe until it's recalled again" {
   var filter = Filter.of(["A", "B"])
   expect filter.withdraw("A") and not filter.withdraw("A") and not filter.withdraw("b")
   expect filter.size == 1 and filter.counts.upkeep_reads >= 1
-  expect filter.counts == Counts { upkeep_reads: filter.master.reads }
+  expect filter.counts == Counts { upkeep_reads: master_reads(filter) }
   expect filter.check("A") == :safe and filter.check("B") == :recalled
   expect filter.add("A") and filter.check("A") == :recalled
-}
-
-fn Filter.recalls_all(edit self, serials: [Str]) -> Bool {
-  serials.all(serial => @check(serial) == :recalled)
 }
 
 test "withdrawing an innocent number that matches a fingerprint changes only the upkeep count" {
   recalled = numbered("KT-", 10_000)
   var filter = Filter.of(recalled), second = Filter.of(recalled)
-  mistaken = second.find_mistaken()
-  expect not filter.withdraw(mistaken) and filter.table == second.table
+  mistaken = find_mistaken(second)
+  expect not filter.withdraw(mistaken) and table_of(filter) == table_of(second)
   expect filter.size == 10_000 and filter.counts == Counts { upkeep_reads: 1 }
   expect second.check(mistaken) == :safe and second.counts.false_alarms == 1
-  expect filter.recalls_all(recalled)
+  expect recalls_all(edit filter, recalled)
 }
 
 test "withdrawing a number leaves the others that have the same hash" {
   recalled = List.filled_by(3, colliding)
   var filter = Filter.of(recalled, weak_seed)
   gone = recalled[each(0..3)]
-  expect filter.hasher == Hasher.new(weak_seed) and not filter.withdraw(colliding(3))
+  expect hasher_of(filter) == Hasher.new(weak_seed) and not filter.withdraw(colliding(3))
   expect filter.withdraw(gone) and not filter.withdraw(gone)
   for serial in recalled { expect (filter.check(serial) == :safe) == (serial == gone) }
 }
@@ -324,9 +350,9 @@ test "a withdrawal costs two more reads for a matching slot that remembering lef
 
 test "a withdrawal that doesn't rebuild keeps what the other slots have learned" {
   var filter = Filter.of(numbered("R", 100))
-  learned = Set.of(filter.adapt_every_slot())
+  learned = Set.of(adapt_every_slot(edit filter))
   for serial in numbered("R", 30) { expect filter.withdraw(serial) }
-  kept = Set.of(filter.tagged_records())
+  kept = Set.of(tagged_records(edit filter))
   expect kept.size == 70 and learned.has_all(kept)
 }
 
@@ -338,7 +364,7 @@ test "a filter gives memory back as its list shrinks, and loses no number" {
     expect filter.memory_bytes() <= 3 * filter.size + 64
   }
 
-  expect filter.size == 0 and filter.counts == Counts { upkeep_reads: filter.master.reads }
+  expect filter.size == 0 and filter.counts == Counts { upkeep_reads: master_reads(filter) }
   expect filter.counts.upkeep_reads < 10 * recalled.size
   for serial in recalled { expect filter.check(serial) == :safe }
 }
@@ -384,17 +410,16 @@ test "withdrawn numbers don't pile up, and freeing them costs no reads and chang
   recalled = numbered("R", 100)
   var filter = Filter.of(recalled + numbered("gone ", 30))
   for serial in numbered("gone ", 30) { expect filter.withdraw(serial) }
-  learned = filter.adapt_every_slot().map(((_, tag)) => tag).sorted()
+  learned = adapt_every_slot(edit filter).map(((_, tag)) => tag).sorted()
   suffix = "-EU".repeat(each(1, 300))
   for n in 0..1000 {
     reads_before = filter.counts.upkeep_reads
     expect filter.add("{n}{suffix}") and filter.withdraw("{n}{suffix}")
-    expect filter.master.stems.byte_count() < 2000
-      and filter.counts.upkeep_reads < reads_before + 50
+    expect stem_bytes(filter) < 2000 and filter.counts.upkeep_reads < reads_before + 50
   }
 
-  expect filter.tagged_records().map(((_, tag)) => tag).sorted() == learned
-  expect filter.recalls_all(recalled)
+  expect tagged_records(edit filter).map(((_, tag)) => tag).sorted() == learned
+  expect recalls_all(edit filter, recalled)
 }
 
 test "withdrawn numbers don't pile up through rebuilds either" {
@@ -403,7 +428,7 @@ test "withdrawn numbers don't pile up through rebuilds either" {
     serials = List.filled_by(100, n => "{lot}/{n}-EU")
     for serial in serials { expect filter.add(serial) }
     for serial in serials { expect filter.withdraw(serial) }
-    expect filter.master.stems.byte_count() < 300
+    expect stem_bytes(filter) < 300
   }
 }
 
@@ -419,8 +444,8 @@ test "copies of the starting list take little of the master list's memory" {
   recalled = kettles(100_000)
   var filter = Filter.of(copies_of(recalled, each(3, 10)))
   expect filter.size == 100_000 and filter.memory_bytes() == 210_528 and filter.counts == Counts {}
-  expect filter.master.stems.byte_count() <= 5_600_000
-  expect filter.recalls_all(recalled)
+  expect stem_bytes(filter) <= 5_600_000
+  expect recalls_all(edit filter, recalled)
 }
 
 test "withdrawing a list that was given many times over frees all of its copies" {
@@ -433,7 +458,7 @@ test "withdrawing a list that was given many times over frees all of its copies"
     expect filter.apply_bulletin([], recalled) == report(0, 100_000)
   }
 
-  expect filter.size == 0 and filter.master.stems.byte_count() < 10_000
+  expect filter.size == 0 and stem_bytes(filter) < 10_000
 }
 
 // How a list comes to have repeats. A growing one gains a number in each run with each copy.
@@ -475,7 +500,7 @@ test "however a list repeats and shrinks, it takes at most twice what its number
 fn Filter.is_near_the_memory_of(self, serials: [Str]) -> Bool {
   fresh = Filter.of(serials)
   @size == fresh.size
-    and @master.stems.byte_count() <= 8 * @table.slot_count() + 2 * fresh.master.stems.byte_count()
+    and stem_bytes(self) <= 8 * table_of(self).slot_count() + 2 * stem_bytes(fresh)
 }
 
 test "a filter starts with at most 2.4 bytes for each number recalled or planned for" (
@@ -488,17 +513,10 @@ test "a filter starts with at most 2.4 bytes for each number recalled or planned
   expect filter.memory_bytes() <= Int(max(size, planned)) * 24 / 10 + 64
 }
 
-// Whether a call rebuilt the filter, which shows even if the new table is just as large.
-fn Filter.is_rebuilt_by(edit self, call: fn(edit Filter)) -> Bool {
-  _ = @adapt_every_slot()
-  call(edit self)
-  @tagged_records().all(((_, tag)) => selector_of(tag) == 0)
-}
-
 test "within its plan, a filter fills, turns over and empties with no rebuild" {
   planned = each(2, 5, 20, 100, 1000)
   var filter = Filter.of(["stays"], planned: planned)
-  expect not filter.is_rebuilt_by((edit within) => {
+  expect not is_rebuilt_by(edit filter, (edit within) => {
     for n in 1..planned { expect within.add("R{n}") }
     for n in 1..=2000 {
       expect within.withdraw("R{n}") and within.add("R{n + planned - 1}")
@@ -517,7 +535,7 @@ test "a plan isn't a limit, and lasts through rebuilds" {
     expect filter.memory_bytes() <= 3 * max(filter.size, 200) + 64
   }
 
-  expect not filter.is_rebuilt_by((edit within) => {
+  expect not is_rebuilt_by(edit filter, (edit within) => {
     for serial in recalled[..199] { expect within.add(serial) }
   })
 }
@@ -535,23 +553,15 @@ test "a plan lasts through a rebuild for a number that couldn't be placed" {
   var filter = Filter.of([], weak_seed, planned: 1000)
   memory = filter.memory_bytes()
   for n in 0..10 { expect filter.add(colliding(n)) }
-  expect filter.hasher != Hasher.new(weak_seed) and filter.memory_bytes() >= memory
-}
-
-fn report(
-  newly_recalled: Size,
-  withdrawn: Size,
-  take not_recalled: List<Text> = [],
-) -> BulletinReport {
-  BulletinReport { newly_recalled, withdrawn, not_recalled }
+  expect hasher_of(filter) != Hasher.new(weak_seed) and filter.memory_bytes() >= memory
 }
 
 test "a bulletin reports what it did, and counts repeats once" {
   var filter = Filter.of(["A", "B", "C"])
   expect filter.apply_bulletin(["C", "D", "D", "E"], ["Z", "A", "Y", "A", "Z"])
     == report(2, 1, ["Z", "Y"])
-  expect filter.size == 4 and filter.counts == Counts { upkeep_reads: filter.master.reads }
-  expect filter.recalls_all(["B", "C", "D", "E"]) and filter.check("A") == :safe
+  expect filter.size == 4 and filter.counts == Counts { upkeep_reads: master_reads(filter) }
+  expect recalls_all(edit filter, ["B", "C", "D", "E"]) and filter.check("A") == :safe
 
   before = filter
   expect filter.apply_bulletin([], []) == report(0, 0) and filter == before
@@ -571,23 +581,23 @@ test "a bulletin that outgrows the table costs one read for each number that was
   var filter = Filter.of(numbered("R", 100), planned: each(0, 150))
   expect filter.apply_bulletin(numbered("new ", 200), []) == report(200, 0)
   expect filter.counts == Counts { upkeep_reads: 100 }
-  expect filter.recalls_all(numbered("R", 100) + numbered("new ", 200))
+  expect recalls_all(edit filter, numbered("R", 100) + numbered("new ", 200))
 }
 
 test "a bulletin's withdrawals make room for its recalls, and the rest keep what they've learned" {
   var filter = Filter.of(numbered("R", 200), planned: each(0, 200))
-  learned = Set.of(filter.adapt_every_slot())
+  learned = Set.of(adapt_every_slot(edit filter))
   expect filter.apply_bulletin(numbered("new ", 140), numbered("R", 150)) == report(140, 150)
-  expect filter.tagged_records().count(tagged => learned.has(tagged)) == 50
+  expect tagged_records(edit filter).count(tagged => learned.has(tagged)) == 50
 }
 
 test "a bulletin that finds no room partway still takes effect whole" {
   recalls = numbered("early ", 10) + List.filled_by(10, colliding) + numbered("late ", 10)
   var filter = Filter.of(numbered("R", 100), weak_seed, planned: 1000)
   expect filter.apply_bulletin(recalls, ["R99"]) == report(30, 1)
-  expect filter.hasher != Hasher.new(weak_seed) and filter.size == 129
-  expect filter.recalls_all(recalls + numbered("R", 99)) and filter.check("R99") == :safe
-  expect filter.tagged_records().size == 129
+  expect hasher_of(filter) != Hasher.new(weak_seed) and filter.size == 129
+  expect recalls_all(edit filter, recalls + numbered("R", 99)) and filter.check("R99") == :safe
+  expect tagged_records(edit filter).size == 129
 }
 
 test "check_all gives the answers, counts and adaptations that check does" {
@@ -595,7 +605,7 @@ test "check_all gives the answers, counts and adaptations that check does" {
   var batched = copy one_by_one
 
   // The repeat is in the same batch, so it has to see the slot that the first question adapted.
-  mistaken = one_by_one.find_mistaken()
+  mistaken = find_mistaken(one_by_one)
   serials = ([mistaken, mistaken] + numbered("", 100))[..each(0, 1, 31, 32, 33, 64, 102)]
   expect batched.check_all(serials) == serials.map(serial => one_by_one.check(serial))
   expect batched == one_by_one
@@ -604,7 +614,7 @@ test "check_all gives the answers, counts and adaptations that check does" {
 test "check_all finds the recalls in every batch and window of a long list" {
   var one_by_one = Filter.of(numbered("KT-2027-", 20))
   var batched = copy one_by_one
-  serials = List.filled_by(each(127, 128, 129, max_window + 130), n => "KT-2027-{n % 31}")
+  serials = List.filled_by(each(127, 128, 129, longest_window + 130), n => "KT-2027-{n % 31}")
   expect batched.check_all(serials) == serials.map(serial => one_by_one.check(serial))
   expect batched == one_by_one
 }
@@ -614,22 +624,22 @@ test "check_all counts a false alarm that only an earlier question's adapting br
   var batched = copy one_by_one
 
   // Each of these matches only the tag that the one before it leaves in the slot.
-  serials = List.filled_by(min_screened, _ => {
-    mistaken = one_by_one.find_mistaken()
+  serials = List.filled_by(shortest_screened, _ => {
+    mistaken = find_mistaken(one_by_one)
     expect one_by_one.check(mistaken) == :safe
     mistaken
   })
 
-  expect batched.check_all(serials) == List.filled(min_screened, Answer.safe)
-  expect batched == one_by_one and batched.counts.adaptations == min_screened
+  expect batched.check_all(serials) == List.filled(shortest_screened, Answer.safe)
+  expect batched == one_by_one and batched.counts.adaptations == shortest_screened
 }
 
 // Asks about each number in turn, and returns how many slow reads each question made.
 fn Filter.costs_of(edit self, serials: [Str], answer: Answer = :recalled) -> List<Int> {
   serials.map(serial => {
-    reads_before = @master.reads
+    reads_before = master_reads(self)
     expect @check(serial) == answer
-    @master.reads - reads_before
+    master_reads(self) - reads_before
   })
 }
 
@@ -691,8 +701,8 @@ test "a withdrawn number is forgotten, even if it's recalled again before anyone
 test "a long list with repeats and false alarms remembers just what single questions would" {
   var one_by_one = Filter.of(numbered("", 20), remember: each(1, 3, 20))
   var batched = copy one_by_one
-  mistaken = one_by_one.find_mistaken()
-  serials = List.filled_by(max_window + 130, n => {
+  mistaken = find_mistaken(one_by_one)
+  serials = List.filled_by(longest_window + 130, n => {
     if n % 200 == 50 { copy mistaken } else { "{n * n / 7 % 31}" }
   })
 
@@ -711,14 +721,14 @@ test "only that very number is remembered, and not one with the same hash" {
 
 test "the empty text is recalled, remembered and withdrawn like any other number" {
   var filter = Filter.of([], remember: 1)
-  expect filter.add("") and filter.recalls_all(["", ""]) and filter.check(" ") == :safe
+  expect filter.add("") and recalls_all(edit filter, ["", ""]) and filter.check(" ") == :safe
   expect filter.apply_bulletin([], [""]) == report(0, 1) and filter.check("") == :safe
   expect filter.counts == Counts { questions: 4, slow_reads: 1, reads_avoided: 3, upkeep_reads: 1 }
 }
 
 test "a refused bulletin leaves the remembered numbers as they were, and in their order" {
   var filter = Filter.of(["A", "B", "C"], remember: 2)
-  expect filter.recalls_all(["A", "B"])
+  expect recalls_all(edit filter, ["A", "B"])
   expect filter.apply_bulletin(["A"], ["A", "B"]) fails InBothLists { serial: "A" }
   expect filter.costs_of(["C", "B", "A"]) == [1, 0, 1]
 }
@@ -753,7 +763,7 @@ type PlainHotline {
 fn PlainHotline.add(edit self, edit filter: Filter, serial: Str) {
   before = filter
   expect filter.add(serial) == not @recalled.has(serial)
-  reads = filter.master.reads - before.master.reads
+  reads = master_reads(filter) - master_reads(before)
   if filter.memory_bytes() != before.memory_bytes() { expect reads >= @recalled.size }
 
   @recalled.push_unique(serial)
@@ -762,11 +772,11 @@ fn PlainHotline.add(edit self, edit filter: Filter, serial: Str) {
 }
 
 fn PlainHotline.withdraw(edit self, edit filter: Filter, serial: Str) {
-  reads_before = filter.master.reads
+  reads_before = master_reads(filter)
   expect filter.withdraw(serial) == @recalled.has(serial)
   @recalled.retain(other => other != serial)
   @remembered.retain(other => other != serial)
-  @counts.upkeep_reads += filter.master.reads - reads_before
+  @counts.upkeep_reads += master_reads(filter) - reads_before
   expect filter.size == @recalled.size and filter.counts == @counts
   @compare(edit filter, serial)
 }
@@ -797,7 +807,7 @@ fn PlainHotline.apply_bulletin(
   @remembered.retain(serial => not withdrawals.has(serial))
 
   expect filter.apply_bulletin(recalls, withdrawals) == expected
-  @counts.upkeep_reads += filter.master.reads - before.master.reads
+  @counts.upkeep_reads += master_reads(filter) - master_reads(before)
   expect filter.size == @recalled.size and filter.counts == @counts
   for serial in withdrawals { @compare(edit filter, serial) }
 }
@@ -805,13 +815,13 @@ fn PlainHotline.apply_bulletin(
 // Asks both. What a question cost is taken from the master list and the table, and not from the
 // filter's counts.
 fn PlainHotline.compare(edit self, edit filter: Filter, serial: Str) {
-  (reads_before, table_before) = (filter.master.reads, filter.table)
+  (reads_before, table_before) = (master_reads(filter), copy table_of(filter))
   answer = filter.check(serial)
-  reads = filter.master.reads - reads_before
+  reads = master_reads(filter) - reads_before
   expect answer == if @recalled.has(serial) { :recalled } else { :safe }
   is_confirmed_now = answer == :recalled and not @remembered.has(serial)
   if is_confirmed_now { expect reads > 0 }
-  if @remembered.has(serial) { expect reads == 0 and filter.table == table_before }
+  if @remembered.has(serial) { expect reads == 0 and table_of(filter) == table_before }
   if answer == :recalled {
     @remembered.retain(other => other != serial)
     @remembered.push(serial)
@@ -823,7 +833,7 @@ fn PlainHotline.compare(edit self, edit filter: Filter, serial: Str) {
   @counts.reads_avoided += Int(reads == 0)
   @counts.false_alarms += reads - Int(is_confirmed_now)
   for slot in 0..table_before.slot_count() {
-    @counts.adaptations += Int(filter.table.tag(slot) != table_before.tag(slot))
+    @counts.adaptations += Int(table_of(filter).tag(slot) != table_before.tag(slot))
   }
 
   expect filter.counts == @counts
@@ -871,12 +881,12 @@ test "a filter agrees with a plain list" (
       :add_mistaken | :withdraw_mistaken | :ask_mistaken_twice if filter.size == 0 => {}
       :add(n) => plain.add(edit filter, "{n}")
       :add_lot(lot) => for serial in numbered("lot {lot}/", 9) { plain.add(edit filter, serial) }
-      :add_mistaken => plain.add(edit filter, filter.find_mistaken())
+      :add_mistaken => plain.add(edit filter, find_mistaken(filter))
       :withdraw(n) => plain.withdraw(edit filter, "{n}")
       :withdraw_oldest(count) => for serial in copy plain.recalled.first_items(count % 32) {
         plain.withdraw(edit filter, serial)
       }
-      :withdraw_mistaken => plain.withdraw(edit filter, filter.find_mistaken())
+      :withdraw_mistaken => plain.withdraw(edit filter, find_mistaken(filter))
       :bulletin(recalls, withdrawals) => {
         plain.apply_bulletin(edit filter, recalls.map(n => "{n}"), withdrawals.map(n => "{n}"))
       }
@@ -887,15 +897,15 @@ test "a filter agrees with a plain list" (
       :ask(n) => plain.compare(edit filter, "{n}")
       :ask_list(ns) => plain.compare_all(edit filter, (ns + ns).map(n => "{n % 32}"))
       :ask_mistaken_twice => {
-        mistaken = filter.find_mistaken()
+        mistaken = find_mistaken(filter)
         plain.compare(edit filter, mistaken)
-        reads_before = filter.master.reads
+        reads_before = master_reads(filter)
         plain.compare(edit filter, mistaken)
-        expect filter.master.reads == reads_before
+        expect master_reads(filter) == reads_before
       }
     }
 
-    expect filter.remembered.oldest_first() == plain.remembered
+    expect remembered_oldest_first(filter) == plain.remembered
     for serial in copy plain.recalled { plain.compare(edit filter, serial) }
     expect filter.memory_bytes() <= 3 * max(plain.recalled.size, planned) + 64
   }
