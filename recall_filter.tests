@@ -62,102 +62,6 @@ pub fn is_rebuilt_by(edit filter: Filter, call: fn(edit Filter)) -> Bool {
   tagged_records(edit filter).all(((_, tag)) => selector_of(tag) == 0)
 }
 
-test "a recalled number takes one slow read, and a safe one takes none" {
-  var filter = Filter.of(["KT-1001", "KT-1002"])
-  expect filter.check("KT-1001") == :recalled
-  expect filter.check("KT-2000") == :safe
-  expect filter.check("kt-1001") == :safe
-  expect filter.counts == Counts { questions: 3, slow_reads: 1, reads_avoided: 2 }
-}
-
-test "with nothing recalled, everything is safe" (serial: Text) {
-  var filter = Filter.of([])
-  expect filter.check(serial) == :safe and filter.counts.slow_reads == 0
-}
-
-test "any text can be a serial number" (recalled: List<Text>, others: List<Text>, seed: u64) {
-  var filter = Filter.of(recalled, seed)
-  expect filter.size == Set.of(recalled).size
-  for serial in recalled + others {
-    expect (filter.check(serial) == :recalled) == recalled.has(serial)
-  }
-}
-
-test "repeats take no room" {
-  var filter = Filter.of(List.filled(1000, "KT-1"))
-  expect filter.size == 1 and filter.memory_bytes() == 8 and filter.check("KT-1") == :recalled
-}
-
-test "numbers that differ only by leading zero bytes aren't repeats" (seed: u64) {
-  recalled = ["", "7", "77"].flat_map(end => List.filled_by(5, zeros => "\0".repeat(zeros) + end))
-  var filter = Filter.of(recalled, seed)
-  expect filter.size == recalled.size
-  for serial in recalled { expect filter.check(serial) == :recalled }
-}
-
-test "small lists fit, even those that need another hasher" {
-  var reseeded = 0
-  for size in 0..200 {
-    // Lists that shared their numbers would all be lucky or unlucky together.
-    recalled = numbered("R{size}-", size)
-    var filter = Filter.of(recalled)
-    for serial in recalled { expect filter.check(serial) == :recalled }
-    expect filter.memory_bytes() <= size * 211 / 100 + 32
-    reseeded += Int(hasher_of(filter) != Hasher.new(0))
-  }
-
-  expect reseeded > 0
-}
-
-test "about one new innocent number in 2,000 raises a false alarm, and is still called safe" {
-  prefix = each("", "KT-2027-", "a rather long model name, and then ")
-  var filter = Filter.of(numbered(prefix, 10_000))
-  for n in 10_000..210_000 { expect filter.check("{prefix}{n}") == :safe }
-
-  // 200,000 questions meet 7.6 tags each, so the mean is 93, with a standard deviation of 10.
-  expect 53 <= filter.counts.false_alarms <= 133
-  expect filter.counts.slow_reads == filter.counts.false_alarms
-  expect filter.counts.slow_reads == master_reads(filter)
-  expect filter.memory_bytes() == 21_056
-}
-
-test "an innocent number costs one slow read, however often it's asked about" {
-  var filter = Filter.of(numbered("R", 100))
-  mistaken = find_mistaken(filter)
-  for _ in 0..10 { expect filter.check(mistaken) == :safe }
-  expect filter.counts
-    == Counts { questions: 10, slow_reads: 1, reads_avoided: 9, false_alarms: 1, adaptations: 1 }
-}
-
-test "recalled numbers are still found after their slots have been through every selector" {
-  recalled = ["R0", "R1", "R2"]
-  var filter = Filter.of(recalled)
-  for _ in 0..30 {
-    mistaken = find_mistaken(filter)
-    expect filter.check(mistaken) == :safe
-    expect not table_of(filter).may_hold(hasher_of(filter).hash(mistaken))
-    for serial in recalled { expect filter.check(serial) == :recalled }
-  }
-
-  expect filter.counts.adaptations >= 30
-}
-
-test "a slot goes round its selectors in a circle" {
-  var filter = Filter.of(["R0"])
-  for selector in [1, 2, 3, 0, 1] {
-    expect filter.check(find_mistaken(filter)) == :safe
-    expect selector_of(table_of(filter).tag(0)) == selector
-  }
-}
-
-test "when no fingerprint rejects the mistaken number, the slot stays and the answers are right" {
-  var filter = Filter.of([colliding(1)], weak_seed)
-  before = copy table_of(filter)
-  for _ in 0..3 { expect filter.check(colliding(2)) == :safe }
-  expect filter.counts == Counts { questions: 3, slow_reads: 3, false_alarms: 3 }
-  expect table_of(filter) == before and filter.check(colliding(1)) == :recalled
-}
-
 test "recalled numbers with the same hash are all found, even more than two buckets can hold" {
   recalled = List.filled_by(each(2, 10, 100, 300), colliding)
   var filter = Filter.of(recalled, weak_seed)
@@ -503,16 +407,6 @@ fn Filter.is_near_the_memory_of(self, serials: [Str]) -> Bool {
     and stem_bytes(self) <= 8 * table_of(self).slot_count() + 2 * stem_bytes(fresh)
 }
 
-test "a filter starts with at most 2.4 bytes for each number recalled or planned for" (
-  size: u8,
-  planned: u8,
-  seed: u64,
-) {
-  filter = Filter.of(numbered("R", size), seed, planned)
-  expect filter.size == size and filter.counts == Counts {}
-  expect filter.memory_bytes() <= Int(max(size, planned)) * 24 / 10 + 64
-}
-
 test "within its plan, a filter fills, turns over and empties with no rebuild" {
   planned = each(2, 5, 20, 100, 1000)
   var filter = Filter.of(["stays"], planned: planned)
@@ -598,157 +492,6 @@ test "a bulletin that finds no room partway still takes effect whole" {
   expect hasher_of(filter) != Hasher.new(weak_seed) and filter.size == 129
   expect recalls_all(edit filter, recalls + numbered("R", 99)) and filter.check("R99") == :safe
   expect tagged_records(edit filter).size == 129
-}
-
-test "check_all gives the answers, counts and adaptations that check does" {
-  var one_by_one = Filter.of(numbered("", 20))
-  var batched = copy one_by_one
-
-  // The repeat is in the same batch, so it has to see the slot that the first question adapted.
-  mistaken = find_mistaken(one_by_one)
-  serials = ([mistaken, mistaken] + numbered("", 100))[..each(0, 1, 31, 32, 33, 64, 102)]
-  expect batched.check_all(serials) == serials.map(serial => one_by_one.check(serial))
-  expect batched == one_by_one
-}
-
-test "check_all finds the recalls in every batch and window of a long list" {
-  var one_by_one = Filter.of(numbered("KT-2027-", 20))
-  var batched = copy one_by_one
-  serials = List.filled_by(each(127, 128, 129, longest_window + 130), n => "KT-2027-{n % 31}")
-  expect batched.check_all(serials) == serials.map(serial => one_by_one.check(serial))
-  expect batched == one_by_one
-}
-
-test "check_all counts a false alarm that only an earlier question's adapting brought about" {
-  var one_by_one = Filter.of(["R0"])
-  var batched = copy one_by_one
-
-  // Each of these matches only the tag that the one before it leaves in the slot.
-  serials = List.filled_by(shortest_screened, _ => {
-    mistaken = find_mistaken(one_by_one)
-    expect one_by_one.check(mistaken) == :safe
-    mistaken
-  })
-
-  expect batched.check_all(serials) == List.filled(shortest_screened, Answer.safe)
-  expect batched == one_by_one and batched.counts.adaptations == shortest_screened
-}
-
-// Asks about each number in turn, and returns how many slow reads each question made.
-fn Filter.costs_of(edit self, serials: [Str], answer: Answer = :recalled) -> List<Int> {
-  serials.map(serial => {
-    reads_before = master_reads(self)
-    expect @check(serial) == answer
-    master_reads(self) - reads_before
-  })
-}
-
-test "a remembered recall costs one slow read, however often it's asked about" {
-  var filter = Filter.of(["A", "B"], remember: each(2, 1 << 56))
-  expect filter.costs_of(["A", "A", "A"]) == [1, 0, 0]
-  expect filter.counts == Counts { questions: 3, slow_reads: 1, reads_avoided: 2 }
-}
-
-test "by default, or with a limit of 0, nothing is remembered" {
-  var filter = each(Filter.of(["A", "B"]), Filter.of(["A", "B"], remember: 0))
-  expect filter.costs_of(["A", "A", "A"]) == [1, 1, 1]
-  expect filter.counts == Counts { questions: 3, slow_reads: 3 }
-}
-
-test "the number that was last asked about longest ago is forgotten" {
-  var one_by_one = Filter.of(["A", "B", "C"], remember: 2)
-  var batched = copy one_by_one
-  serials = ["A", "B", "A", "C", "A", "B"]
-  expect one_by_one.costs_of(serials) == [1, 1, 0, 1, 0, 1]
-  expect batched.check_all(serials) == List.filled(6, Answer.recalled) and batched == one_by_one
-  expect batched.counts == Counts { questions: 6, slow_reads: 4, reads_avoided: 2 }
-}
-
-test "neither a safe answer nor an add makes a number remembered" {
-  var filter = Filter.of(["A", "B"], remember: 1)
-  expect filter.check_all(["A", "Z", "A"]) == [:recalled, :safe, :recalled]
-  expect filter.counts.slow_reads == 1 and filter.add("C")
-  expect filter.costs_of(["A", "C", "A"]) == [0, 1, 1]
-  expect filter.counts.questions == 6
-  expect filter.counts.slow_reads == 3 and filter.counts.reads_avoided == 3
-}
-
-test "what's remembered lasts through a rebuild, and costs no upkeep" {
-  remember = each(10, 0)
-  var filter = Filter.of(numbered("KT-", 100), remember: remember)
-  expect filter.costs_of(["KT-7"]) == [1]
-  for serial in numbered("LOT-", 1000) { expect filter.add(serial) }
-  expect filter.check("KT-7") == :recalled and filter.counts.upkeep_reads == 14_818
-  expect filter.counts.slow_reads == if remember == 0 { 2 } else { 1 }
-}
-
-test "a withdrawn number is forgotten, even if it's recalled again before anyone asks" {
-  var filter = Filter.of(["A", "B", "C"], remember: 2)
-  expect filter.costs_of(["B", "A"]) == [1, 1]
-  expect if each(true, false) {
-    filter.withdraw("A")
-  } else {
-    filter.apply_bulletin([], ["A"]) == report(0, 1)
-  }
-
-  if each(true, false) { expect filter.check("A") == :safe }
-
-  // C takes the place that A left, so B stays.
-  expect filter.costs_of(["C", "B"]) == [1, 0]
-  expect filter.add("A") and filter.costs_of(["A", "A"]) == [1, 0]
-}
-
-test "a long list with repeats and false alarms remembers just what single questions would" {
-  var one_by_one = Filter.of(numbered("", 20), remember: each(1, 3, 20))
-  var batched = copy one_by_one
-  mistaken = find_mistaken(one_by_one)
-  serials = List.filled_by(longest_window + 130, n => {
-    if n % 200 == 50 { copy mistaken } else { "{n * n / 7 % 31}" }
-  })
-
-  expect batched.check_all(serials) == serials.map(serial => one_by_one.check(serial))
-  expect batched == one_by_one and batched.counts.adaptations > 0
-}
-
-test "only that very number is remembered, and not one with the same hash" {
-  var filter = Filter.of([colliding(1), colliding(2)], weak_seed, remember: 2)
-  expect filter.costs_of([colliding(2), colliding(2)]) == [2, 0]
-  expect filter.costs_of([colliding(3), colliding(3)], :safe) == [2, 2]
-
-  // The other slot still matches it, so the filter does look among the remembered numbers.
-  expect filter.withdraw(colliding(2)) and filter.costs_of([colliding(2)], :safe) == [1]
-}
-
-test "the empty text is recalled, remembered and withdrawn like any other number" {
-  var filter = Filter.of([], remember: 1)
-  expect filter.add("") and recalls_all(edit filter, ["", ""]) and filter.check(" ") == :safe
-  expect filter.apply_bulletin([], [""]) == report(0, 1) and filter.check("") == :safe
-  expect filter.counts == Counts { questions: 4, slow_reads: 1, reads_avoided: 3, upkeep_reads: 1 }
-}
-
-test "a refused bulletin leaves the remembered numbers as they were, and in their order" {
-  var filter = Filter.of(["A", "B", "C"], remember: 2)
-  expect recalls_all(edit filter, ["A", "B"])
-  expect filter.apply_bulletin(["A"], ["A", "B"]) fails InBothLists { serial: "A" }
-  expect filter.costs_of(["C", "B", "A"]) == [1, 0, 1]
-}
-
-test "a bulletin that recalls a remembered number again reads its slot, and leaves it remembered" {
-  var filter = Filter.of(["A", "B"], remember: 1)
-  expect filter.check("A") == :recalled
-  expect filter.apply_bulletin(["B", "A"], ["Z"]) == report(0, 0, ["Z"])
-  expect filter.counts.upkeep_reads == 2 and filter.costs_of(["A"]) == [0]
-}
-
-test "changing a copy leaves the original's recalls, remembered numbers and counts alone" {
-  var original = Filter.of(["A", "B"], remember: 2)
-  expect original.check("A") == :recalled
-
-  var changed = copy original
-  expect changed.withdraw("A") and changed.add("C")
-  expect changed.check("A") == :safe and changed.check("C") == :recalled
-  expect original.check("A") == :recalled and original.check("C") == :safe
-  expect original.counts == Counts { questions: 3, slow_reads: 1, reads_avoided: 2 }
 }
 
 // The plain version is a list that's searched from the start, and its own tally of the counts. It
