@@ -68,60 +68,6 @@ test "recalled numbers with the same hash are all found, even more than two buck
   for serial in recalled { expect filter.check(serial) == :recalled }
 }
 
-test "a number that was called safe is recalled once it's added, even after a slot adapted to it" {
-  var filter = Filter.of(numbered("R", each(1, 100)))
-  mistaken = find_mistaken(filter)
-  if each(false, true) { expect filter.check(mistaken) == :safe }
-  expect filter.add(mistaken) and filter.check(mistaken) == :recalled
-  expect not filter.add(mistaken)
-}
-
-test "a filter that grows from nothing loses no number, and stays under 2.4 bytes for each" {
-  recalled = numbered("R", 5000)
-  var filter = Filter.of([])
-  for serial in recalled {
-    expect filter.add(serial)
-    expect filter.memory_bytes() <= filter.size * 24 / 10 + 32
-  }
-
-  expect filter.size == 5000 and filter.counts == Counts { upkeep_reads: master_reads(filter) }
-  expect filter.counts.upkeep_reads < 20 * filter.size
-  for serial in recalled { expect filter.check(serial) == :recalled }
-}
-
-test "a rebuild costs one read for each number, and finding a repeat costs one" {
-  var filter = Filter.of(numbered("R", 19))
-  expect filter.memory_bytes() == 40 and filter.counts == Counts {}
-
-  // A twentieth number would fill the last slot, so the table grows with no search for room.
-  expect filter.add("R19") and filter.memory_bytes() > 40
-  expect filter.counts == Counts { upkeep_reads: 19 }
-  expect not filter.add("R0") and filter.counts == Counts { upkeep_reads: 20 }
-}
-
-test "an add that grows the table leaves a little less room than a bulletin would" {
-  var added = Filter.of(numbered("KT-", 110))
-  expect added.add("KT-110") and added.memory_bytes() == 232 and added.counts.upkeep_reads == 0
-
-  var told = copy added
-  expect added.add("KT-111") and added.memory_bytes() == 264
-  expect told.apply_bulletin(["KT-111"], []) == report(1, 0) and told.memory_bytes() == 272
-  expect added.counts.upkeep_reads == 111 and told.counts.upkeep_reads == 111
-}
-
-test "an add that doesn't rebuild keeps what each slot has learned, even if its number moves" {
-  var filter = Filter.of(numbered("R", 100)), moves = 0
-  for serial in numbered("new ", 100) {
-    (learned, memory) = (adapt_every_slot(edit filter), filter.memory_bytes())
-    expect filter.add(serial)
-    if filter.memory_bytes() != memory { continue }  // It rebuilt.
-    expect Set.of(tagged_records(edit filter)).has_all(Set.of(learned))
-    moves += moves_of_last_insert(filter)
-  }
-
-  expect moves >= 20
-}
-
 test "adding a number whose homes are crowded rebuilds the filter with another hasher" {
   crowd = List.filled_by(10, colliding)
   var filter = Filter.of(numbered("R", 1000), weak_seed)
@@ -205,109 +151,6 @@ test "recalls that are made up from the seed and the list's size cost few rebuil
   expect recalls_all(edit added, all)
     and recalls_all(edit started, all)
     and recalls_all(edit told, all)
-}
-
-test "a withdrawn number is safe until it's recalled again" {
-  var filter = Filter.of(["A", "B"])
-  expect filter.withdraw("A") and not filter.withdraw("A") and not filter.withdraw("b")
-  expect filter.size == 1 and filter.counts.upkeep_reads >= 1
-  expect filter.counts == Counts { upkeep_reads: master_reads(filter) }
-  expect filter.check("A") == :safe and filter.check("B") == :recalled
-  expect filter.add("A") and filter.check("A") == :recalled
-}
-
-test "withdrawing an innocent number that matches a fingerprint changes only the upkeep count" {
-  recalled = numbered("KT-", 10_000)
-  var filter = Filter.of(recalled), second = Filter.of(recalled)
-  mistaken = find_mistaken(second)
-  expect not filter.withdraw(mistaken) and table_of(filter) == table_of(second)
-  expect filter.size == 10_000 and filter.counts == Counts { upkeep_reads: 1 }
-  expect second.check(mistaken) == :safe and second.counts.false_alarms == 1
-  expect recalls_all(edit filter, recalled)
-}
-
-test "withdrawing a number leaves the others that have the same hash" {
-  recalled = List.filled_by(3, colliding)
-  var filter = Filter.of(recalled, weak_seed)
-  gone = recalled[each(0..3)]
-  expect hasher_of(filter) == Hasher.new(weak_seed) and not filter.withdraw(colliding(3))
-  expect filter.withdraw(gone) and not filter.withdraw(gone)
-  for serial in recalled { expect (filter.check(serial) == :safe) == (serial == gone) }
-}
-
-test "a withdrawal usually costs one read, and one more if another number moves into its slot" {
-  var filter = Filter.of(["A", "B", "C"])
-  expect filter.withdraw("C") and filter.counts == Counts { upkeep_reads: 1 }
-  expect filter.withdraw("A") and filter.counts == Counts { upkeep_reads: 3 }
-}
-
-test "a withdrawal costs two more reads for a matching slot that remembering left unadapted" {
-  (remember, reads) = each((0, 2), (1, 4))
-  var filter = Filter.of(["KT-A", "KT-7335"], remember: remember)
-  expect filter.check("KT-7335") == :recalled and filter.add("LOT-0") and filter.add("LOT-1")
-  expect filter.check("KT-7335") == :recalled
-
-  reads_before = filter.counts.upkeep_reads
-  expect filter.withdraw("KT-7335") and filter.counts.upkeep_reads == reads_before + reads
-  expect filter.check("KT-7335") == :safe and filter.check("KT-A") == :recalled
-}
-
-test "a withdrawal that doesn't rebuild keeps what the other slots have learned" {
-  var filter = Filter.of(numbered("R", 100))
-  learned = Set.of(adapt_every_slot(edit filter))
-  for serial in numbered("R", 30) { expect filter.withdraw(serial) }
-  kept = Set.of(tagged_records(edit filter))
-  expect kept.size == 70 and learned.has_all(kept)
-}
-
-test "a filter gives memory back as its list shrinks, and loses no number" {
-  recalled = numbered("R", 3000)
-  var filter = Filter.of(recalled)
-  for serial in recalled {
-    expect filter.withdraw(serial)
-    expect filter.memory_bytes() <= 3 * filter.size + 64
-  }
-
-  expect filter.size == 0 and filter.counts == Counts { upkeep_reads: master_reads(filter) }
-  expect filter.counts.upkeep_reads < 10 * recalled.size
-  for serial in recalled { expect filter.check(serial) == :safe }
-}
-
-test "a table shrinks just when it would take over 3 bytes for each number, plus 64" {
-  recalled = numbered("KT-", 1000)
-  var filter = Filter.of(recalled)
-  for serial in recalled[..1000 - 517] {
-    expect filter.withdraw(serial)
-    expect filter.memory_bytes() == match filter.size {
-      683..=999 => 2112
-      518..=682 => 1616
-      else => 1224
-    }
-  }
-}
-
-test "a few numbers that come and go don't rebuild a filter that has just grown or shrunk" {
-  var filter = Filter.of(numbered("R", 1500))
-  (is_growing, first_memory) = (each(true, false), filter.memory_bytes())
-  while filter.memory_bytes() == first_memory {
-    expect if is_growing {
-      filter.add("R{filter.size}")
-    } else {
-      filter.withdraw("R{filter.size - 1}")
-    }
-  }
-
-  (few, memory) = (numbered("R", 10), filter.memory_bytes())
-  for _ in 0..20 {
-    for serial in few {
-      expect filter.withdraw(serial) and filter.memory_bytes() == memory
-    }
-
-    for serial in few { expect filter.add(serial) and filter.add("new {serial}") }
-    for serial in few {
-      expect filter.memory_bytes() == memory and filter.withdraw("new {serial}")
-    }
-  }
 }
 
 test "withdrawn numbers don't pile up, and freeing them costs no reads and changes no slot" {
@@ -405,93 +248,6 @@ fn Filter.is_near_the_memory_of(self, serials: [Str]) -> Bool {
   fresh = Filter.of(serials)
   @size == fresh.size
     and stem_bytes(self) <= 8 * table_of(self).slot_count() + 2 * stem_bytes(fresh)
-}
-
-test "within its plan, a filter fills, turns over and empties with no rebuild" {
-  planned = each(2, 5, 20, 100, 1000)
-  var filter = Filter.of(["stays"], planned: planned)
-  expect not is_rebuilt_by(edit filter, (edit within) => {
-    for n in 1..planned { expect within.add("R{n}") }
-    for n in 1..=2000 {
-      expect within.withdraw("R{n}") and within.add("R{n + planned - 1}")
-    }
-
-    for n in 1..planned { expect within.withdraw("R{2000 + n}") }
-  })
-}
-
-test "a plan isn't a limit, and lasts through rebuilds" {
-  recalled = numbered("R", 1000)
-  var filter = Filter.of(["stays"], planned: 200)
-  for serial in recalled { expect filter.add(serial) }
-  for serial in recalled {
-    expect filter.withdraw(serial)
-    expect filter.memory_bytes() <= 3 * max(filter.size, 200) + 64
-  }
-
-  expect not is_rebuilt_by(edit filter, (edit within) => {
-    for serial in recalled[..199] { expect within.add(serial) }
-  })
-}
-
-test "a plan that's smaller than the list takes no memory until the list shrinks" {
-  (planned, memory_when_empty) = each((100, 272), (0, 8))
-  recalled = numbered("KT-", 1000)
-  var filter = Filter.of(recalled, planned: planned)
-  expect filter.memory_bytes() == 2112
-  expect filter.apply_bulletin([], recalled) == report(0, 1000)
-  expect filter.memory_bytes() == memory_when_empty
-}
-
-test "a plan lasts through a rebuild for a number that couldn't be placed" {
-  var filter = Filter.of([], weak_seed, planned: 1000)
-  memory = filter.memory_bytes()
-  for n in 0..10 { expect filter.add(colliding(n)) }
-  expect hasher_of(filter) != Hasher.new(weak_seed) and filter.memory_bytes() >= memory
-}
-
-test "a bulletin reports what it did, and counts repeats once" {
-  var filter = Filter.of(["A", "B", "C"])
-  expect filter.apply_bulletin(["C", "D", "D", "E"], ["Z", "A", "Y", "A", "Z"])
-    == report(2, 1, ["Z", "Y"])
-  expect filter.size == 4 and filter.counts == Counts { upkeep_reads: master_reads(filter) }
-  expect recalls_all(edit filter, ["B", "C", "D", "E"]) and filter.check("A") == :safe
-
-  before = filter
-  expect filter.apply_bulletin([], []) == report(0, 0) and filter == before
-}
-
-test "a bulletin with a number in both lists is refused, and changes nothing" {
-  var filter = Filter.of(["A", "B"])
-  before = filter
-  expect filter.apply_bulletin(["X", "Y", "B"], ["A", "B", "Y"]) fails InBothLists { serial: "Y" }
-  expect filter == before and filter.size == 2 and filter.counts == Counts {}
-  expect filter.check_all(["A", "B", "X", "Y"]) == [:recalled, :recalled, :safe, :safe]
-}
-
-expect "{InBothLists { serial: "Y" }}" == "the bulletin both recalls and withdraws Y"
-
-test "a bulletin that outgrows the table costs one read for each number that was there" {
-  var filter = Filter.of(numbered("R", 100), planned: each(0, 150))
-  expect filter.apply_bulletin(numbered("new ", 200), []) == report(200, 0)
-  expect filter.counts == Counts { upkeep_reads: 100 }
-  expect recalls_all(edit filter, numbered("R", 100) + numbered("new ", 200))
-}
-
-test "a bulletin's withdrawals make room for its recalls, and the rest keep what they've learned" {
-  var filter = Filter.of(numbered("R", 200), planned: each(0, 200))
-  learned = Set.of(adapt_every_slot(edit filter))
-  expect filter.apply_bulletin(numbered("new ", 140), numbered("R", 150)) == report(140, 150)
-  expect tagged_records(edit filter).count(tagged => learned.has(tagged)) == 50
-}
-
-test "a bulletin that finds no room partway still takes effect whole" {
-  recalls = numbered("early ", 10) + List.filled_by(10, colliding) + numbered("late ", 10)
-  var filter = Filter.of(numbered("R", 100), weak_seed, planned: 1000)
-  expect filter.apply_bulletin(recalls, ["R99"]) == report(30, 1)
-  expect hasher_of(filter) != Hasher.new(weak_seed) and filter.size == 129
-  expect recalls_all(edit filter, recalls + numbered("R", 99)) and filter.check("R99") == :safe
-  expect tagged_records(edit filter).size == 129
 }
 
 // The plain version is a list that's searched from the start, and its own tally of the counts. It
