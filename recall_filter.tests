@@ -1,8 +1,6 @@
 // The only test helpers that look inside a filter. The tests are in tests/, with a file for each
 // subject.
-import random
-import ./src/cuckoo { Shape }
-import ./tests/helpers { colliding, numbered, recalls_all, report, weak_seed }
+import ./tests/helpers { numbered, report }
 
 pub const longest_window = max_window
 pub const shortest_screened = min_screened
@@ -60,194 +58,6 @@ pub fn is_rebuilt_by(edit filter: Filter, call: fn(edit Filter)) -> Bool {
   _ = adapt_every_slot(edit filter)
   call(edit filter)
   tagged_records(edit filter).all(((_, tag)) => selector_of(tag) == 0)
-}
-
-test "recalled numbers with the same hash are all found, even more than two buckets can hold" {
-  recalled = List.filled_by(each(2, 10, 100, 300), colliding)
-  var filter = Filter.of(recalled, weak_seed)
-  for serial in recalled { expect filter.check(serial) == :recalled }
-}
-
-test "adding a number whose homes are crowded rebuilds the filter with another hasher" {
-  crowd = List.filled_by(10, colliding)
-  var filter = Filter.of(numbered("R", 1000), weak_seed)
-  expect hasher_of(filter) == Hasher.new(weak_seed)
-  for serial in crowd { expect filter.add(serial) }
-  expect hasher_of(filter) != Hasher.new(weak_seed)
-  for serial in crowd + numbered("R", 1000) { expect filter.check(serial) == :recalled }
-}
-
-// Makes up numbers that all have one digest, by choosing their last eight bytes.
-fn Hasher.forge(self, digest: u64, count: Size) -> List<Text> {
-  var forged = List<Text>(), n = 0
-  while forged.size < count {
-    start = "F{n.zero_pad(14)}"
-    end = @digest(start + "\0\0\0\0\0\0\0\0") ^ digest
-    if end.le_bytes().is_ascii() { forged.push(start + end.le_bytes().utf8_lossy()) }
-    n += 1
-  }
-
-  forged
-}
-
-// Nine numbers with one hash fit in no table. Five don't fit in this one if their two homes are the
-// same bucket, but they do in nearly any other if those fall at its opposite ends.
-type Crowd = for_any_table | for_this_table
-
-fn Filter.forge(self, crowd: Crowd, edit rng: random.Rng) -> List<Text> {
-  if crowd == :for_any_table { return hasher_of(self).forge(rng.next(), 9) }
-  tenths = Shape {
-    ..table_of(self).shape(),
-    bucket_count: 10 * table_of(self).shape().bucket_count,
-  }
-
-  loop {
-    digest = rng.next()
-    homes = tenths.homes(finish(digest))
-    if homes.first % 10 == 0 and homes.second == homes.first + 9 {
-      return hasher_of(self).forge(digest, 5)
-    }
-  }
-}
-
-// Makes up recalls against a filter of the forger's own numbers, which shows what any hasher will
-// be that doesn't depend on the list.
-fn forge_against(take decoy: Filter, crowd: Crowd) -> List<Text> {
-  var forged = List<Text>(), rng = random.new(0)
-  for _ in 0..8 {
-    serials = decoy.forge(crowd, edit rng)
-    for serial in serials { expect decoy.add(serial) }
-    forged += serials
-  }
-
-  forged
-}
-
-test "recalls that are made up from the seed and the list's size cost few rebuilds" (seed: u64) {
-  (recalled, planned) = (numbered("KT-", 1500), each(0, 2000))
-  decoys = numbered("decoy ", recalled.size)
-  forged = forge_against(Filter.of(decoys, seed, planned), each(Crowd.all))
-
-  // Only a rebuild reads as many records as there are.
-  var added = Filter.of(recalled, seed, planned), rebuilds = 0
-  for serial in forged {
-    reads_before = added.counts.upkeep_reads
-    expect added.add(serial)
-    rebuilds += Int(added.counts.upkeep_reads - reads_before >= recalled.size)
-  }
-
-  expect rebuilds <= 3
-
-  // Each hasher that a build gives up on makes the table a bucket of 8 bytes larger.
-  ordinary = numbered("LOT-", forged.size)
-  var started = Filter.of(recalled + forged, seed, planned)
-  expect started.memory_bytes() <= Filter.of(recalled + ordinary, seed, planned).memory_bytes() + 24
-
-  var told = Filter.of(recalled, seed, planned), told_ordinary = copy told
-  expect told.apply_bulletin(forged, []) == told_ordinary.apply_bulletin(ordinary, [])
-  expect told.memory_bytes() <= told_ordinary.memory_bytes() + 24
-
-  all = recalled + forged
-  expect recalls_all(edit added, all)
-    and recalls_all(edit started, all)
-    and recalls_all(edit told, all)
-}
-
-test "withdrawn numbers don't pile up, and freeing them costs no reads and changes no slot" {
-  recalled = numbered("R", 100)
-  var filter = Filter.of(recalled + numbered("gone ", 30))
-  for serial in numbered("gone ", 30) { expect filter.withdraw(serial) }
-  learned = adapt_every_slot(edit filter).map(((_, tag)) => tag).sorted()
-  suffix = "-EU".repeat(each(1, 300))
-  for n in 0..1000 {
-    reads_before = filter.counts.upkeep_reads
-    expect filter.add("{n}{suffix}") and filter.withdraw("{n}{suffix}")
-    expect stem_bytes(filter) < 2000 and filter.counts.upkeep_reads < reads_before + 50
-  }
-
-  expect tagged_records(edit filter).map(((_, tag)) => tag).sorted() == learned
-  expect recalls_all(edit filter, recalled)
-}
-
-test "withdrawn numbers don't pile up through rebuilds either" {
-  var filter = Filter.of([])
-  for lot in 0..30 {
-    serials = List.filled_by(100, n => "{lot}/{n}-EU")
-    for serial in serials { expect filter.add(serial) }
-    for serial in serials { expect filter.withdraw(serial) }
-    expect stem_bytes(filter) < 300
-  }
-}
-
-// No two of these share a stem, since they differ before their last three bytes.
-fn kettles(count: Size) -> List<Text> { List.filled_by(count, n => "KT-{n.zero_pad(7)}-KETTLE") }
-
-fn copies_of(serials: [Text], copies: Size) -> List<Str> {
-  List.filled_by(copies * serials.size, at => serials[at % serials.size][..])
-}
-
-test "copies of the starting list take little of the master list's memory" {
-  set_time_limit(120s)
-  recalled = kettles(100_000)
-  var filter = Filter.of(copies_of(recalled, each(3, 10)))
-  expect filter.size == 100_000 and filter.memory_bytes() == 210_528 and filter.counts == Counts {}
-  expect stem_bytes(filter) <= 5_600_000
-  expect recalls_all(edit filter, recalled)
-}
-
-test "withdrawing a list that was given many times over frees all of its copies" {
-  set_time_limit(120s)
-  recalled = kettles(100_000)
-  var filter = Filter.of(copies_of(recalled, each(3, 10)))
-  if each(true, false) {
-    for serial in recalled { expect filter.withdraw(serial) }
-  } else {
-    expect filter.apply_bulletin([], recalled) == report(0, 100_000)
-  }
-
-  expect filter.size == 0 and stem_bytes(filter) < 10_000
-}
-
-// How a list comes to have repeats. A growing one gains a number in each run with each copy.
-type Repeating = whole_list | each_number | growing_list
-
-test "however a list repeats and shrinks, it takes at most twice what its numbers would alone" {
-  set_time_limit(120s)
-  (repeating, copies) = (each(Repeating.all), each(2, 3, 5))
-  (run_size, name_size, stride) = each((2, 3, 2), (3, 20, 4), (5, 99, 5))
-
-  // It takes lists this long to be packed in parts, or to have more stems than their index holds.
-  run_count = each(16_000, 35_000)
-  name = "K".repeat(name_size)
-  serials = List.filled_by(run_count * run_size, n => "{name}{n / run_size}-00{n % run_size}")
-  var given = List<Str>()
-  for day in 0..copies {
-    for n in 0..serials.size {
-      match repeating {
-        :whole_list => given.push(serials[n])
-        :each_number => given.push(serials[(day * serials.size + n) / copies])
-        :growing_list => if n % run_size < run_size - (copies - 1 - day) { given.push(serials[n]) }
-      }
-    }
-  }
-
-  var filter = Filter.of(given)
-  expect filter.is_near_the_memory_of(serials)
-
-  var kept = List<Str>(), withdrawn = List<Str>()
-  for n, serial in serials {
-    if n % stride == 1 { kept.push(serial) } else { withdrawn.push(serial) }
-  }
-
-  expect filter.apply_bulletin([], withdrawn) == report(0, withdrawn.size)
-  expect filter.is_near_the_memory_of(kept)
-}
-
-// Compares a filter with a new one of the same numbers. A slot takes 8 bytes in the master list.
-fn Filter.is_near_the_memory_of(self, serials: [Str]) -> Bool {
-  fresh = Filter.of(serials)
-  @size == fresh.size
-    and stem_bytes(self) <= 8 * table_of(self).slot_count() + 2 * stem_bytes(fresh)
 }
 
 // The plain version is a list that's searched from the start, and its own tally of the counts. It
