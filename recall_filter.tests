@@ -1,5 +1,6 @@
 // The only test helpers that look inside a filter. The tests are in tests/, with a file for each
 // subject.
+import ./src/table { mark, unmark }
 
 pub const longest_window = max_window
 pub const shortest_screened = min_screened
@@ -52,9 +53,10 @@ pub fn tagged_records(edit filter: Filter) -> List<(Record, u16)> {
   tagged
 }
 
-// Whether a call rebuilt the filter, which shows even if the new table is just as large.
-pub fn is_rebuilt_by(edit filter: Filter, call: fn(edit Filter)) -> Bool {
-  _ = adapt_every_slot(edit filter)
-  call(edit filter)
-  tagged_records(edit filter).all(((_, tag)) => selector_of(tag) == 0)
+// Whether some adds, withdrawals or bulletins rebuilt the filter. This is exact, so tests ask it
+// and don't go by memory or reads: a new table may be just as large, and a search may read as much.
+pub fn is_rebuilt_by(edit filter: Filter, change: fn(edit Filter)) -> Bool {
+  mark(edit filter.table)
+  change(edit filter)
+  not unmark(edit filter.table)
 }

@@ -1,6 +1,19 @@
 import ./fingerprints { vacant }
 import ./hashing { Hasher }
 
+// A test can mark a table, to see later whether it's still the same one. The mark is a count of
+// adaptations that no table reaches, so it changes no slot.
+const mark_count = 1 << 50
+
+pub fn mark(edit table: Table) { table.adaptations += mark_count }
+
+// Takes the mark off again, and returns whether it was there.
+pub fn unmark(edit table: Table) -> Bool {
+  is_marked = table.adaptations >= mark_count
+  if is_marked { table.adaptations -= mark_count }
+  is_marked
+}
+
 // A table, with the hash that's in each of its slots.
 type Tracked { table: Table, hashes: List<u64?> }
 

@@ -30,7 +30,7 @@ fn add_them(ordinary: [Str], crafted: [Str]) {
   var filter = Filter.of(ordinary, planned: 2_000_000)
   for serial in crafted {
     insist(filter.add(serial), "a new number is added")
-    insist(filter.counts.upkeep_reads < 3_100_000, "adds rebuild a few times at most")
+    insist(filter.counts.upkeep_reads < 3_100_000, "adds read the list a few times at most")
   }
 
   insist_recalled(edit filter, ordinary + crafted)
@@ -41,7 +41,7 @@ fn recall_them_by_bulletin(ordinary: [Str], crafted: [Str]) {
   start = Clock.monotonic()
   insist(filter.apply_bulletin(crafted, []).newly_recalled == 900, "a bulletin counts its recalls")
   insist(Clock.monotonic() - start < 3s, "a bulletin is quick")
-  insist(filter.counts.upkeep_reads < 1_100_000, "a bulletin rebuilds once at most")
+  insist(filter.counts.upkeep_reads < 1_100_000, "a bulletin reads the list once at most")
   insist_recalled(edit filter, ordinary + crafted)
 }
 

@@ -28,7 +28,7 @@ fn remember_a_million() {
 
   (gone, kept, memory) = (recalled[..1_000_000], recalled[1_000_000..], filter.memory_bytes())
   _ = filter.apply_bulletin([], gone)
-  insist(filter.memory_bytes() < memory, "the bulletin rebuilds the filter")
+  insist(filter.memory_bytes() < memory, "the bulletin shrinks the table")
   insist(filter.check_all(gone).all(answer => answer == :safe), "withdrawn numbers are safe")
   _ = filter.apply_bulletin(gone, [])
   insist(confirmations(edit filter, kept) == 0, "the rest are remembered through rebuilds")

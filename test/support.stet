@@ -1,4 +1,5 @@
-// What the scripts in this folder share. They see only what a caller sees, at a real size.
+// What the scripts in this folder share. They see only what a caller sees, at a real size. So they
+// check what calls cost in reads and memory, and leave it to tests/ to say whether one rebuilt.
 import recall_filter { Filter }
 
 pub fn insist(holds: Bool, rule: Str) {

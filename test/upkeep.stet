@@ -2,12 +2,13 @@
 import recall_filter { Filter }
 import ./support { insist, recall_count, serials }
 
-// `change` has to return true. A rebuild would read every number, and may change the memory.
-fn without_rebuild(edit filter: Filter, change: fn(edit Filter) -> Bool) {
+// `change` has to return true, read fewer records than there are, and leave the memory as it was.
+fn insist_cheap(edit filter: Filter, change: fn(edit Filter) -> Bool) {
   (reads_before, memory) = (filter.counts.upkeep_reads, filter.memory_bytes())
   insist(change(edit filter), "the change takes effect")
   reads = filter.counts.upkeep_reads - reads_before
-  insist(reads < max(filter.size, 3) and filter.memory_bytes() == memory, "it doesn't rebuild")
+  insist(reads < max(filter.size, 3), "it doesn't read the whole list")
+  insist(filter.memory_bytes() == memory, "it doesn't change the memory")
 }
 
 fn double_by_bulletin() {
@@ -59,11 +60,11 @@ fn plan_for_a_short_list() {
 
   lot = serials("LOT", 0, 19_800)
   for serial in lot {
-    without_rebuild(edit filter, (edit planned) => planned.add(serial))
+    insist_cheap(edit filter, (edit planned) => planned.add(serial))
   }
 
   for serial in lot {
-    without_rebuild(edit filter, (edit planned) => planned.withdraw(serial))
+    insist_cheap(edit filter, (edit planned) => planned.withdraw(serial))
   }
 }
 
@@ -71,7 +72,7 @@ fn outgrow_a_plan_and_return() {
   recalled = serials("KT", 0, 20_000)
   (lot, flood) = (serials("LOT", 0, 5000), serials("NEW", 0, 80_000))
   var filter = Filter.of(recalled, planned: 20_000)
-  without_rebuild(edit filter, (edit planned) => {
+  insist_cheap(edit filter, (edit planned) => {
     report = planned.apply_bulletin(lot, recalled[..5000]) catch _ { return false }
     report.newly_recalled == 5000 and report.withdrawn == 5000
   })
@@ -81,7 +82,7 @@ fn outgrow_a_plan_and_return() {
   insist(withdrawn == 100_000 and filter.size == 0, "a bulletin can withdraw everything")
   insist(filter.memory_bytes() <= 60_064, "a bulletin gives memory back")
   for serial in recalled {
-    without_rebuild(edit filter, (edit planned) => planned.add(serial))
+    insist_cheap(edit filter, (edit planned) => planned.add(serial))
   }
 }
 
@@ -89,7 +90,7 @@ fn outgrow_a_plan_and_return() {
 fn turn_over_a_large_plan() {
   var filter = Filter.of(serials("KT", 0, 140_000), planned: 140_000)
   for n in 0..500_000 {
-    without_rebuild(edit filter, (edit planned) => {
+    insist_cheap(edit filter, (edit planned) => {
       planned.withdraw("KT-{n}") and planned.add("KT-{n + 140_000}")
     })
   }

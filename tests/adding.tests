@@ -1,7 +1,7 @@
 // Adding recalls one at a time, and growing the table for them.
 import /recall_filter {
-  Counts, Filter, adapt_every_slot, find_mistaken, master_reads, moves_of_last_insert,
-  tagged_records,
+  Counts, Filter, adapt_every_slot, find_mistaken, is_rebuilt_by, master_reads,
+  moves_of_last_insert, tagged_records,
 }
 import ./helpers { numbered, report }
 
@@ -31,8 +31,8 @@ test "a rebuild costs one read for each number, and finding a repeat costs one" 
   expect filter.memory_bytes() == 40 and filter.counts == Counts {}
 
   // A twentieth number would fill the last slot, so the table grows with no search for room.
-  expect filter.add("R19") and filter.memory_bytes() > 40
-  expect filter.counts == Counts { upkeep_reads: 19 }
+  expect is_rebuilt_by(edit filter, (edit grown) => { expect grown.add("R19") })
+  expect filter.memory_bytes() > 40 and filter.counts == Counts { upkeep_reads: 19 }
   expect not filter.add("R0") and filter.counts == Counts { upkeep_reads: 20 }
 }
 
@@ -50,8 +50,9 @@ test "an add that doesn't rebuild keeps what each slot has learned, even if its 
   var filter = Filter.of(numbered("R", 100)), moves = 0
   for serial in numbered("new ", 100) {
     (learned, memory) = (adapt_every_slot(edit filter), filter.memory_bytes())
-    expect filter.add(serial)
-    if filter.memory_bytes() != memory { continue }  // It rebuilt.
+    is_rebuilt = is_rebuilt_by(edit filter, (edit grown) => { expect grown.add(serial) })
+    expect is_rebuilt == (filter.memory_bytes() > memory)
+    if is_rebuilt { continue }
     expect Set.of(tagged_records(edit filter)).has_all(Set.of(learned))
     moves += moves_of_last_insert(filter)
   }

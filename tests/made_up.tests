@@ -1,6 +1,6 @@
 // Recalls that were made up to crowd together.
 import random
-import /recall_filter { Filter, hasher_of, table_of }
+import /recall_filter { Filter, hasher_of, is_rebuilt_by, table_of }
 import /src/cuckoo { Shape }
 import /src/hashing { Hasher, finish }
 import ./helpers { colliding, numbered, recalls_all, weak_seed }
@@ -71,12 +71,14 @@ test "recalls that are made up from the seed and the list's size cost few rebuil
   decoys = numbered("decoy ", recalled.size)
   forged = forge_against(Filter.of(decoys, seed, planned), each(Crowd.all))
 
-  // Only a rebuild reads as many records as there are.
   var added = Filter.of(recalled, seed, planned), rebuilds = 0
   for serial in forged {
     reads_before = added.counts.upkeep_reads
-    expect added.add(serial)
-    rebuilds += Int(added.counts.upkeep_reads - reads_before >= recalled.size)
+    if is_rebuilt_by(edit added, (edit filter) => { expect filter.add(serial) }) {
+      rebuilds += 1
+    } else {
+      expect added.counts.upkeep_reads - reads_before < recalled.size
+    }
   }
 
   expect rebuilds <= 3

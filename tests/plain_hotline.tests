@@ -1,7 +1,8 @@
 // Compares a filter with a slow, plain model, over generated calls. Keep the model apart from the
 // code that it checks, however alike they look.
 import /recall_filter {
-  Counts, Filter, InBothLists, find_mistaken, master_reads, remembered_oldest_first, table_of,
+  Counts, Filter, InBothLists, find_mistaken, is_rebuilt_by, master_reads, remembered_oldest_first,
+  table_of,
 }
 import ./helpers { numbered, report }
 
@@ -16,9 +17,14 @@ type PlainHotline {
 
 fn PlainHotline.add(edit self, edit filter: Filter, serial: Str) {
   before = filter
-  expect filter.add(serial) == not @recalled.has(serial)
+  is_new = not @recalled.has(serial)
+  is_rebuilt = is_rebuilt_by(edit filter, (edit grown) => { expect grown.add(serial) == is_new })
   reads = master_reads(filter) - master_reads(before)
-  if filter.memory_bytes() != before.memory_bytes() { expect reads >= @recalled.size }
+  expect if is_rebuilt {
+    reads >= @recalled.size
+  } else {
+    filter.memory_bytes() == before.memory_bytes()
+  }
 
   @recalled.push_unique(serial)
   @counts.upkeep_reads += reads

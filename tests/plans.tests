@@ -1,11 +1,12 @@
 // Keeping room for a planned number of recalls.
-import /recall_filter { Filter, hasher_of, is_rebuilt_by }
+import /recall_filter { Filter, adapt_every_slot, hasher_of, is_rebuilt_by, tagged_records }
 import /src/hashing { Hasher }
 import ./helpers { colliding, numbered, report, weak_seed }
 
 test "within its plan, a filter fills, turns over and empties with no rebuild" {
   planned = each(2, 5, 20, 100, 1000)
   var filter = Filter.of(["stays"], planned: planned)
+  [(_, learned)] = adapt_every_slot(edit filter) else panic("there's one number")
   expect not is_rebuilt_by(edit filter, (edit within) => {
     for n in 1..planned { expect within.add("R{n}") }
     for n in 1..=2000 {
@@ -14,6 +15,8 @@ test "within its plan, a filter fills, turns over and empties with no rebuild" {
 
     for n in 1..planned { expect within.withdraw("R{2000 + n}") }
   })
+
+  expect tagged_records(edit filter).map(((_, tag)) => tag) == [learned]
 }
 
 test "a plan isn't a limit, and lasts through rebuilds" {
@@ -25,9 +28,12 @@ test "a plan isn't a limit, and lasts through rebuilds" {
     expect filter.memory_bytes() <= 3 * max(filter.size, 200) + 64
   }
 
+  learned = Set.of(adapt_every_slot(edit filter))
   expect not is_rebuilt_by(edit filter, (edit within) => {
     for serial in recalled[..199] { expect within.add(serial) }
   })
+
+  expect Set.of(tagged_records(edit filter)).has_all(learned)
 }
 
 test "a plan that's smaller than the list takes no memory until the list shrinks" {

@@ -1,6 +1,6 @@
 // Withdrawing recalls one at a time, and shrinking the table after them.
 import /recall_filter {
-  Counts, Filter, adapt_every_slot, find_mistaken, hasher_of, master_reads, table_of,
+  Counts, Filter, adapt_every_slot, find_mistaken, is_rebuilt_by, hasher_of, master_reads, table_of,
   tagged_records,
 }
 import /src/hashing { Hasher }
@@ -88,23 +88,23 @@ test "a table shrinks just when it would take over 3 bytes for each number, plus
 test "a few numbers that come and go don't rebuild a filter that has just grown or shrunk" {
   var filter = Filter.of(numbered("R", 1500))
   (is_growing, first_memory) = (each(true, false), filter.memory_bytes())
-  while filter.memory_bytes() == first_memory {
-    expect if is_growing {
-      filter.add("R{filter.size}")
-    } else {
-      filter.withdraw("R{filter.size - 1}")
-    }
+  var is_rebuilt = false
+  while not is_rebuilt {
+    is_rebuilt = is_rebuilt_by(edit filter, (edit changed) => {
+      size = changed.size
+      expect if is_growing { changed.add("R{size}") } else { changed.withdraw("R{size - 1}") }
+    })
   }
 
   (few, memory) = (numbered("R", 10), filter.memory_bytes())
-  for _ in 0..20 {
-    for serial in few {
-      expect filter.withdraw(serial) and filter.memory_bytes() == memory
+  expect memory != first_memory
+  expect not is_rebuilt_by(edit filter, (edit resized) => {
+    for _ in 0..20 {
+      for serial in few { expect resized.withdraw(serial) }
+      for serial in few { expect resized.add(serial) and resized.add("new {serial}") }
+      for serial in few { expect resized.withdraw("new {serial}") }
     }
+  })
 
-    for serial in few { expect filter.add(serial) and filter.add("new {serial}") }
-    for serial in few {
-      expect filter.memory_bytes() == memory and filter.withdraw("new {serial}")
-    }
-  }
+  expect filter.memory_bytes() == memory
 }
