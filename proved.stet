@@ -15,13 +15,14 @@ pub type Call =
 pub fn answer_after(
   recalled: [Str],
   seed: u64,
+  planned: Size,
   remember: Size,
   calls: [Call],
   serial: Str,
 ) -> Answer {
   claim (result == :recalled) == is_in_force(serial, recalled, calls)
 
-  var filter = filter_after(recalled, seed, remember, calls)
+  var filter = filter_after(recalled, seed, planned, remember, calls)
   filter.check(serial)
 }
 
@@ -29,6 +30,7 @@ pub fn answer_after(
 pub fn answers_after(
   recalled: [Str],
   seed: u64,
+  planned: Size,
   remember: Size,
   calls: [Call],
   serials: [Str],
@@ -38,7 +40,7 @@ pub fn answers_after(
     (result[at] == :recalled) == is_in_force(serial, recalled, calls)
   }
 
-  var filter = filter_after(recalled, seed, remember, calls)
+  var filter = filter_after(recalled, seed, planned, remember, calls)
   filter.check_all(serials)
 }
 
@@ -58,13 +60,14 @@ pub fn cost_of_asking_again(edit filter: Filter, serial: Str) -> Int {
 pub fn cost_of_ringing_back(
   recalled: [Str],
   seed: u64,
+  planned: Size,
   remember: Size,
   calls: [Call],
   serial: Str,
 ) -> Int {
   claim if is_in_force(serial, recalled, calls) { (result == 0) == (remember > 0) }
 
-  var filter = filter_after(recalled, seed, remember, calls)
+  var filter = filter_after(recalled, seed, planned, remember, calls)
   _ = filter.check(serial)
   before = filter.counts.slow_reads
   _ = filter.check(serial)
@@ -105,7 +108,13 @@ pub fn bulletin_changes_answer(
   filter.check(serial) != before
 }
 
-fn filter_after(recalled: [Str], seed: u64, remember: Size, calls: [Call]) -> Filter {
+fn filter_after(
+  recalled: [Str],
+  seed: u64,
+  planned: Size,
+  remember: Size,
+  calls: [Call],
+) -> Filter {
   claim every serial: Str {
     result.is_recalled(serial) == is_in_force(serial, recalled, calls)
   }
@@ -113,7 +122,7 @@ fn filter_after(recalled: [Str], seed: u64, remember: Size, calls: [Call]) -> Fi
   // It never remembers more than the caller allowed.
   claim result.remember_limit() == remember and result.remembered_count() <= remember
 
-  var filter = Filter.of(recalled, seed, remember: remember)
+  var filter = Filter.of(recalled, seed, planned, remember)
   for call in calls {
     match call {
       :add(serial) => _ = filter.add(serial)
