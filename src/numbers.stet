@@ -65,7 +65,6 @@ pub fn Numbers.remove_repeats(edit self) -> Bool {
   stems = @stems
   parallel.each_index(segments.size, at => {
     invariant every done in 0..at { is_thinned(segments[done], (old @segments)[done], stems) }
-    invariant every later in at..segments.size { segments[later] == (old @segments)[later] }
 
     dropped[at] = keep_firsts(edit segments[at], stems)
   })

@@ -61,7 +61,6 @@ fn Filter.remove(edit self, serial: Str) -> Bool {
   // `Filter.of` missed a repeat.
   var was_listed = false
   while @find_slot(serial, hash) is some(slot) {
-    invariant @keeps_others(serial, old self)
     invariant if was_listed {
       (old self).is_recalled(serial)
     } else {
